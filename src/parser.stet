@@ -1,0 +1,246 @@
+// Reads the text of a schema. README.md describes the language.
+import decimal
+import scan { Scanner }
+import ./scale { Scale, Scaled }
+import ./schema { Case, Field, PacketBytes, Reading, Repeat, RepeatKind, Schema, Shape }
+
+const name_characters = ascii_set_where(c => c is 'a'..='z' | 'A'..='Z' | '0'..='9' | '_')
+const digits = ascii_set("0123456789")
+const spaces = ascii_set(" \t")
+const unit_ends = ascii_set("\"\r\n")
+
+// What surrounds the shape that's being read.
+data Surroundings { packet_bits: Int, is_in_sample: Bool = false }
+
+// A number as it's written, and where.
+data Number { text: Text, places: Int, offset: Size }
+
+pub fn parse(text: Str) -> Schema {
+  var input = scan.new(text.trim_prefix("\u{FEFF}"), scan.Comments { line: "#" })
+  expect_keyword(edit input, "packet")
+  start = next_offset(edit input)
+  packet_bytes = PacketBytes.of(parse_count(edit input))
+    else fail input.error_at(start, "a packet needs at least 1 byte")
+  expect_keyword(edit input, "bytes")
+
+  around = Surroundings { packet_bits: 8 * packet_bytes }
+  var reports = List<Case>(), names = Set<Text>()
+  while reports.is_empty() or input.skip_to_token() is not none {
+    expect_keyword(edit input, "report")
+    name = parse_new_name(edit input, edit names)
+    input.expect_token("\{")
+    shape = parse_group(edit input, around) catch TooDeep(_) {
+      fail input.error("this is nested too deeply")
+    }
+
+    reports.push(Case { name, shape })
+  }
+
+  Schema { packet_bytes, reports }
+}
+
+fn parse_shape(edit input: Scanner, around: Surroundings) -> Shape {
+  max_depth 64  // A report has to stay within the 100 levels that JSON is read to.
+
+  start = next_offset(edit input)
+  if input.eat("\{") { return parse_group(edit input, around) }
+  if input.peek_byte() is some('-' | '0'..='9') { return :reading(parse_reading(edit input)) }
+
+  match input.eat_while(name_characters) {
+    "choice" => parse_choice(edit input, around)
+    "repeat" => {
+      count = parse_count_range(edit input)
+      expect_keyword(edit input, "of")
+      parse_repeat(edit input, around, if around.is_in_sample { :list } else { :series }, count)
+    }
+    "once" => {
+      if around.is_in_sample {
+        fail input.error_at(start, "a sample is already sent only once")
+      }
+
+      parse_repeat(edit input, around, :once, Scale { low: 1, high: 1 })
+    }
+    "optional" => fail input.error_at(start, "`optional` has to come right after a field's name")
+    else => fail input.error_at(start, "expected a range, `\{`, `choice`, `repeat` or `once`")
+  }
+}
+
+// Starts after the opening brace.
+fn parse_group(edit input: Scanner, around: Surroundings) -> Shape {
+  var fields = List<Field>(), names = Set<Text>()
+  while not input.eat_token("}") {
+    name = parse_new_name(edit input, edit names)
+    input.expect_token(":")
+    is_optional = input.eat_keyword("optional", name_characters)
+    fields.push(Field { name, is_optional, shape: parse_shape(edit input, around) })
+    _ = input.eat_token(",")
+  }
+
+  :group(fields)
+}
+
+fn parse_choice(edit input: Scanner, around: Surroundings) -> Shape {
+  input.expect_token("\{")
+  var cases = List<Case>(), names = Set<Text>()
+  while cases.is_empty() or not input.eat_token("}") {
+    name = parse_new_name(edit input, edit names)
+    shape = if input.eat_token(":") { parse_shape(edit input, around) } else { Shape.group([]) }
+    cases.push(Case { name, shape })
+    _ = input.eat_token(",")
+  }
+
+  :choice(cases)
+}
+
+fn parse_repeat(
+  edit input: Scanner,
+  around: Surroundings,
+  kind: RepeatKind,
+  count: Scale,
+) -> Shape {
+  start = next_offset(edit input)
+  item = parse_shape(edit input, Surroundings { ..around, is_in_sample: true })
+  bits = item.bits()
+
+  // Otherwise a few bits in a packet could stand for billions of items.
+  if bits.least == 0 {
+    fail input.error_at(start, "this never varies, so there's nothing to send")
+  }
+
+  // Testing each list as it's read keeps the size of nested ones from overflowing.
+  if kind == :list and count.high > around.packet_bits / bits.most {
+    fail input.error_at(
+      start,
+      "{count.high} of these don't fit in a packet, and a sample can't be split",
+    )
+  }
+
+  :repeat(Repeat { kind, count, item })
+}
+
+fn parse_count_range(edit input: Scanner) -> Scale {
+  start = next_offset(edit input)
+  low = parse_count(edit input)
+  high = if input.eat_token("..") { parse_count(edit input) } else { low }
+  if low > high {
+    fail input.error_at(start, "the range's low end is above its high end")
+  }
+
+  if high == 0 {
+    fail input.error_at(start, "a repeat has to allow at least one item")
+  }
+
+  Scale { low, high }
+}
+
+fn parse_count(edit input: Scanner) -> Int {
+  start = next_offset(edit input)
+  if input.eat_while(digits).to_int() is some(count) and count <= schema.max_count { return count }
+  fail input.error_at(start, "expected a whole number of at most {schema.max_count}")
+}
+
+fn parse_reading(edit input: Scanner) -> Reading {
+  low = parse_number(edit input)
+  input.expect_token("..")
+  high = parse_number(edit input)
+
+  step = if eat_on_this_line(edit input, "step") {
+    parse_number(edit input)
+  } else if low.places == 0 and high.places == 0 {
+    Number { text: "1", places: 0, offset: low.offset }
+  } else {
+    fail input.error("a range with decimals needs a `step`")
+  }
+
+  unit = parse_unit(edit input)
+  can_be_missing = eat_on_this_line(edit input, "or")
+  if can_be_missing { expect_keyword(edit input, "missing") }
+
+  places = decimal.Places.of(max(step.places, max(low.places, high.places)))
+    else fail input.error_at(low.offset, "a reading can have at most 18 decimal places")
+  Reading {
+    scale: Scale { ..to_scale(input, low, high, step, places), can_be_missing },
+    places,
+    unit,
+  }
+}
+
+fn to_scale(input: Scanner, first: Number, last: Number, precision: Number, places: Int) -> Scale {
+  low = to_scaled(input, first, places)
+  high = to_scaled(input, last, places)
+  step = to_scaled(input, precision, places)
+  if low > high {
+    fail input.error_at(first.offset, "the range's low end is above its high end")
+  }
+
+  if step <= 0 {
+    fail input.error_at(precision.offset, "the step has to be above 0")
+  }
+
+  if (high - low) % step != 0 {
+    fail input.error_at(
+      last.offset,
+      "steps of {precision.text} from {first.text} don't land on {last.text}",
+    )
+  }
+
+  Scale { low, high, step }
+}
+
+fn to_scaled(input: Scanner, number: Number, places: Int) -> Scaled {
+  if decimal.read(number.text, places) is some(units) and Scaled.of(units) is some(scaled) {
+    return scaled
+  }
+
+  fail input.error_at(number.offset, "this has over 18 digits at the reading's precision")
+}
+
+fn parse_number(edit input: Scanner) -> Number {
+  offset = next_offset(edit input)
+  _ = input.eat("-")
+  if input.eat_while(digits).is_empty() { fail input.error_at(offset, "expected a number") }
+
+  var places = 0
+  if not input.rest.starts_with("..") and input.eat(".") {
+    places = input.eat_while(digits).size
+    if places == 0 { fail input.error("expected a digit after the point") }
+  }
+
+  Number { text: input.text_since(offset), places, offset }
+}
+
+fn parse_unit(edit input: Scanner) -> Text {
+  input.skip_while(spaces)
+  if not input.eat("\"") { return "" }
+  unit: Text = input.eat_until_one_of(unit_ends)
+  if not input.eat("\"") { fail input.error("the unit has no closing quote") }
+  unit
+}
+
+fn parse_new_name(edit input: Scanner, edit taken: Set<Text>) -> Text {
+  start = next_offset(edit input)
+  name: Text = input.eat_while(name_characters)
+  if name.is_empty() or name[0].is_digit() { fail input.error_at(start, "expected a name") }
+  if taken.has(name) {
+    fail input.error_at(start, "`{name}` is already defined here")
+  }
+
+  taken.add(name)
+  name
+}
+
+// A word on a later line is the next field's name, even if it's `step` or `or`.
+fn eat_on_this_line(edit input: Scanner, keyword: Str) -> Bool {
+  input.skip_while(spaces)
+  input.rest.starts_with(keyword) and input.eat_keyword(keyword, name_characters)
+}
+
+fn expect_keyword(edit input: Scanner, keyword: Str) {
+  if not input.eat_keyword(keyword, name_characters) { fail input.error("expected `{keyword}`") }
+}
+
+// Skips to the next token, and returns where it starts.
+fn next_offset(edit input: Scanner) -> Size {
+  _ = input.skip_to_token()
+  input.offset()
+}

@@ -1,0 +1,81 @@
+fn with_fields(fields: Str) -> Text { "packet 8 bytes report r \{\n{fields}\n}" }
+
+fn fields_of(text: Str) -> List<Field> {
+  :group(fields) = parse(with_fields(text)).reports[0].shape else panic("a report is a group")
+  fields
+}
+
+fn problem_in(text: Str) -> Text {
+  _ = parse(text) catch e { return "{e.line}:{e.column}: {e.message}" }
+  "none"
+}
+
+test "a reading is scaled to the most decimal places that it's written with" {
+  scale = Scale { low: -2500, high: 40_000, step: 5, can_be_missing: true }
+  expect fields_of(`t: -2.5..40 step 0.005 "°C" or missing  # a comment`)
+    == [Field { name: "t", shape: :reading(Reading { scale, places: 3, unit: "°C" }) }]
+}
+
+test "keywords can be names" {
+  expect fields_of("a: 0..1\nstep: 0..1\nor: 0..1, optional: 0..1").map(field => field.name)
+    == ["a", "step", "or", "optional"]
+}
+
+test "a file may have a byte-order mark, CR LF and several reports" {
+  parsed = parse("\u{FEFF}packet 31 bytes\r\nreport a \{ x: 0..1\r\n}\r\nreport b \{}\r\n")
+  expect parsed.packet_bytes == 31
+  expect parsed.reports.map(report => report.name) == ["a", "b"]
+}
+
+table Sized | text: Str                        | least: Int | most: Int {
+  group     | `{ a: 0..7, b: optional 0..3 }`  | 4          | 6
+  choice    | `choice { a, b: 0..7, c: 0..1 }` | 2          | 5
+  series    | `repeat 0..1000 of 0..255`       | 10         | 10
+  once      | `once 0..255`                    | 0          | 0
+}
+
+test "a shape's bits leave out its samples" {
+  sized = each(Sized.all)
+  expect fields_of("x: {sized.text}")[0].shape.bits()
+    == schema.BitRange { least: sized.least, most: sized.most }
+}
+
+test "a repeat inside a sample is a list, and counts toward its bits" {
+  :repeat(series) = fields_of("x: repeat 9 of repeat 1..4 of 0..7")[0].shape else panic("a repeat")
+  expect series.kind == :series
+  expect series.item.bits() == schema.BitRange { least: 5, most: 14 }
+}
+
+table Mistake    | fields: Str                          | problem: Str {
+  backward       | `a: 5..1`                            | "2:4: the range's low end is above its high end"
+  no_step        | `a: 0..1.5`                          | "2:10: a range with decimals needs a `step`"
+  zero_step      | `a: 0..1 step 0`                     | "2:14: the step has to be above 0"
+  uneven         | `a: 0..1 step 0.3`                   | "2:7: steps of 0.3 from 0 don't land on 1"
+  bare_point     | `a: 0..1.`                           | "2:9: expected a digit after the point"
+  long_number    | `a: 0..100000000000000000 step 0.1`  | "2:7: this has over 18 digits at the reading's precision"
+  too_fine       | `a: 0..0 step 0.0000000000000000001` | "2:4: a reading can have at most 18 decimal places"
+  open_unit      | `a: 0..1 "m`                         | "2:11: the unit has no closing quote"
+  same_field     | `a: 0..1, a: 0..1`                   | "2:10: `a` is already defined here"
+  same_case      | `a: choice { b, b }`                 | "2:16: `b` is already defined here"
+  no_cases       | `a: choice {}`                       | "2:12: expected a name"
+  unknown_shape  | `a: float`                           | "2:4: expected a range, `\{`, `choice`, `repeat` or `once`"
+  late_optional  | `a: once optional 0..1`              | "2:9: `optional` has to come right after a field's name"
+  once_in_sample | `a: repeat 2 of once 0..1`           | "2:16: a sample is already sent only once"
+  no_items       | `a: repeat 0 of 0..1`                | "2:11: a repeat has to allow at least one item"
+  backward_count | `a: repeat 3..2 of 0..1`             | "2:11: the range's low end is above its high end"
+  long_count     | `a: repeat 4294967296 of 0..1`       | "2:11: expected a whole number of at most 4294967295"
+  constant_item  | `a: repeat 9 of 5..5`                | "2:16: this never varies, so there's nothing to send"
+  long_list      | `a: once repeat 65 of 0..1`          | "2:22: 65 of these don't fit in a packet, and a sample can't be split"
+}
+
+test "a mistake is reported where it is" {
+  mistake = each(Mistake.all)
+  expect problem_in(with_fields(mistake.fields)) == mistake.problem
+}
+
+test "a schema needs a packet size and a report, and can't nest without end" {
+  expect problem_in("") == "1:1: expected `packet`"
+  expect problem_in("packet 0 bytes") == "1:8: a packet needs at least 1 byte"
+  expect problem_in("packet 1 bytes") == "1:15: expected `report`"
+  expect problem_in(with_fields("a: \{".repeat(5000))).ends_with("this is nested too deeply")
+}

@@ -1,0 +1,68 @@
+// What an engineer's schema says, and how many bits its parts take.
+import decimal
+import ./scale { Scale }
+
+// Packet sizes and repeat counts fit in 32 bits, so that sums of them can't overflow.
+pub const max_count = 4_294_967_295
+
+pub type PacketBytes = Int where 1 <= it <= max_count
+
+pub data Schema { packet_bytes: PacketBytes, reports: List<Case> }
+
+pub type Shape = reading(Reading) | group(List<Field>) | choice(List<Case>) | repeat(Repeat)
+
+pub data Reading { scale: Scale, places: decimal.Places = 0, unit: Text = "" }
+pub data Field { name: Text, is_optional: Bool = false, shape: Shape }
+pub data Case { name: Text, shape: Shape }
+pub data Repeat { kind: RepeatKind, count: Scale, item: Shape }
+
+// The items of a series are samples, which are spread over packets. `once` is a series of exactly
+// one. A list is a repeat inside a sample, so it travels whole.
+pub type RepeatKind = series | once | list
+
+pub data BitRange { least: Int, most: Int }
+
+// The flag of an optional field, which is 1 if the field is there.
+pub const presence = Scale { low: 0, high: 1 }
+
+// The tag that says which case follows.
+pub fn tag(cases: [Case]) -> Scale { Scale { low: 0, high: cases.size - 1 } }
+
+// Returns the bits that a shape takes where it stands. Of a series, that's only its count.
+pub fn Shape.bits(self) -> BitRange {
+  match self {
+    :reading(reading) => exactly(reading.scale.width())
+    :group(fields) => {
+      parts = fields.map(field => field.bits())
+      BitRange { least: parts.sum(part => part.least), most: parts.sum(part => part.most) }
+    }
+    :choice(cases) => {
+      parts = cases.map(case => case.shape.bits())
+      least = parts.map(part => part.least).min() else panic("a choice has a case")
+      most = parts.map(part => part.most).max() else panic("a choice has a case")
+      BitRange { least, most }.plus(tag(cases).width())
+    }
+    :repeat(repeat) => {
+      if repeat.kind != :list { return exactly(repeat.count.width()) }
+      item = repeat.item.bits()
+      BitRange { least: repeat.count.low * item.least, most: repeat.count.high * item.most }.plus(
+        repeat.count.width()
+      )
+    }
+  }
+}
+
+fn Field.bits(self) -> BitRange {
+  inner = @shape.bits()
+  if @is_optional {
+    BitRange { least: 0, most: inner.most }.plus(presence.width())
+  } else {
+    inner
+  }
+}
+
+fn exactly(bits: Int) -> BitRange { BitRange { least: bits, most: bits } }
+
+pub fn BitRange.plus(self, bits: Int) -> BitRange {
+  BitRange { least: @least + bits, most: @most + bits }
+}
