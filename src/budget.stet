@@ -1,0 +1,97 @@
+// Shares out the bits of a packet, and works out how many packets a report can take.
+import ./fill { Fill }
+import ./packets { Frame }
+import ./schema { BitRange, Case, Repeat, Schema, Shape }
+
+// `context` includes the tag that says which report this is.
+pub data Budget { context: BitRange, frame: Frame, most_packets: Int }
+
+// A repeat whose samples are spread over packets, and a path such as profile.levels.
+pub data Series { path: Text, repeat: Repeat }
+
+// `bits` is how large a packet would have to be, for the context or sample that's named.
+pub data DoesNotFit { what: Text, bits: Int, packet_bits: Int }
+
+DoesNotFit is Shown {
+  fn text(self) -> Text {
+    "{@what} needs a packet of {@bits} bits, but a packet has {@packet_bits}"
+  }
+}
+
+pub fn of(whole: Schema, report: Case) -> Budget {
+  packet_bits = 8 * whole.packet_bytes
+  context = report.shape.bits().plus(schema.tag(whole.reports).width())
+  series = series_in(report.shape, report.name)
+  sample_count = most_samples(report.shape)
+  first_width = max(sample_count - 1, 0).bit_width()
+
+  // Every packet leaves space for the largest context, so that the room is one number.
+  spare = packet_bits - context.most - first_width
+  smallest = series.map(each => each.repeat.item.bits().least).min()
+  count_width = if smallest is some(bits) { width_of_count(spare, bits, sample_count) } else { 0 }
+  room = spare - count_width
+  header = packet_bits - room
+  if room < 0 {
+    fail DoesNotFit { what: "the context of {report.name}", bits: header, packet_bits }
+  }
+
+  for each in series {
+    largest = each.repeat.item.bits().most
+    if largest > room {
+      fail DoesNotFit {
+        what: "a sample of {each.path}, with its context,",
+        bits: header + largest,
+        packet_bits,
+      }
+    }
+  }
+
+  Budget {
+    context,
+    frame: Frame { packet_bytes: whole.packet_bytes, first_width, count_width, room },
+    most_packets: worst_fill(report.shape, fill.empty, room).packets,
+  }
+}
+
+// Lists a shape's series in the order that their samples are sent.
+pub fn series_in(shape: Shape, path: Str) -> List<Series> {
+  match shape {
+    :reading(_) => []
+    :group(fields) => fields.flat_map(field => series_in(field.shape, "{path}.{field.name}"))
+    :choice(cases) => cases.flat_map(case => series_in(case.shape, "{path}.{case.name}"))
+    :repeat(repeat) => [Series { path, repeat }]
+  }
+}
+
+fn most_samples(shape: Shape) -> Int {
+  match shape {
+    :reading(_) => 0
+    :group(fields) => fields.sum(field => most_samples(field.shape))
+    :choice(cases) =>
+      cases.map(case => most_samples(case.shape)).max() else panic("a choice has a case")
+    :repeat(repeat) => repeat.count.high
+  }
+}
+
+// Returns the fewest bits that can count a packet's samples. They come out of the spare bits too.
+fn width_of_count(spare: Int, smallest_sample: Int, sample_count: Int) -> Int {
+  var width = 1
+  while min(sample_count, (spare - width) / smallest_sample) >= 1 << width { width += 1 }
+  width
+}
+
+// A fuller start never ends up less full, so the worst case of each part gives that of the whole.
+fn worst_fill(shape: Shape, start: Fill, room: Int) -> Fill {
+  var worst = start
+  match shape {
+    :reading(_) => {}
+    :group(fields) => for field in fields { worst = worst_fill(field.shape, worst, room) }
+    :choice(cases) => for case in cases {
+      candidate = worst_fill(case.shape, start, room)
+      if worst.is_within(candidate) { worst = candidate }
+    }
+    :repeat(repeat) => worst = start.add(repeat.count.high, repeat.item.bits().most, room)
+  }
+
+  worst
+}
