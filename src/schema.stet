@@ -28,6 +28,15 @@ pub const presence = Scale { low: 0, high: 1 }
 // The tag that says which case follows.
 pub fn tag(cases: [Case]) -> Scale { Scale { low: 0, high: cases.size - 1 } }
 
+pub fn Case.has_contents(self) -> Bool { @shape != :group([]) }
+
+pub fn Reading.number_text(self, scaled: Int) -> Text { decimal.text(scaled, @places) }
+
+pub fn Reading.range_text(self) -> Text {
+  range = "{@number_text(@scale.low)}..{@number_text(@scale.high)}"
+  if @places == 0 and @scale.step == 1 { range } else { "{range} step {@number_text(@scale.step)}" }
+}
+
 // Returns the bits that a shape takes where it stands. Of a series, that's only its count.
 pub fn Shape.bits(self) -> BitRange {
   match self {

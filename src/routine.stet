@@ -1,0 +1,64 @@
+// The instruction language. README.md says what each instruction does.
+import ./packets { Frame }
+import ./scale { Scale }
+import ./schema { PacketBytes }
+
+// The position of an instruction in its routine.
+pub type Address = Size
+
+// Each repeat has a counter of its own, which starts at 0.
+pub type Counter = Size
+
+// The name in a `load` or a `store` is only for the listing, since values come and go in order.
+pub type Instruction =
+  | load(name: Text)
+  | encode(Scale)
+  | put(width: Int)
+  | get(width: Int)
+  | decode(Scale)
+  | store(name: Text)
+  | switch(targets: List<Address>)
+  | jump(target: Address)
+  | set(Counter)
+  | next(counter: Counter, exit: Address)
+  | cut
+  | send(Frame)
+  | window(first_width: Int, count_width: Int, series: List<Counter>)
+  | end(PacketBytes)
+
+pub data Routine { code: List<Instruction> = [], counter_count: Size = 0 }
+
+pub fn Routine.listing(self, title: Str) -> Text {
+  var text = "{title}:\n"
+  for address, instruction in @code {
+    text += "{address}".pad_start(5) + "  {instruction.text()}\n"
+  }
+
+  text
+}
+
+fn Instruction.text(self) -> Text {
+  match self {
+    :load(name) => "load    {name}"
+    :encode(scale) => "encode  {operands_of(scale)}"
+    :put(width) => "put     {width}"
+    :get(width) => "get     {width}"
+    :decode(scale) => "decode  {operands_of(scale)}"
+    :store(name) => "store   {name}"
+    :switch(targets) => "switch  " + targets.map(target => "@{target}").join(" ")
+    :jump(target) => "jump    @{target}"
+    :set(counter) => "set     c{counter}"
+    :next(counter, exit) => "next    c{counter} @{exit}"
+    :cut => "cut"
+    :send(frame) =>
+      "send    {frame.first_width} {frame.count_width} {frame.room} {frame.packet_bytes}"
+    :window(first_width, count_width, series) => {
+      "window  {first_width} {count_width}" + series.map(counter => " c{counter}").join("")
+    }
+    :end(packet_bytes) => "end     {packet_bytes}"
+  }
+}
+
+fn operands_of(scale: Scale) -> Text {
+  "{scale.low} {scale.high} {scale.step}" + if scale.can_be_missing { " missing" } else { "" }
+}
