@@ -1,0 +1,127 @@
+// Runs the routines. It knows nothing of schemas, and keeps nothing from one run to the next.
+import ./bits { Bits }
+import ./routine { Address, Counter, Instruction, Routine }
+import ./scale { Value }
+
+// The values of a context or of one sample, in the order of the layout. Tags, flags and counts are
+// among them.
+pub type Values = List<Value>
+
+// A whole report. Its samples are numbered from 0, through all of its series.
+pub data Record { context: Values, samples: List<Values> }
+
+// What one packet holds.
+pub data Fragment { context: Values, first: Int, samples: List<Values> }
+
+// Why a packet can't have come from the pack routine.
+pub table Damage | message: Str {
+  truncated      | "it ends too soon"
+  unused_code    | "it has a code that stands for no value"
+  bad_window     | "its samples aren't within the report's"
+  left_over      | "there's data after its last sample"
+  oversized      | "it's larger than the size limit"
+}
+
+data Registers { at: Address = 0, value: Value = :missing, code: Int = 0, counters: List<Int> }
+
+// The record has to be valid for the schema that the routine was compiled from.
+pub fn pack(program: Routine, record: Record) -> List<List<u8>> {
+  var registers = Registers { counters: List.filled(program.counter_count, 0) }
+
+  // The first piece is the context, and the others are samples.
+  var pieces = List<Bits>(), row: Bits = [], loaded = 0
+  loop {
+    instruction = program.code[registers.at]
+    registers.at += 1
+    match instruction {
+      :load(_) => {
+        registers.value = record.piece(pieces.size)[loaded]
+        loaded += 1
+      }
+      :encode(scale) =>
+        registers.code = scale.encode(registers.value) else panic("the record is valid")
+      :put(width) => bits.put(edit row, registers.code, width)
+      :cut => {
+        pieces.push(replace(edit row, []))
+        loaded = 0
+      }
+      :send(frame) => return frame.split(pieces[0], pieces[1..])
+      else => registers.control(instruction)
+    }
+  }
+}
+
+// Decodes one packet, with no help from any other.
+pub fn unpack(program: Routine, packet: [u8]) -> Fragment {
+  var registers = Registers { counters: List.filled(program.counter_count, 0) }
+  var input = Input { row: bits.from_bytes(packet) }
+  var pieces = List<Values>(), values: Values = [], first = 0
+  loop {
+    instruction = program.code[registers.at]
+    registers.at += 1
+    match instruction {
+      :get(width) => registers.code = input.get(width)
+      :decode(scale) => registers.value = scale.decode(registers.code) else fail Damage.unused_code
+      :store(_) => values.push(registers.value)
+      :cut => pieces.push(replace(edit values, []))
+      :window(first_width, count_width, series) => {
+        first = input.get(first_width)
+        registers.narrow(series, first, input.get(count_width))
+      }
+      :end(packet_bytes) => {
+        if not input.has_only_padding() { fail Damage.left_over }
+        if packet.size > packet_bytes { fail Damage.oversized }
+        context = pieces.remove(0)
+        return Fragment { context, first, samples: pieces }
+      }
+      else => registers.control(instruction)
+    }
+  }
+}
+
+fn Record.piece(self, index: Size) -> [Value] {
+  if index == 0 { @context } else { @samples[index - 1] }
+}
+
+// Runs an instruction that both routines have.
+fn Registers.control(edit self, instruction: Instruction) {
+  match instruction {
+    :switch(targets) => @at = targets[@number()]
+    :jump(target) => @at = target
+    :set(counter) => @counters[counter] = @number()
+    :next(counter, exit) => if @counters[counter] == 0 {
+      @at = exit
+    } else {
+      @counters[counter] -= 1
+    }
+    else => panic("this instruction belongs in the other routine")
+  }
+}
+
+fn Registers.number(self) -> Int {
+  :number(number) = @value else panic("a tag or a count is never missing")
+  number
+}
+
+// Changes each series' counter from its samples in the report to its samples in this packet.
+fn Registers.narrow(edit self, series: [Counter], first: Int, count: Int) {
+  var start = 0
+  for counter in series {
+    end = start + @counters[counter]
+    @counters[counter] = max(min(end, first + count) - max(start, first), 0)
+    start = end
+  }
+
+  // Only a report with no samples has an empty packet.
+  if first + count > start or count == 0 and start > 0 { fail Damage.bad_window }
+}
+
+data Input { row: Bits, at: Size = 0 }
+
+fn Input.get(edit self, width: Int) -> Int {
+  if width > @row.size - @at { fail Damage.truncated }
+  @at += width
+  bits.to_number(@row[@at - width..@at])
+}
+
+fn Input.has_only_padding(self) -> Bool { @row.size - @at < 8 and not @row[@at..].has(true) }
