@@ -1,17 +1,22 @@
 // The floatpack command. Only this module reads files or prints.
 import cli
+import codec
 import io
 import scan
 import system
 import ./budget
 import ./compiler { Program }
 import ./layout
+import ./machine { Record }
 import ./parser
+import ./report_reader
 
 // Packs ocean float reports into small packets that can each be decoded alone.
 type Command =
   | layout(schema: cli.File)    // print each report's bits and worst-case packet count
   | routines(schema: cli.File)  // print the packing and unpacking routines
+  // turn JSON reports into packets, one line of hex each
+  | pack(schema: cli.File, reports: cli.File?)
 
 Command is cli.Cli
 
@@ -39,6 +44,24 @@ fn compile(file: cli.File) -> Program {
   }
 }
 
+fn name_of(file: cli.File?) -> Str {
+  if file is some(named) { named.text() } else { "standard input" }
+}
+
+fn read_reports(program: Program, file: cli.File?) -> List<Record> {
+  source = read_file(file?.path())
+  report_reader.parse(program.schema, source) catch e { fail invalid("{name_of(file)}: {e}") }
+}
+
+fn pack(program: Program, file: cli.File?) {
+  var lines = ""
+  for record in read_reports(program, file) {
+    for packet in machine.pack(program.pack, record) { lines += "{codec.hex(packet)}\n" }
+  }
+
+  print(lines)
+}
+
 fn print(text: Str) {
   io.with_stdout(add => add(text)) catch e {
     fail Failure { exit_code: lost_output, message: "the output is incomplete: {e}" }
@@ -49,6 +72,7 @@ fn run(command: Command) {
   match command {
     :layout(schema) => print(layout.describe(compile(schema)))
     :routines(schema) => print(compile(schema).listing())
+    :pack(schema, reports) => pack(compile(schema), reports)
   }
 }
 

@@ -2,6 +2,7 @@
 import server/scenarios { CommandResult, run_command, start_command, write_file }
 
 const tiny_schema: Str = embed "../examples/tiny.schema"
+const tiny_report: Str = embed "../examples/tiny.json"
 const argo_schema: Str = embed "../examples/argo.schema"
 const argo_layout: Str = embed "../test/expected/argo.layout"
 const tiny_routines: Str = embed "../test/expected/tiny.routines"
@@ -24,6 +25,28 @@ test "layout prints the widths and the worst case" with scenarios {
 test "routines prints both routines" with scenarios {
   with_tool(() => {
     expect run_command("routines tiny") == CommandResult { stdout: tiny_routines }
+  })
+}
+
+// Worked out from the layout, and not by the program.
+const tiny_packets = ["2a50b2067d90a000", "2a528cb2042991c0", "2a544020b0"]
+
+test "pack prints a line for each packet" with scenarios {
+  with_tool(() => {
+    expect run_command("pack tiny", input: tiny_report)
+      == CommandResult { stdout: tiny_packets.join("\n") + "\n" }
+    expect run_command("pack tiny", input: "[]") == CommandResult {}
+  })
+}
+
+test "pack prints nothing if any report is bad" with scenarios {
+  with_tool(() => {
+    write_file("reports", "[{tiny_report}, {tiny_report.replace("4.40", "4.405")}]")
+    expect run_command("pack tiny reports") == refusal(
+      "reports: [1].dive.levels[1].temperature: 4.405 isn't one of -2.00..30.00 step 0.01"
+    )
+    expect run_command("pack tiny", input: "\{")
+      == refusal("standard input: must be JSON, but ends too soon")
   })
 }
 

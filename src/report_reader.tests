@@ -1,0 +1,71 @@
+import ./parser
+
+fn read_fields(fields: Str, members: Str) -> List<Record> {
+  whole = parser.parse("packet 50 bytes report r \{ {fields} }")
+  parse(whole, "\{\"r\": \{{members}}}")
+}
+
+fn problem_in(whole: Schema, source: Str) -> Text {
+  _ = parse(whole, source) catch e { return "{e}" }
+  "none"
+}
+
+test "a number is read exactly, however it's spelled" {
+  spelling = each("0.29", "0.290000", "29e-2", "0.0029E+2")
+  expect read_fields("a: 0..1 step 0.01", "\"a\": {spelling}")[0].context[1] == :number(29)
+  expect read_fields("a: 0..9007199254740993", `"a": 9007199254740993`)[0].context[1]
+    == :number(9_007_199_254_740_993)
+}
+
+test "absent, missing and zero are three different things" {
+  fields = "a: optional 0..1 or missing"
+  expect read_fields(fields, "")[0].context[1..] == [:number(0)]
+  expect read_fields(fields, `"a": null`)[0].context[1..] == [:number(1), :missing]
+  expect read_fields(fields, `"a": 0`)[0].context[1..] == [:number(1), :number(0)]
+}
+
+test "samples are numbered in the schema's order, and not the file's" {
+  expect read_fields("a: repeat 0..2 of 0..9, b: once repeat 2 of 0..9", `"b": [8, 9], "a": [7]`)
+    == [
+      Record {
+        context: [:number(0), :number(1), :number(1)],
+        samples: [[:number(7)], [:number(2), :number(8), :number(9)]],
+      },
+    ]
+}
+
+table Mistake  | members: Str                     | problem: Str {
+  too_high     | `"t": 10.5`                      | "r.t: 10.5 isn't one of 0.0..10.0 step 0.5"
+  off_step     | `"t": 0.2`                       | "r.t: 0.2 isn't one of 0.0..10.0 step 0.5"
+  too_fine     | `"t": 0.501`                     | "r.t: 0.501 isn't one of 0.0..10.0 step 0.5"
+  huge         | `"t": 1e99`                      | "r.t: 1e99 isn't one of 0.0..10.0 step 0.5"
+  null         | `"t": null`                      | "r.t: is null, but the schema doesn't say `or missing`"
+  quoted       | `"t": "1"`                       | "r.t: must be a number"
+  left_out     | ""                               | "r.t: is needed"
+  no_such_case | `"t": 0, "c": "z"`               | "r.c: must name just one of x, y"
+  two_cases    | `"t": 0, "c": {"x": {}, "y": 0}` | "r.c: must name just one of x, y"
+  bare_case    | `"t": 0, "c": "y"`               | `r.c: must be written {"y": …}`
+  too_few      | `"t": 0, "s": []`                | "r.s: has 0 items, but the schema allows 1..2"
+  too_many     | `"t": 0, "s": [0, 0, 0]`         | "r.s: has 3 items, but the schema allows 1..2"
+  bad_sample   | `"t": 0, "s": [0, 2]`            | "r.s[1]: 2 isn't one of 0..1"
+  not_a_list   | `"t": 0, "s": 1`                 | "r.s: must be a list"
+  unknown      | `"t": 0, "wind": 1`              | "r.wind: isn't allowed here"
+}
+
+fn example() -> Schema {
+  parser.parse(`
+    packet 9 bytes
+    report r { t: 0..10 step 0.5, c: optional choice { x, y: 0..1 }, s: optional repeat 1..2 of 0..1 }
+    `)
+}
+
+test "a report that breaks its schema is refused, with the path" {
+  mistake = each(Mistake.all)
+  expect problem_in(example(), "\{\"r\": \{{mistake.members}}}") == mistake.problem
+}
+
+test "two reports that a receiver couldn't tell apart are refused" {
+  expect problem_in(example(), `[{"r": {"t": 1, "s": [0]}}, {"r": {"t": 2, "s": [0]}}]`) == "none"
+  expect problem_in(example(), `[{"r": {"t": 1, "s": [0]}}, {"r": {"t": 1, "s": [1]}}]`)
+    == "[1]: has the same context as an earlier report, so their packets would be mixed up"
+}
