@@ -86,9 +86,9 @@ fn Record.piece(self, index: Size) -> [Value] {
 // Runs an instruction that both routines have.
 fn Registers.control(edit self, instruction: Instruction) {
   match instruction {
-    :switch(targets) => @at = targets[@number()]
+    :switch(targets) => @at = targets[@value.whole_number()]
     :jump(target) => @at = target
-    :set(counter) => @counters[counter] = @number()
+    :set(counter) => @counters[counter] = @value.whole_number()
     :next(counter, exit) => if @counters[counter] == 0 {
       @at = exit
     } else {
@@ -96,11 +96,6 @@ fn Registers.control(edit self, instruction: Instruction) {
     }
     else => panic("this instruction belongs in the other routine")
   }
-}
-
-fn Registers.number(self) -> Int {
-  :number(number) = @value else panic("a tag or a count is never missing")
-  number
 }
 
 // Changes each series' counter from its samples in the report to its samples in this packet.

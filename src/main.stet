@@ -9,6 +9,7 @@ import ./compiler { Program }
 import ./layout
 import ./machine { Record }
 import ./parser
+import ./receiver
 import ./report_reader
 
 // Packs ocean float reports into small packets that can each be decoded alone.
@@ -17,8 +18,15 @@ type Command =
   | routines(schema: cli.File)  // print the packing and unpacking routines
   // turn JSON reports into packets, one line of hex each
   | pack(schema: cli.File, reports: cli.File?)
+  // turn whichever packets arrived into JSON
+  | unpack(schema: cli.File, packets: cli.File?, UnpackOptions)
+
+data UnpackOptions {
+  each: Bool,  // print every packet as a report by itself
+}
 
 Command is cli.Cli
+UnpackOptions is cli.Cli
 
 const invalid_input: u8 = 1
 const unreadable_input: u8 = 2
@@ -62,18 +70,33 @@ fn pack(program: Program, file: cli.File?) {
   print(lines)
 }
 
+fn unpack(program: Program, file: cli.File?, options: UnpackOptions) -> u8 {
+  reception = receiver.receive(program, read_file(file?.path()), keeps_apart: options.each)
+  print(reception.json)
+  var exit_code: u8 = 0
+  for refusal in reception.refusals {
+    exit_code =
+      report(invalid("{name_of(file)}:{refusal.line}: skipped this packet, since {refusal.reason}"))
+  }
+
+  exit_code
+}
+
 fn print(text: Str) {
   io.with_stdout(add => add(text)) catch e {
     fail Failure { exit_code: lost_output, message: "the output is incomplete: {e}" }
   }
 }
 
-fn run(command: Command) {
+fn run(command: Command) -> u8 {
   match command {
     :layout(schema) => print(layout.describe(compile(schema)))
     :routines(schema) => print(compile(schema).listing())
     :pack(schema, reports) => pack(compile(schema), reports)
+    :unpack(schema, packets, options) => return unpack(compile(schema), packets, options)
   }
+
+  0
 }
 
 fn report(failure: Failure) -> u8 {
@@ -82,6 +105,5 @@ fn report(failure: Failure) -> u8 {
 
 fn main() -> u8 {
   command = cli.read<Command>("floatpack") catch e { return cli.report(e) }
-  run(command) catch failure { return report(failure) }
-  0
+  run(command) catch failure { report(failure) }
 }

@@ -50,6 +50,75 @@ test "pack prints nothing if any report is bad" with scenarios {
   })
 }
 
+fn unpacked(packets: [Str]) -> CommandResult {
+  run_command("unpack tiny", input: packets.join("\n"))
+}
+
+fn compact(text: Str) -> Text { text.words().list().join("") }
+
+test "unpack restores a report from packets in any order, and ignores repeats" with scenarios {
+  with_tool(() => {
+    result = unpacked([
+      tiny_packets[2],
+      "",
+      tiny_packets[0].upper_ascii(),
+      tiny_packets[1] + "\r",
+      tiny_packets[2],
+    ])
+    expect result.exit_code == 0 and compact(result.stdout) == compact("[{tiny_report}]")
+    expect run_command("pack tiny", input: result.stdout).stdout.lines() == tiny_packets
+    expect unpacked([]) == CommandResult { stdout: "[]\n" }
+  })
+}
+
+const without_second = `
+  [
+    {"dive": {
+      "cycle": 42,
+      "levels": [
+        {"depth": 2000, "temperature": 2.15},
+        {"depth": 1000, "temperature": 4.40},
+        {"$lost": 2},
+        {"depth": 0, "temperature": 18.92}
+      ]
+    }}
+  ]
+
+  `
+
+test "a lost packet leaves a marked gap" with scenarios {
+  with_tool(() => {
+    expect unpacked([tiny_packets[0], tiny_packets[2]]) == CommandResult { stdout: without_second }
+  })
+}
+
+table BadPacket | line: Str          | reason: Str {
+  not_hex       | "2a5"              | "it isn't hex"
+  cut_short     | "2a528cb2"         | "it ends too soon"
+  conflicting   | "2a50b2067d90a040" | "it disagrees with an earlier packet that has the same context"
+}
+
+test "a bad packet is named and skipped, and the others are decoded" with scenarios {
+  bad = each(BadPacket.all)
+  with_tool(() => {
+    expect unpacked([tiny_packets[0], bad.line, tiny_packets[2]]) == CommandResult {
+      exit_code: 1,
+      stdout: without_second,
+      stderr: "floatpack: standard input:2: skipped this packet, since {bad.reason}\n",
+    }
+  })
+}
+
+test "--each shows what every packet holds by itself" with scenarios {
+  with_tool(() => {
+    result = run_command("unpack tiny --each", input: "{tiny_packets[2]}\n{tiny_packets[1]}")
+    expect compact(result.stdout)
+      == `[{"dive":{"cycle":42,"levels":[{"$lost":4},{"depth":0,"temperature":18.92}]}},`
+        + `{"dive":{"cycle":42,"levels":[{"$lost":2},{"depth":500,"temperature":null},`
+        + `{"depth":100,"temperature":14.07},{"$lost":1}]}}]`
+  })
+}
+
 test "a bad schema is refused, with its place" with scenarios {
   with_tool(() => {
     write_file("typo", "packet 8 bytes\nreport r \{ a 0..1 }")

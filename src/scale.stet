@@ -12,6 +12,12 @@ pub type Code = Int where 0 <= it <= 2 * max_scaled + 1
 
 pub type Value = number(Scaled) | missing
 
+// For a tag, a flag or a count.
+pub fn Value.whole_number(self) -> Int {
+  :number(number) = self else panic("only a reading can be missing")
+  number
+}
+
 pub data Scale { low: Scaled, high: Scaled, step: Step = 1, can_be_missing: Bool = false }
   where low <= high and (high - low) % step == 0
 

@@ -1,0 +1,37 @@
+// Turns lines of hex into reports. A line that's refused has no effect on any other.
+import codec
+import ./compiler { Program }
+import ./inbox { Inbox }
+import ./machine
+import ./report_writer
+
+pub data Refusal { line: Int, reason: Text }
+pub data Reception { json: Text, refusals: List<Refusal> }
+
+// With `keeps_apart`, each packet is written as if it were the only one to arrive.
+pub fn receive(program: Program, lines: [u8], keeps_apart: Bool = false) -> Reception {
+  var received = Inbox.new(), written = List<Text>(), refusals = List<Refusal>()
+  unmarked = lines.strip_prefix("\u{FEFF}") else lines
+  for index, line in unmarked.split('\n').list() {
+    if line.trim().is_empty() { continue }
+    if accept(program, line.trim(), edit received) is some(reason) {
+      refusals.push(Refusal { line: index + 1, reason })
+    } else if keeps_apart {
+      written.append(report_writer.reports(program.schema, replace(edit received, Inbox.new())))
+    }
+  }
+
+  written.append(report_writer.reports(program.schema, received))
+  Reception { json: report_writer.document(written), refusals }
+}
+
+// Adds one packet, or returns why it can't.
+fn accept(program: Program, hex: [u8], edit received: Inbox) -> Text? {
+  packet = codec.from_hex(hex) else return "it isn't hex"
+  fragment = machine.unpack(program.unpack, packet) catch damage { return damage.message }
+  if received.add(fragment) {
+    none
+  } else {
+    "it disagrees with an earlier packet that has the same context"
+  }
+}

@@ -1,0 +1,97 @@
+// Writes what has arrived of each report as JSON, in the form that report_reader reads. A run of
+// samples that never arrived is written in its place as {"$lost": count}.
+import json
+import ./inbox { Arrived, Inbox }
+import ./scale { Value }
+import ./schema { Case, Field, Schema, Shape }
+
+// Returns one JSON value for each report.
+pub fn reports(whole: Schema, received: Inbox) -> List<Text> {
+  received.reports.map((context, arrived) => {
+    var values = Cursor { values: context }
+    var samples = Samples { arrived, waiting: arrived.keys().sorted().reversed() }
+    write_choice(whole.reports, edit values, edit samples, :lines)
+  })
+}
+
+pub fn document(written: [Text]) -> Text { enclose("[", written, "]", :lines) + "\n" }
+
+// A context has a line for each field, and a sample is all on one line.
+type Style = lines | one_line
+
+data Cursor { values: [Value], at: Size = 0 }
+
+// `waiting` has the numbers that have arrived and aren't written yet, with the lowest last.
+// `next` is the number that the next series starts at.
+data Samples { arrived: read Arrived, waiting: List<Int>, next: Int = 0 }
+
+fn write_shape(shape: Shape, edit values: Cursor, edit samples: Samples, style: Style) -> Text {
+  match shape {
+    :reading(reading) => match values.next() {
+      :number(scaled) => reading.number_text(scaled)
+      :missing => "null"
+    }
+    :group(fields) => write_group(fields, edit values, edit samples, style)
+    :choice(cases) => write_choice(cases, edit values, edit samples, style)
+    :repeat(repeat) => {
+      count = values.next().whole_number()
+      match repeat.kind {
+        :series => enclose("[", write_samples(repeat.item, count, edit samples), "]", style)
+        :once => write_samples(repeat.item, count, edit samples)[0]
+        :list => {
+          items =
+            List.filled_by(count, _ => write_shape(repeat.item, edit values, edit samples, style))
+          enclose("[", items, "]", style)
+        }
+      }
+    }
+  }
+}
+
+fn write_group(fields: [Field], edit values: Cursor, edit samples: Samples, style: Style) -> Text {
+  var members = List<Text>()
+  for field in fields {
+    if field.is_optional and values.next().whole_number() == 0 { continue }
+    members.push(
+      "{json.quote(field.name)}: {write_shape(field.shape, edit values, edit samples, style)}"
+    )
+  }
+
+  enclose("\{", members, "}", style)
+}
+
+fn write_choice(cases: [Case], edit values: Cursor, edit samples: Samples, style: Style) -> Text {
+  case = cases[values.next().whole_number()]
+  name = json.quote(case.name)
+  if not case.has_contents() { return name }
+  "\{{name}: {write_shape(case.shape, edit values, edit samples, style)}}"
+}
+
+fn write_samples(item: Shape, count: Int, edit samples: Samples) -> List<Text> {
+  end = samples.next + count
+  var written = List<Text>()
+  while samples.waiting.last() is some(number) and number < end {
+    _ = samples.waiting.pop()
+    if number > samples.next { written.push(lost(number - samples.next)) }
+    var values = Cursor { values: samples.arrived.get(number) else panic("it's one of the keys") }
+    written.push(write_shape(item, edit values, edit samples, :one_line))
+    samples.next = number + 1
+  }
+
+  if end > samples.next { written.push(lost(end - samples.next)) }
+  samples.next = end
+  written
+}
+
+// No name in a schema can have a dollar sign, so this can't be mistaken for data.
+fn lost(count: Int) -> Text { "\{\"$lost\": {count}}" }
+
+fn enclose(open: Str, items: [Text], close: Str, style: Style) -> Text {
+  if style == :one_line or items.is_empty() { return "{open}{items.join(", ")}{close}" }
+  "{open}\n  {items.join(",\n").replace("\n", "\n  ")}\n{close}"
+}
+
+fn Cursor.next(edit self) -> Value {
+  @at += 1
+  @values[@at - 1]
+}
