@@ -11,6 +11,7 @@ import ./machine { Record }
 import ./parser
 import ./receiver
 import ./report_reader
+import ./trial
 
 // Packs ocean float reports into small packets that can each be decoded alone.
 type Command =
@@ -20,6 +21,8 @@ type Command =
   | pack(schema: cli.File, reports: cli.File?)
   // turn whichever packets arrived into JSON
   | unpack(schema: cli.File, packets: cli.File?, UnpackOptions)
+  // pack reports, and check that each packet decodes alone
+  | trial(schema: cli.File, reports: cli.File?)
 
 data UnpackOptions {
   each: Bool,  // print every packet as a report by itself
@@ -82,6 +85,10 @@ fn unpack(program: Program, file: cli.File?, options: UnpackOptions) -> u8 {
   exit_code
 }
 
+fn run_trials(program: Program, file: cli.File?) {
+  print(read_reports(program, file).map(record => trial.run(program, record)).join("\n"))
+}
+
 fn print(text: Str) {
   io.with_stdout(add => add(text)) catch e {
     fail Failure { exit_code: lost_output, message: "the output is incomplete: {e}" }
@@ -94,6 +101,7 @@ fn run(command: Command) -> u8 {
     :routines(schema) => print(compile(schema).listing())
     :pack(schema, reports) => pack(compile(schema), reports)
     :unpack(schema, packets, options) => return unpack(compile(schema), packets, options)
+    :trial(schema, reports) => run_trials(compile(schema), reports)
   }
 
   0

@@ -4,6 +4,8 @@ import server/scenarios { CommandResult, run_command, start_command, write_file 
 const tiny_schema: Str = embed "../examples/tiny.schema"
 const tiny_report: Str = embed "../examples/tiny.json"
 const argo_schema: Str = embed "../examples/argo.schema"
+const argo_reports: Str = embed "../examples/argo.json"
+const argo_trial: Str = embed "../test/expected/argo.trial"
 const argo_layout: Str = embed "../test/expected/argo.layout"
 const tiny_routines: Str = embed "../test/expected/tiny.routines"
 
@@ -116,6 +118,19 @@ test "--each shows what every packet holds by itself" with scenarios {
       == `[{"dive":{"cycle":42,"levels":[{"$lost":4},{"depth":0,"temperature":18.92}]}},`
         + `{"dive":{"cycle":42,"levels":[{"$lost":2},{"depth":500,"temperature":null},`
         + `{"depth":100,"temperature":14.07},{"$lost":1}]}}]`
+  })
+}
+
+test "trial shows how each report was split" with scenarios {
+  with_tool(() => {
+    expect run_command("trial argo", input: argo_reports) == CommandResult { stdout: argo_trial }
+  })
+}
+
+test "reports with every kind of field come back as they were sent" with scenarios {
+  with_tool(() => {
+    packets = run_command("pack argo", input: argo_reports).stdout
+    expect compact(run_command("unpack argo", input: packets).stdout) == compact(argo_reports)
   })
 }
 

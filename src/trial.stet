@@ -1,0 +1,41 @@
+// Runs both routines on a sample report, and says how it was split.
+import codec
+import unicode
+import ./compiler { Program }
+import ./machine { Record }
+
+// Panics if a packet doesn't decode by itself to just what was packed, since that would be a bug in
+// the compiler and not in the report.
+pub fn run(program: Program, record: Record) -> Text {
+  packets = machine.pack(program.pack, record)
+  var rows: List<List<Text>> = [["packet", "bytes", "samples", "hex"]], decoded = 0
+  for index, packet in packets {
+    fragment = machine.unpack(program.unpack, packet) catch _ { panic("a packet doesn't decode") }
+    end = decoded + fragment.samples.size
+    if fragment.context != record.context
+        or fragment.first != decoded
+        or fragment.samples != record.samples[decoded..end] {
+      panic("a packet decodes to something else")
+    }
+
+    samples = if end == decoded { "none" } else { "{decoded}..{end - 1}" }
+    rows.push(["{index + 1}", "{packet.size}", samples, preview(packet)])
+    decoded = end
+  }
+
+  if decoded != record.samples.size { panic("a sample is in no packet") }
+
+  kind = record.context[0].whole_number()
+  bytes = packets.sum(packet => packet.size)
+  "{program.schema.reports[kind].name}: {decoded.with_noun("sample")} in "
+    + "{packets.size.with_noun("packet")} (worst case {program.budgets[kind].most_packets.with_commas()}), "
+    + "{bytes.with_noun("byte")}\n"
+    + unicode.format_table(rows, [:right, :right])
+    + "each packet decodes alone, to exactly what was packed\n"
+}
+
+const preview_bytes = 20
+
+fn preview(packet: [u8]) -> Text {
+  codec.hex(packet.first_items(preview_bytes)) + if packet.size > preview_bytes { "…" } else { "" }
+}
