@@ -1,0 +1,52 @@
+#!/bin/sh
+# Sends a very long profile through the built program, $PROGRAM, and loses a third of its packets.
+set -eu
+
+samples=${SAMPLES:-300000}
+cat > schema <<END
+packet 340 bytes
+report profile {
+  cycle: 0..1023
+  levels: repeat 0..$samples of {
+    index: 0..$samples
+    temperature: -2.5..40 step 0.001 or missing
+  }
+}
+END
+
+awk -v samples="$samples" 'BEGIN {
+  print "{\"profile\": {\"cycle\": 7, \"levels\": ["
+  for (i = 0; i < samples; i++) {
+    temperature = i % 11 == 0 ? "null" : sprintf("%d.%03d", i % 40, i % 997)
+    printf "%s{\"index\": %d, \"temperature\": %s}\n", i ? "," : "", i, temperature
+  }
+  print "]}}"
+}' > report
+
+levels_in() { grep -o '{"index[^}]*}' "$1"; }
+
+# This is the largest report that the schema allows, so it takes exactly the worst case.
+"$PROGRAM" pack schema report > packets
+worst=$("$PROGRAM" layout schema | awk '/^worst case/ { gsub(",", "", $3); print $3 }')
+[ "$(wc -l < packets)" -eq "$worst" ]
+awk 'length($0) > 2 * 340 { exit 1 }' packets
+"$PROGRAM" trial schema report | tail -n 1 | grep -q 'each packet decodes alone'
+
+levels_in report > sent
+sort packets | "$PROGRAM" unpack schema > whole
+levels_in whole | cmp - sent
+
+# Each sample that arrives is unchanged, and the marks for the lost ones put it in its place.
+awk 'NR % 3 != 1' packets | "$PROGRAM" unpack schema > partial
+awk -v samples="$samples" '
+  NR == FNR { sent[NR - 1] = $0; next }
+  /\$lost/ { at += $2; next }
+  /"index"/ { if (index($0, sent[at++]) == 0) exit 1; arrived++ }
+  END { if (at != samples || arrived < 0.66 * samples || arrived > 0.67 * samples) exit 1 }
+' sent partial
+
+# One small packet may speak of billions of samples, and mustn't cost memory for each of them.
+echo 'packet 8 bytes report r { x: repeat 4294967295 of 0..255 }' > vast
+"$PROGRAM" layout vast | grep -q 'worst case: 1,431,655,765 packets'
+echo fffffffe4a80 | "$PROGRAM" unpack vast | tr -d ' \n' > last
+[ "$(cat last)" = '[{"r":{"x":[{"$lost":4294967294},42]}}]' ]
