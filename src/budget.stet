@@ -18,6 +18,13 @@ DoesNotFit is Shown {
   }
 }
 
+// A report of no bits would be an empty packet, which can't be told from none at all.
+pub data NothingToSend { report: Text }
+
+NothingToSend is Shown {
+  fn text(self) -> Text { "report {@report} never varies, so there's nothing to send" }
+}
+
 pub fn of(whole: Schema, report: Case) -> Budget {
   packet_bits = 8 * whole.packet_bytes
   context = report.shape.bits().plus(schema.tag(whole.reports).width())
@@ -31,6 +38,7 @@ pub fn of(whole: Schema, report: Case) -> Budget {
   count_width = if smallest is some(bits) { width_of_count(spare, bits, sample_count) } else { 0 }
   room = spare - count_width
   header = packet_bits - room
+  if header == 0 { fail NothingToSend { report: report.name } }
   if room < 0 {
     fail DoesNotFit { what: "the context of {report.name}", bits: header, packet_bits }
   }

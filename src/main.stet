@@ -51,6 +51,7 @@ fn compile(file: cli.File) -> Program {
     fail invalid(match problem {
       scan.ParseError(e) => "{file.text()}:{e.line}:{e.column}: {e.message}"
       budget.DoesNotFit(e) => "{file.text()}: {e}"
+      budget.NothingToSend(e) => "{file.text()}: {e}"
     })
   }
 }

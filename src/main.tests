@@ -144,6 +144,10 @@ test "a bad schema is refused, with its place" with scenarios {
       "tight: a sample of dive.levels, with its context, needs a packet of 37 bits, but a packet has 32"
     )
 
+    write_file("constant", "packet 8 bytes report r \{ a: 5..5 }")
+    expect run_command("layout constant")
+      == refusal("constant: report r never varies, so there's nothing to send")
+
     write_file("binary", [u8(0xff)])
     expect run_command("layout binary") == refusal("binary: this isn't UTF-8")
   })

@@ -3,6 +3,7 @@
 import codec
 import decimal
 import random { Rng }
+import ./budget { NothingToSend }
 import ./compiler
 import ./machine
 import ./packets { Frame }
@@ -254,6 +255,11 @@ fn random_schema(edit rng: Rng) -> (List<Part>, compiler.Program) {
     + highest(largest_of(:choice(reports), false).flat_map(way => way.samples))
   var source = "packet {(needed + 16).ceil_div(8) + rng.below(4)} bytes\n"
   for at, report in reports { source += "report n{at} {source_of(report)}\n" }
+  if needed == 0 {
+    expect compiler.compile(parser.parse(source)) fails NothingToSend { .. }
+    return random_schema(edit rng)
+  }
+
   (reports, compiler.compile(parser.parse(source)))
 }
 
@@ -263,7 +269,7 @@ test "packets match the model, and decode whichever of them are lost" (seed: u64
   var report = Drawn {}, samples = List<Drawn>()
   report.add(edit rng, :choice(reports), false, edit samples)
   kind = report.json[3] - '0'
-  budget = program.budgets[kind]
+  limits = program.budgets[kind]
 
   [record] = report_reader.parse(
     program.schema,
@@ -271,10 +277,10 @@ test "packets match the model, and decode whichever of them are lost" (seed: u64
   ) else panic("there's one report")
   packets = machine.pack(program.pack, record)
   lines = packets.map(packet => codec.hex(packet))
-  shares = share_out(samples.map(sample => Int(sample.bits.size)), budget.frame.room)
-  expect lines == shares.map(share => packet_hex(budget.frame, report.bits, samples, share))
+  shares = share_out(samples.map(sample => Int(sample.bits.size)), limits.frame.room)
+  expect lines == shares.map(share => packet_hex(limits.frame, report.bits, samples, share))
   expect packets.all(packet => 1 <= packet.size <= program.schema.packet_bytes)
-  expect packets.size <= budget.most_packets
+  expect packets.size <= limits.most_packets
 
   for at, line in lines {
     expect received(program, [line]) == json_with(report, samples, shares[at])
