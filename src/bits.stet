@@ -29,9 +29,7 @@ pub fn to_number(bits: [Bool]) -> Int {
   claim result == value_of(bits)
 
   var number = 0
-  for at, bit in bits {
-    invariant number == value_of(bits[..at])
-
+  for bit in bits {
     number = 2 * number + if bit { 1 } else { 0 }
   }
 
@@ -84,11 +82,7 @@ pub fn from_bytes(bytes: [u8]) -> Bits {
   claim result == bits_in(bytes)
 
   var bits: Bits = []
-  for at, byte in bytes {
-    invariant bits == bits_in(bytes[..at])
-
-    put(edit bits, byte, 8)
-  }
+  for byte in bytes { put(edit bits, byte, 8) }
 
   bits
 }

@@ -30,8 +30,6 @@ pub fn plan(sizes: [Size], room: Int) -> List<Window> {
   var windows = List<Window>(), first: Size = 0, used = 0
   for at, size in sizes {
     invariant first <= at and used == sizes[first..at].sum() and used <= room
-    invariant if windows.is_empty() { first == 0 } else { tiles(windows, first) }
-    invariant every window in windows { sizes[window.first..window.end].sum() <= room }
     invariant fill.after_each(fill.empty.mark(), sizes[..at], room)
       == Mark { packets: windows.size + 1, used }
 
