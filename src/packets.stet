@@ -80,6 +80,9 @@ fn Frame.packet(self, context: [Bool], first: Int, samples: [Bits]) -> List<u8> 
 }
 
 fn windows_of(samples: [Bits], room: Int) -> List<Window> {
+  claim result.size
+    == fill.after_each(fill.empty.mark(), samples.map(sample => sample.size), room).packets
+
   plan(samples.map(sample => sample.size), room)
 }
 

@@ -70,3 +70,8 @@ pub proof fn missing_is_distinct(scale: Scale, number: Scaled) {
 
   claim scale.encode(:number(number)) != scale.encode(:missing)
 }
+
+// No code up to the last is wasted on a value that another code stands for.
+pub proof fn no_code_is_wasted(scale: Scale, code: Code) {
+  claim if scale.decode(code) is some(value) { scale.encode(value) == code }
+}
