@@ -12,3 +12,14 @@
 4. Each sample travels whole, in exactly one packet.
 5. Whichever packets are lost, each one that arrives still decodes, and its samples land in their right places.
 6. No report takes more packets than the worst case that was printed for it.
+
+## Other rules
+- A packet's room for samples is what the report's largest context would leave, even when this one's context is smaller. So the printed worst case is one that some report really reaches.
+- A report with no samples still sends one packet.
+- A schema is refused if a sample could ever be too large to fit beside the context, or if a repeated item, or the only report, takes no bits.
+- A range's high end has to be a whole number of steps above its low end. `step`, the unit and `or missing` come in that order, on the range's line.
+- A scaled integer has at most 18 digits and 18 decimal places, a packet size or a count is at most 4,294,967,295, and shapes nest at most 64 deep.
+- `pack` and `trial` print nothing if any report is bad. An unknown field is bad, and so is a second report with the same context in one file. Reports from separate runs that share a context can't be told apart, unless their samples disagree.
+- `unpack` takes packets in any order, ignores repeats and blank lines, and lists reports in the order that they were first heard from. A lost packet isn't an error. A report that lost all of its packets doesn't appear.
+- `unpack` names and skips a packet that's damaged, or that disagrees with an earlier one, decodes the rest, and exits with 1.
+- A packet doesn't identify its schema, so both ends need the same one.
