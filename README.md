@@ -38,7 +38,7 @@ Lose the second packet, and the rest still decode:
       }
     }
 
-A schema has a packet size and one or more reports. `#` starts a comment, and commas are optional. A report is written in JSON as `{"dive": {…}}`, and a file holds one, or a list of them.
+A schema has a packet size and one or more reports. `#` starts a comment, and a comma or a new line separates fields. A report is written in JSON as `{"dive": {…}}`, and a file holds one, or a list of them.
 
 | After `name:` | Means | In JSON |
 |-|-|-|

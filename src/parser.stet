@@ -73,7 +73,7 @@ fn parse_group(edit input: Scanner, around: Surroundings) -> Shape {
     input.expect_token(":")
     is_optional = input.eat_keyword("optional", name_characters)
     fields.push(Field { name, is_optional, shape: parse_shape(edit input, around) })
-    _ = input.eat_token(",")
+    expect_separator(edit input)
   }
 
   :group(fields)
@@ -86,10 +86,17 @@ fn parse_choice(edit input: Scanner, around: Surroundings) -> Shape {
     name = parse_new_name(edit input, edit names)
     shape = if input.eat_token(":") { parse_shape(edit input, around) } else { Shape.group([]) }
     cases.push(Case { name, shape })
-    _ = input.eat_token(",")
+    expect_separator(edit input)
   }
 
   :choice(cases)
+}
+
+// Without this, a stray word after a case, such as a unit with no quotes, would be another case.
+fn expect_separator(edit input: Scanner) {
+  if input.eat_token(",") or input.skip_to_token() is none | some('}') { return }
+  before = input.text_since(0).bytes.last_where(byte => not spaces.has(byte))
+  if before is not some('\n') { fail input.error("expected a comma or a new line") }
 }
 
 fn parse_repeat(

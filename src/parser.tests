@@ -21,6 +21,11 @@ test "keywords can be names" {
     == ["a", "step", "or", "optional"]
 }
 
+test "a new line separates cases, even after a comment" {
+  expect fields_of("a: choice \{\n  b  # first\n\tc\r\n  d: 0..1\n}")
+    == fields_of("a: choice \{ b, c, d: 0..1, }")
+}
+
 test "a file may have a byte-order mark, CR LF and several reports" {
   parsed = parse("\u{FEFF}packet 31 bytes\r\nreport a \{ x: 0..1\r\n}\r\nreport b \{}\r\n")
   expect parsed.packet_bytes == 31
@@ -57,6 +62,8 @@ table Mistake    | fields: Str                          | problem: Str {
   open_unit      | `a: 0..1 "m`                         | "2:11: the unit has no closing quote"
   same_field     | `a: 0..1, a: 0..1`                   | "2:10: `a` is already defined here"
   same_case      | `a: choice { b, b }`                 | "2:16: `b` is already defined here"
+  stray_word     | `a: choice { b: 0..5 dbar }`         | "2:21: expected a comma or a new line"
+  exponent       | `a: choice { b: 0..1e3 }`            | "2:20: expected a comma or a new line"
   no_cases       | `a: choice {}`                       | "2:12: expected a name"
   unknown_shape  | `a: float`                           | "2:4: expected a range, `\{`, `choice`, `repeat` or `once`"
   late_optional  | `a: once optional 0..1`              | "2:9: `optional` has to come right after a field's name"
