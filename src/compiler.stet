@@ -80,14 +80,16 @@ fn Generator.choice(edit self, cases: [schema.Case], path: Str) {
   switch = @reserve()
 
   // A case with no contents has no code, so its target is the end, which isn't known yet.
-  var starts = List<Address?>(), exits = List<Address>()
+  var starts = List<Address?>(), exits = List<Address>(), is_first = true
   for case in cases {
     if not case.has_contents() {
       starts.push(none)
       continue
     }
 
-    if @here() > switch + 1 { exits.push(@reserve()) }
+    // The case before this one has to jump past it, even if its contents needed no code.
+    if not is_first { exits.push(@reserve()) }
+    is_first = false
     starts.push(@here())
     @shape(case.shape, "{path}.{case.name}")
   }

@@ -134,6 +134,15 @@ test "reports with every kind of field come back as they were sent" with scenari
   })
 }
 
+test "a case that holds only empty groups doesn't run into the next case" with scenarios {
+  with_tool(() => {
+    write_file("hollow", `packet 8 bytes report r { m: choice { a: { x: {} }, b: 0..3 }, t: 0..3 }`)
+    sent = `[{"r":{"m":{"a":{"x":{}}},"t":2}}]`
+    expect run_command("pack hollow", input: sent) == CommandResult { stdout: "40\n" }
+    expect compact(run_command("unpack hollow", input: "40").stdout) == sent
+  })
+}
+
 test "a bad schema is refused, with its place" with scenarios {
   with_tool(() => {
     write_file("typo", "packet 8 bytes\nreport r \{ a 0..1 }")
