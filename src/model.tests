@@ -3,10 +3,9 @@
 import codec
 import decimal
 import random { Rng }
-import ./budget { NothingToSend }
-import ./compiler
+import ./budget { DoesNotFit, NothingToSend }
+import ./compiler { Program }
 import ./machine
-import ./packets { Frame }
 import ./parser
 import ./receiver
 import ./report_reader
@@ -23,11 +22,12 @@ type Part =
   | once(Part)
 
 fn random_part(edit rng: Rng, depth: Int, in_sample: Bool) -> Part {
+  if rng.chance(0.05) { return random_hollow(edit rng) }
   match if depth == 0 { 0 } else { rng.below(7) } {
     1 => random_group(edit rng, depth - 1, in_sample)
-    2 => :choice(List.filled_by(1 + rng.below(3), index => {
-      if index > 0 and rng.chance(0.3) {
-        Part.group([])
+    2 => :choice(List.filled_by(1 + rng.below(3), _ => {
+      if rng.chance(0.25) {
+        random_hollow(edit rng)
       } else {
         random_part(edit rng, depth - 1, in_sample)
       }
@@ -35,21 +35,32 @@ fn random_part(edit rng: Rng, depth: Int, in_sample: Bool) -> Part {
     3 | 4 | 5 => {
       low = rng.below(3)
       high = max(low + rng.below(if in_sample { 3 } else { 20 }), 1)
-      :repeat(low, high, random_part(edit rng, depth - 1, true))
+      :repeat(low, high, random_item(edit rng, depth - 1))
     }
-    6 if not in_sample => :once(random_part(edit rng, depth - 1, true))
+    6 if not in_sample => :once(random_item(edit rng, depth - 1))
     else => {
       // Counts of steps gather around powers of two, where a width is easiest to get wrong.
       steps = (1 << rng.below(if rng.chance(0.1) { 52 } else { 9 })) + rng.below(3) - 1
       :range(Range {
         low: rng.below(4000) - 2000,
         step: 1 + rng.below(25),
-        steps: if in_sample { max(steps, 1) } else { steps },
+        steps,
         places: rng.below(5),
         or_missing: rng.chance(0.5),
       })
     }
   }
+}
+
+// A part that has no values at all.
+fn random_hollow(edit rng: Rng) -> Part {
+  if rng.chance(0.7) { :group([]) } else { :group([:group([])]) }
+}
+
+// A schema may only repeat what takes some bits.
+fn random_item(edit rng: Rng, depth: Int) -> Part {
+  item = random_part(edit rng, depth, true)
+  if fewest_bits(item, true) > 0 { item } else { random_item(edit rng, depth) }
 }
 
 fn random_group(edit rng: Rng, depth: Int, in_sample: Bool) -> Part {
@@ -202,6 +213,63 @@ fn after(bits: Int, ways: [Largest]) -> List<Largest> {
 
 fn highest(numbers: [Int]) -> Int { numbers.max() else 0 }
 
+fn fewest_bits(part: Part, in_sample: Bool) -> Int {
+  match part {
+    :range(range) => width_for(range.codes())
+    :optional(_) => 1
+    :group(parts) => parts.sum(field => fewest_bits(field, in_sample))
+    :choice(parts) =>
+      width_for(parts.size) + (parts.map(case => fewest_bits(case, in_sample)).min() else 0)
+    :repeat(low, high, item) => width_for(high - low + 1)
+      + if in_sample { low * fewest_bits(item, true) } else { 0 }
+    :once(_) => 0
+  }
+}
+
+// The kinds of sample that a report can have.
+fn items_of(part: Part) -> List<Part> {
+  match part {
+    :range(_) => []
+    :optional(inner) => items_of(inner)
+    :group(parts) | :choice(parts) => parts.flat_map(items_of)
+    :repeat(_, _, item) | :once(item) => [item]
+  }
+}
+
+// What one kind of report asks of a packet, in bits.
+data Needs { context: Int, sample_count: Int, smallest_sample: Int?, largest_sample: Int }
+
+fn needs_of(reports: [Part], kind: Int) -> Needs {
+  ways = after(width_for(reports.size), largest_of(reports[kind], false))
+  Needs {
+    context: highest(ways.map(way => way.bits)),
+    sample_count: highest(ways.map(way => Int(way.samples.size))),
+    smallest_sample: items_of(reports[kind]).map(item => fewest_bits(item, true)).min(),
+    largest_sample: highest(ways.flat_map(way => way.samples)),
+  }
+}
+
+data Frame { first_width: Int, count_width: Int, room: Int }
+
+// The count gets the narrowest width that holds as many samples as the room that it leaves.
+fn Needs.frame(self, packet_bits: Int) -> Frame {
+  first_width = width_for(@sample_count)
+  var frame = Frame { first_width, count_width: 0, room: packet_bits - @context - first_width }
+  smallest = @smallest_sample else return frame
+  while frame.count_width < width_for((frame.room / smallest).clamp(1, @sample_count) + 1) {
+    frame.count_width += 1
+    frame.room -= 1
+  }
+
+  frame
+}
+
+fn Needs.smallest_packet_bits(self) -> Int {
+  var bits = @context + @largest_sample
+  while @frame(bits).room < @largest_sample { bits += 1 }
+  bits
+}
+
 // Returns the numbers of the samples in each packet.
 fn share_out(sizes: [Int], room: Int) -> List<List<Int>> {
   var shares: List<List<Int>> = [[]]
@@ -227,17 +295,8 @@ fn packet_hex(frame: Frame, context: Str, samples: [Drawn], share: [Int]) -> Tex
     .join("")
 }
 
-fn json_with(report: Drawn, samples: [Drawn], arrived: [Int]) -> Text {
-  var json = "[{report.json}]"
-  for number, sample in samples {
-    json = json.replace("<{number}>", if arrived.has(number) { sample.json } else { `{"$lost":1}` })
-  }
-
-  json
-}
-
 // What the program decodes, without spaces, and with a mark for each lost sample.
-fn received(program: compiler.Program, lines: [Text]) -> Text {
+fn received(program: Program, lines: [Text]) -> Text {
   reception = receiver.receive(program, lines.join("\n"))
   expect reception.refusals == []
   var json: Text = reception.json.words().list().join("")
@@ -248,61 +307,136 @@ fn received(program: compiler.Program, lines: [Text]) -> Text {
   json
 }
 
-// The packets are only a little larger than they have to be, so that most reports are split.
-fn random_schema(edit rng: Rng) -> (List<Part>, compiler.Program) {
+// The reports are named n0, n1 and so on.
+data Schema { packet_bytes: Int, reports: List<Part> }
+
+fn Schema.frame(self, kind: Int) -> Frame { needs_of(@reports, kind).frame(8 * @packet_bytes) }
+
+fn Schema.most_packets(self, kind: Int) -> Int {
+  room = @frame(kind).room
+  highest(largest_of(@reports[kind], false).map(way => Int(share_out(way.samples, room).size)))
+}
+
+fn Schema.spare_bits(self, kind: Int) -> Int {
+  8 * @packet_bytes - needs_of(@reports, kind).smallest_packet_bits()
+}
+
+// Adds a field of so many bits to a report's context.
+fn Schema.widen(edit self, kind: Int, bits: Int) {
+  :group(fields) = @reports[kind] else panic("a report is a group")
+  filler = Range { low: 0, step: 1, steps: (1 << bits) - 1, places: 0, or_missing: false }
+  @reports[kind] = :group(fields + [:range(filler)])
+}
+
+fn Schema.compile(self) -> Program {
+  var source = "packet {@packet_bytes} bytes\n"
+  for at, report in @reports { source += "report n{at} {source_of(report)}\n" }
+  compiler.compile(parser.parse(source))
+}
+
+// Returns a schema, and a kind of report whose largest context and sample fill a packet to the bit.
+fn random_exact_fit(edit rng: Rng) -> (Schema, Int) {
   reports = List.filled_by(1 + rng.below(3), _ => random_group(edit rng, 3, false))
-  needed = highest(largest_of(:choice(reports), false).map(way => way.bits))
-    + highest(largest_of(:choice(reports), false).flat_map(way => way.samples))
-  var source = "packet {(needed + 16).ceil_div(8) + rng.below(4)} bytes\n"
-  for at, report in reports { source += "report n{at} {source_of(report)}\n" }
-  if needed == 0 {
-    expect compiler.compile(parser.parse(source)) fails NothingToSend { .. }
-    return random_schema(edit rng)
+  needed = List.filled_by(reports.size, kind => needs_of(reports, kind).smallest_packet_bits())
+  if needed == [0] {
+    expect Schema { packet_bytes: 1 + rng.below(5), reports }.compile() fails NothingToSend { .. }
+    return random_exact_fit(edit rng)
   }
 
-  (reports, compiler.compile(parser.parse(source)))
+  tightest = needed.find(highest(needed)) else panic("there's a report")
+  var schema = Schema { packet_bytes: needed[tightest].ceil_div(8), reports }
+  schema.widen(tightest, schema.spare_bits(tightest))
+  (schema, tightest)
+}
+
+// Half of these fit exactly, and the rest have a few bytes to spare, so that most reports are
+// split.
+fn random_schema(edit rng: Rng) -> Schema {
+  var schema = random_exact_fit(edit rng).0
+  if rng.chance(0.5) { schema.packet_bytes += 1 + rng.below(5) }
+  schema
+}
+
+// A random report, and the packets that it should become. `shares` has each one's sample numbers.
+data Report {
+  kind: Int,
+  context: Drawn,
+  samples: List<Drawn>,
+  shares: List<List<Int>>,
+  lines: List<Text>,
+}
+
+fn random_report(edit rng: Rng, schema: Schema) -> Report {
+  var context = Drawn {}, samples = List<Drawn>()
+  context.add(edit rng, :choice(schema.reports), false, edit samples)
+  kind = context.bits[..width_for(schema.reports.size)].parse_digits(2) else 0
+  frame = schema.frame(kind)
+  shares = share_out(samples.map(sample => Int(sample.bits.size)), frame.room)
+  lines = shares.map(share => packet_hex(frame, context.bits, samples, share))
+  Report { kind, context, samples, shares, lines }
+}
+
+// The report's JSON, if just these of its packets arrive.
+fn Report.json_after(self, packets: [Int]) -> Text {
+  arrived = packets.flat_map(at => @shares[at])
+  var json = copy @context.json
+  for number, sample in @samples {
+    json = json.replace("<{number}>", if arrived.has(number) { sample.json } else { `{"$lost":1}` })
+  }
+
+  json
+}
+
+fn Report.json(self) -> Text { @json_after(List.filled_by(@lines.size, at => at)) }
+
+// The lines that the program packs some reports into.
+fn sent(program: Program, reports: [Report]) -> List<Text> {
+  records =
+    report_reader.parse(program.schema, "[{reports.map(report => report.json()).join(",")}]")
+  records.flat_map(record => machine.pack(program.pack, record)).map(packet => codec.hex(packet))
 }
 
 test "packets match the model, and decode whichever of them are lost" (seed: u64) {
   var rng = random.new(seed)
-  (reports, program) = random_schema(edit rng)
-  var report = Drawn {}, samples = List<Drawn>()
-  report.add(edit rng, :choice(reports), false, edit samples)
-  kind = report.json[3] - '0'
-  limits = program.budgets[kind]
+  schema = random_schema(edit rng)
+  program = schema.compile()
+  report = random_report(edit rng, schema)
 
-  [record] = report_reader.parse(
-    program.schema,
-    json_with(report, samples, List.filled_by(samples.size, at => at)),
-  ) else panic("there's one report")
-  packets = machine.pack(program.pack, record)
-  lines = packets.map(packet => codec.hex(packet))
-  shares = share_out(samples.map(sample => Int(sample.bits.size)), limits.frame.room)
-  expect lines == shares.map(share => packet_hex(limits.frame, report.bits, samples, share))
-  expect packets.all(packet => 1 <= packet.size <= program.schema.packet_bytes)
-  expect packets.size <= limits.most_packets
+  lines = sent(program, [report])
+  expect lines == report.lines
+  expect lines.all(line => 1 <= line.size / 2 <= schema.packet_bytes)
+  expect lines.size <= program.budgets[report.kind].most_packets
 
   for at, line in lines {
-    expect received(program, [line]) == json_with(report, samples, shares[at])
+    expect received(program, [line]) == "[{report.json_after([at])}]"
   }
 
   var order = List.filled_by(lines.size, at => at)
   rng.shuffle(edit order)
-  kept = each(1 + rng.below(order.size), order.size)
-  expect received(program, order[..kept].map(at => lines[at]))
-    == json_with(report, samples, order[..kept].flat_map(at => shares[at]))
+  kept = order[..each(1 + rng.below(order.size), order.size)]
+  expect received(program, kept.map(at => lines[at])) == "[{report.json_after(kept)}]"
 }
 
-test "the worst case is that of the worst way to settle the choices" (seed: u64) {
+test "the frame is the model's, and the worst case is that of the worst choices" (seed: u64) {
   var rng = random.new(seed)
-  (reports, program) = random_schema(edit rng)
-  for kind, report in reports {
-    ways = after(width_for(reports.size), largest_of(report, false))
-    frame = program.budgets[kind].frame
-    expect frame.first_width == width_for(highest(ways.map(way => Int(way.samples.size))))
-    expect highest(ways.map(way => way.bits)) + frame.first_width + frame.count_width + frame.room
-      == 8 * program.schema.packet_bytes
-    expect program.budgets[kind].most_packets
-      == highest(ways.map(way => Int(share_out(way.samples, frame.room).size)))
+  schema = random_schema(edit rng)
+  for kind, found in schema.compile().budgets {
+    frame = found.frame
+    expect Frame {
+      first_width: frame.first_width,
+      count_width: frame.count_width,
+      room: frame.room,
+    } == schema.frame(kind)
+
+    expect found.most_packets == schema.most_packets(kind)
   }
+}
+
+test "a schema that fits exactly is accepted, and refused with one more bit" (seed: u64) {
+  var rng = random.new(seed)
+  (exact, tightest) = random_exact_fit(edit rng)
+  expect exact.compile() succeeds
+  var wider = copy exact
+  wider.widen(tightest, 1)
+  expect wider.compile() fails DoesNotFit { .. }
 }
