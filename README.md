@@ -60,7 +60,7 @@ Bits go highest first. A reading is scaled to an integer by its decimal places, 
 
 ## The instruction language
 
-The machine has the registers `value` and `code`, and a counter for each repeat, which starts at 0. `pack` runs once for a report, and `unpack` once for a packet. Values come and go in the layout's order, as scaled integers, with the context before the samples.
+The machine has the registers `value` and `code`, and a counter for each repeat, which starts at 0. `pack` runs once for a report, and `unpack` once for a packet. Values come and go in the layout's order, as scaled integers, with the context before the samples. A `once` has a count too, which is always 1. The layout leaves that out, since it takes no bits.
 
 | Instruction | What it does |
 |-|-|

@@ -101,12 +101,13 @@ fn width_for(codes: Int) -> Int {
   width
 }
 
-fn binary(code: Int, width: Int) -> Text {
+pub fn binary(code: Int, width: Int) -> Text {
   if width == 0 { "" } else { code.to_radix(2, width) }
 }
 
-// A random value. Its JSON has <n> in place of sample n.
-data Drawn { json: Text = "", bits: Text = "" }
+// A random value. Its JSON has <n> in place of sample n, and `values` has none for a missing
+// reading.
+pub data Drawn { json: Text = "", bits: Text = "", values: List<Int?> = [] }
 
 fn Drawn.pick(edit self, edit rng: Rng, codes: Int) -> Int {
   code = [0, codes - 1, max(codes - 2, 0), rng.below(codes)][rng.below(4)]
@@ -114,17 +115,25 @@ fn Drawn.pick(edit self, edit rng: Rng, codes: Int) -> Int {
   code
 }
 
+// Picks a tag, a flag or a count.
+fn Drawn.pick_number(edit self, edit rng: Rng, low: Int, high: Int) -> Int {
+  number = low + @pick(edit rng, high - low + 1)
+  @values.push(number)
+  number
+}
+
 fn Drawn.add(edit self, edit rng: Rng, part: Part, in_sample: Bool, edit samples: List<Drawn>) {
   match part {
     :range(range) => {
       code = @pick(edit rng, range.codes())
       @json += if code > range.steps { "null" } else { range.number(code) }
+      @values.push(if code > range.steps { none } else { range.low + code * range.step })
     }
     :optional(inner) => @add(edit rng, inner, in_sample, edit samples)
     :group(parts) => {
       @json += "\{"
       for at, field in parts {
-        if field is :optional(_) and @pick(edit rng, 2) == 0 { continue }
+        if field is :optional(_) and @pick_number(edit rng, 0, 1) == 0 { continue }
         @json += if @json.ends_with("\{") { "\"n{at}\":" } else { ",\"n{at}\":" }
         @add(edit rng, field, in_sample, edit samples)
       }
@@ -132,7 +141,7 @@ fn Drawn.add(edit self, edit rng: Rng, part: Part, in_sample: Bool, edit samples
       @json += "}"
     }
     :choice(parts) => {
-      at = @pick(edit rng, parts.size)
+      at = @pick_number(edit rng, 0, parts.size - 1)
       if parts[at] == :group([]) {
         @json += "\"n{at}\""
         return
@@ -144,7 +153,7 @@ fn Drawn.add(edit self, edit rng: Rng, part: Part, in_sample: Bool, edit samples
     }
     :repeat(low, high, item) => {
       @json += "["
-      for at in 0..low + @pick(edit rng, high - low + 1) {
+      for at in 0..@pick_number(edit rng, low, high) {
         if at > 0 { @json += "," }
         if in_sample {
           @add(edit rng, item, true, edit samples)
@@ -155,7 +164,10 @@ fn Drawn.add(edit self, edit rng: Rng, part: Part, in_sample: Bool, edit samples
 
       @json += "]"
     }
-    :once(item) => @add_sample(edit rng, item, edit samples)
+    :once(item) => {
+      @values.push(1)
+      @add_sample(edit rng, item, edit samples)
+    }
   }
 }
 
@@ -286,6 +298,10 @@ fn packet_hex(frame: Frame, context: Str, samples: [Drawn], share: [Int]) -> Tex
     + binary(share.first() else 0, frame.first_width)
     + binary(share.size, frame.count_width)
     + share.map(number => samples[number].bits).join("")
+  padded_hex(row)
+}
+
+pub fn padded_hex(row: Str) -> Text {
   padded = row.pad_end(row.size.round_up(8), '0')
   List
     .filled_by(
@@ -295,11 +311,15 @@ fn packet_hex(frame: Frame, context: Str, samples: [Drawn], share: [Int]) -> Tex
     .join("")
 }
 
-// What the program decodes, without spaces, and with a mark for each lost sample.
 fn received(program: Program, lines: [Text]) -> Text {
   reception = receiver.receive(program, lines.join("\n"))
   expect reception.refusals == []
-  var json: Text = reception.json.words().list().join("")
+  plain_json(reception.json)
+}
+
+// What the program wrote, without spaces, and with a mark for each lost sample.
+fn plain_json(written: Str) -> Text {
+  var json: Text = written.words().list().join("")
   for count in 2..=21 {
     json = json.replace("\{\"$lost\":{count}}", List.filled(count, `{"$lost":1}`).join(","))
   }
@@ -308,7 +328,7 @@ fn received(program: Program, lines: [Text]) -> Text {
 }
 
 // The reports are named n0, n1 and so on.
-data Schema { packet_bytes: Int, reports: List<Part> }
+pub data Schema { packet_bytes: Int, reports: List<Part> }
 
 fn Schema.frame(self, kind: Int) -> Frame { needs_of(@reports, kind).frame(8 * @packet_bytes) }
 
@@ -328,7 +348,7 @@ fn Schema.widen(edit self, kind: Int, bits: Int) {
   @reports[kind] = :group(fields + [:range(filler)])
 }
 
-fn Schema.compile(self) -> Program {
+pub fn Schema.compile(self) -> Program {
   var source = "packet {@packet_bytes} bytes\n"
   for at, report in @reports { source += "report n{at} {source_of(report)}\n" }
   compiler.compile(parser.parse(source))
@@ -351,14 +371,14 @@ fn random_exact_fit(edit rng: Rng) -> (Schema, Int) {
 
 // Half of these fit exactly, and the rest have a few bytes to spare, so that most reports are
 // split.
-fn random_schema(edit rng: Rng) -> Schema {
+pub fn random_schema(edit rng: Rng) -> Schema {
   var schema = random_exact_fit(edit rng).0
   if rng.chance(0.5) { schema.packet_bytes += 1 + rng.below(5) }
   schema
 }
 
 // A random report, and the packets that it should become. `shares` has each one's sample numbers.
-data Report {
+pub data Report {
   kind: Int,
   context: Drawn,
   samples: List<Drawn>,
@@ -366,7 +386,7 @@ data Report {
   lines: List<Text>,
 }
 
-fn random_report(edit rng: Rng, schema: Schema) -> Report {
+pub fn random_report(edit rng: Rng, schema: Schema) -> Report {
   var context = Drawn {}, samples = List<Drawn>()
   context.add(edit rng, :choice(schema.reports), false, edit samples)
   kind = context.bits[..width_for(schema.reports.size)].parse_digits(2) else 0
@@ -415,6 +435,73 @@ test "packets match the model, and decode whichever of them are lost" (seed: u64
   rng.shuffle(edit order)
   kept = order[..each(1 + rng.below(order.size), order.size)]
   expect received(program, kept.map(at => lines[at])) == "[{report.json_after(kept)}]"
+}
+
+// A receiver can only tell reports apart by their contexts.
+fn random_reports(edit rng: Rng, schema: Schema) -> List<Report> {
+  var reports = List<Report>()
+  for _ in 0..6 {
+    report = random_report(edit rng, schema)
+    if reports.all(earlier => earlier.context.bits != report.context.bits) { reports.push(report) }
+  }
+
+  reports
+}
+
+data Arrival { report: Int, packet: Int }
+
+test "packets of several reports may be mixed, lost and repeated" (seed: u64) {
+  var rng = random.new(seed)
+  schema = random_schema(edit rng)
+  program = schema.compile()
+  reports = random_reports(edit rng, schema)
+  expect sent(program, reports) == reports.flat_map(report => report.lines)
+
+  var arrivals = List<Arrival>()
+  for index, report in reports {
+    for packet in 0..report.lines.size {
+      arrivals.grow_by(rng.below(3), Arrival { report: index, packet })
+    }
+  }
+
+  rng.shuffle(edit arrivals)
+  var heard = Map<Int, List<Int>>()
+  for arrival in arrivals { heard.get_or_insert(arrival.report, []).push(arrival.packet) }
+  expect received(program, arrivals.map(arrival => reports[arrival.report].lines[arrival.packet]))
+    == "[{heard.map((index, packets) => reports[index].json_after(packets)).join(",")}]"
+}
+
+fn damaged(edit rng: Rng, line: Str) -> Text {
+  var packet = codec.from_hex(line) else panic("the model writes hex")
+  if rng.chance(0.2) {
+    packet.push(u8(rng.below(256)))
+  } else if packet.size > 1 and rng.chance(0.2) {
+    packet.truncate(1 + rng.below(packet.size - 1))
+  } else {
+    at = rng.below(packet.size)
+    packet[at] ^= u8(1 << rng.below(8))
+  }
+
+  codec.hex(packet)
+}
+
+test "a damaged copy of a packet changes nothing in a report that has arrived" (seed: u64) {
+  var rng = random.new(seed)
+  schema = random_schema(edit rng)
+  program = schema.compile()
+  report = random_report(edit rng, schema)
+  for line in report.lines.first_items(4) {
+    bad = damaged(edit rng, line)
+    reception = receiver.receive(program, (report.lines + [bad]).join("\n"))
+    if reception.refusals.is_empty() {
+      // There's no checksum, so a flipped bit can make a packet of another report, or renumber
+      // samples to places that have the same readings.
+      expect bad.size == line.size and plain_json(reception.json).starts_with("[{report.json()}")
+    } else {
+      expect reception.refusals.map(refusal => refusal.line) == [report.lines.size + 1]
+      expect plain_json(reception.json) == "[{report.json()}]"
+    }
+  }
 }
 
 test "the frame is the model's, and the worst case is that of the worst choices" (seed: u64) {
