@@ -10,10 +10,10 @@ import ./parser
 import ./receiver
 import ./report_reader
 
-data Range { low: Int, step: Int, steps: Int, places: decimal.Places, or_missing: Bool }
+pub data Range { low: Int, step: Int, steps: Int, places: decimal.Places, or_missing: Bool }
 
 // Fields and cases are named n0, n1 and so on. Only a group's fields are optional.
-type Part =
+pub type Part =
   | range(Range)
   | optional(Part)
   | group(List<Part>)
@@ -70,9 +70,9 @@ fn random_group(edit rng: Rng, depth: Int, in_sample: Bool) -> Part {
   }))
 }
 
-fn Range.number(self, steps: Int) -> Text { decimal.text(@low + steps * @step, @places) }
+pub fn Range.number(self, steps: Int) -> Text { decimal.text(@low + steps * @step, @places) }
 
-fn Range.codes(self) -> Int {
+pub fn Range.codes(self) -> Int {
   @steps + if @or_missing { 2 } else { 1 }
 }
 
@@ -95,7 +95,7 @@ fn source_of_all(parts: [Part]) -> Text {
 }
 
 // The fewest bits that tell so many codes apart.
-fn width_for(codes: Int) -> Int {
+pub fn width_for(codes: Int) -> Int {
   var width = 0
   while 1 << width < codes { width += 1 }
   width
@@ -225,7 +225,11 @@ fn after(bits: Int, ways: [Largest]) -> List<Largest> {
 
 fn highest(numbers: [Int]) -> Int { numbers.max() else 0 }
 
-fn fewest_bits(part: Part, in_sample: Bool) -> Int {
+pub fn most_bits(part: Part, in_sample: Bool) -> Int {
+  highest(largest_of(part, in_sample).map(way => way.bits))
+}
+
+pub fn fewest_bits(part: Part, in_sample: Bool) -> Int {
   match part {
     :range(range) => width_for(range.codes())
     :optional(_) => 1
@@ -261,7 +265,7 @@ fn needs_of(reports: [Part], kind: Int) -> Needs {
   }
 }
 
-data Frame { first_width: Int, count_width: Int, room: Int }
+pub data Frame { first_width: Int, count_width: Int, room: Int }
 
 // The count gets the narrowest width that holds as many samples as the room that it leaves.
 fn Needs.frame(self, packet_bits: Int) -> Frame {
@@ -330,9 +334,9 @@ fn plain_json(written: Str) -> Text {
 // The reports are named n0, n1 and so on.
 pub data Schema { packet_bytes: Int, reports: List<Part> }
 
-fn Schema.frame(self, kind: Int) -> Frame { needs_of(@reports, kind).frame(8 * @packet_bytes) }
+pub fn Schema.frame(self, kind: Int) -> Frame { needs_of(@reports, kind).frame(8 * @packet_bytes) }
 
-fn Schema.most_packets(self, kind: Int) -> Int {
+pub fn Schema.most_packets(self, kind: Int) -> Int {
   room = @frame(kind).room
   highest(largest_of(@reports[kind], false).map(way => Int(share_out(way.samples, room).size)))
 }
