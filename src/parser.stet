@@ -16,6 +16,8 @@ data Surroundings { packet_bits: Int, is_in_sample: Bool = false }
 data Number { text: Text, places: Int, offset: Size }
 
 pub fn parse(text: Str) -> Schema {
+  claim if succeeds { result.is_well_formed() }
+
   var input = scan.new(text.trim_prefix("\u{FEFF}"), scan.Comments { line: "#" })
   expect_keyword(edit input, "packet")
   start = next_offset(edit input)
@@ -41,6 +43,7 @@ pub fn parse(text: Str) -> Schema {
 
 fn parse_shape(edit input: Scanner, around: Surroundings) -> Shape {
   max_depth 64  // A report has to stay within the 100 levels that JSON is read to.
+  claim if succeeds { result.is_well_formed(around.is_in_sample) }
 
   start = next_offset(edit input)
   if input.eat("\{") { return parse_group(edit input, around) }
@@ -67,6 +70,8 @@ fn parse_shape(edit input: Scanner, around: Surroundings) -> Shape {
 
 // Starts after the opening brace.
 fn parse_group(edit input: Scanner, around: Surroundings) -> Shape {
+  claim if succeeds { result.is_well_formed(around.is_in_sample) }
+
   var fields = List<Field>(), names = Set<Text>()
   while not input.eat_token("}") {
     name = parse_new_name(edit input, edit names)
@@ -80,6 +85,8 @@ fn parse_group(edit input: Scanner, around: Surroundings) -> Shape {
 }
 
 fn parse_choice(edit input: Scanner, around: Surroundings) -> Shape {
+  claim if succeeds { result.is_well_formed(around.is_in_sample) }
+
   input.expect_token("\{")
   var cases = List<Case>(), names = Set<Text>()
   while cases.is_empty() or not input.eat_token("}") {
@@ -105,6 +112,9 @@ fn parse_repeat(
   kind: RepeatKind,
   count: Scale,
 ) -> Shape {
+  proved require (kind == :list) == around.is_in_sample and count.low >= 0
+  claim if succeeds { result.is_well_formed(around.is_in_sample) }
+
   start = next_offset(edit input)
   item = parse_shape(edit input, Surroundings { ..around, is_in_sample: true })
   bits = item.bits()
@@ -126,6 +136,8 @@ fn parse_repeat(
 }
 
 fn parse_count_range(edit input: Scanner) -> Scale {
+  claim if succeeds { result.low >= 0 }
+
   start = next_offset(edit input)
   low = parse_count(edit input)
   high = if input.eat_token("..") { parse_count(edit input) } else { low }
@@ -141,8 +153,13 @@ fn parse_count_range(edit input: Scanner) -> Scale {
 }
 
 fn parse_count(edit input: Scanner) -> Int {
+  claim if succeeds { 0 <= result <= schema.max_count }
+
   start = next_offset(edit input)
-  if input.eat_while(digits).to_int() is some(count) and count <= schema.max_count { return count }
+  if input.eat_while(digits).parse_digits(10) is some(count) and count <= schema.max_count {
+    return count
+  }
+
   fail input.error_at(start, "expected a whole number of at most {schema.max_count}")
 }
 

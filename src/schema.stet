@@ -20,6 +20,24 @@ pub data Repeat { kind: RepeatKind, count: Scale, item: Shape }
 // one. A list is a repeat inside a sample, so it travels whole.
 pub type RepeatKind = series | once | list
 
+// The compiler relies on this, and the parser gives nothing else.
+pub spec fn Schema.is_well_formed(self) -> Bool {
+  @reports.size > 0 and every report in @reports { report.shape.is_well_formed(false) }
+}
+
+// A choice has a case, a count is never negative, and lists are just the repeats inside samples.
+pub spec fn Shape.is_well_formed(self, is_in_sample: Bool) -> Bool {
+  match self {
+    :reading(_) => true
+    :group(fields) => every field in fields { field.shape.is_well_formed(is_in_sample) }
+    :choice(cases) => cases.size > 0
+      and every case in cases { case.shape.is_well_formed(is_in_sample) }
+    :repeat(repeat) => (repeat.kind == :list) == is_in_sample
+      and repeat.count.low >= 0
+      and repeat.item.is_well_formed(true)
+  }
+}
+
 pub data BitRange { least: Int, most: Int }
 
 // The flag of an optional field, which is 1 if the field is there.
