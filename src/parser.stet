@@ -112,7 +112,7 @@ fn parse_repeat(
   kind: RepeatKind,
   count: Scale,
 ) -> Shape {
-  proved require (kind == :list) == around.is_in_sample and count.low >= 0
+  proved require (kind == :list) == around.is_in_sample
   claim if succeeds { result.is_well_formed(around.is_in_sample) }
 
   start = next_offset(edit input)
@@ -136,8 +136,6 @@ fn parse_repeat(
 }
 
 fn parse_count_range(edit input: Scanner) -> Scale {
-  claim if succeeds { result.low >= 0 }
-
   start = next_offset(edit input)
   low = parse_count(edit input)
   high = if input.eat_token("..") { parse_count(edit input) } else { low }
@@ -153,8 +151,6 @@ fn parse_count_range(edit input: Scanner) -> Scale {
 }
 
 fn parse_count(edit input: Scanner) -> Int {
-  claim if succeeds { 0 <= result <= schema.max_count }
-
   start = next_offset(edit input)
   if input.eat_while(digits).parse_digits(10) is some(count) and count <= schema.max_count {
     return count

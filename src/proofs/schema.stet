@@ -1,0 +1,73 @@
+part of schema
+
+spec fn BitRange.bounds_field(self, field: Field) -> Bool {
+  @least >= 0 and @most >= 0 and every datum: Datum {
+    if valid.fits_field(field, datum) {
+      @least <= valid.bit_count(valid.field_entries(field, datum)) <= @most
+    }
+  }
+}
+
+proof fn fields_add_up(fields: [Field], parts: [BitRange], count: Int) {
+  require 0 <= count <= fields.size and parts.size == fields.size
+  require every at, field in fields { parts[at].bounds_field(field) }
+
+  spec least = parts[..count].sum(part => part.least)
+  spec most = parts[..count].sum(part => part.most)
+  claim least >= 0 and most >= 0
+  claim every datum: Datum {
+    if valid.fits(:group(fields), datum) {
+      least <= valid.bit_count(valid.group_entries(fields, datum, count)) <= most
+    }
+  }
+
+  decreases count
+
+  if count > 0 {
+    fields_add_up(fields, parts, count - 1)
+    prove parts[count - 1].bounds_field(fields[count - 1])
+  }
+}
+
+proof fn items_add_up(item: Shape, range: BitRange, items: [Datum], low: Int, high: Int) {
+  require range.bounds(item) and low <= items.size <= high
+  require every each in items { valid.fits(item, each) }
+  claim low * range.least <= valid.bit_count(valid.list_entries(item, items)) <= high * range.most
+  decreases items.size
+
+  if items.size > 0 {
+    items_add_up(item, range, items[..items.size - 1], low - 1, high - 1)
+  }
+}
+
+proof fn list_is_bounded(repeat: Repeat, item: BitRange) {
+  require item.bounds(repeat.item)
+  claim every datum: Datum {
+    if valid.fits(:repeat(repeat), datum) {
+      repeat.count.low * item.least
+        <= valid.bit_count(valid.list_entries(repeat.item, datum.parts()))
+        <= repeat.count.high * item.most
+    }
+  } by {
+    items_add_up(repeat.item, item, datum.parts(), repeat.count.low, repeat.count.high)
+  }
+}
+
+proof fn cases_are_bounded(cases: [Case], parts: [BitRange], least: Int, most: Int) {
+  require parts.size == cases.size
+  require every at, case in cases { parts[at].bounds(case.shape) }
+  require every part in parts { least <= part.least and part.most <= most }
+  claim every part in parts { part.least >= 0 and part.most >= 0 }
+  claim every datum: Datum {
+    if valid.fits(:choice(cases), datum) {
+      least
+        <= valid.bit_count(valid.entries(:choice(cases), datum)) - valid.tag_scale(cases).width()
+        <= most
+    }
+  } by {
+    if datum is :choice(index, contents) {
+      prove parts[index].bounds(cases[index].shape)
+      prove least <= valid.bit_count(valid.entries(cases[index].shape, contents)) <= most
+    }
+  }
+}

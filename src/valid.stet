@@ -1,0 +1,130 @@
+// What a valid report is, and which values and bits it has. Only claims use this, so it shares no
+// walk of a schema with the code that they judge.
+import ./bits
+import ./scale { Scale, Value, max_scaled }
+import ./schema { Case, Field, Shape }
+
+// What a report says for one shape. Only an optional field may be absent.
+pub spec type Datum =
+  | absent
+  | reading(Value)
+  | group(List<Datum>)
+  | choice(index: Int, contents: Datum)
+  | repeat(List<Datum>)
+
+// A group's fields, or a repeat's items.
+pub spec fn Datum.parts(self) -> [Datum] {
+  match self {
+    :group(parts) | :repeat(parts) => parts
+    else => []
+  }
+}
+
+pub spec fn Datum.part(self, at: Int) -> Datum {
+  if 0 <= at < @parts().size { @parts()[at] } else { :absent }
+}
+
+// A tag or a count as a value. One that's out of range is no number at all.
+pub spec fn number(whole: Int) -> Value {
+  if 0 <= whole <= max_scaled { :number(whole) } else { :missing }
+}
+
+pub spec fn tag_scale(cases: [Case]) -> Scale {
+  Scale { low: 0, high: min(max(cases.size - 1, 0), max_scaled) }
+}
+
+pub spec fn fits(shape: Shape, datum: Datum) -> Bool {
+  match shape {
+    :reading(reading) => datum is :reading(value) and reading.scale.allows(value)
+    :group(fields) => datum is :group(parts)
+      and parts.size == fields.size
+      and every at, field in fields { fits_field(field, datum.part(at)) }
+    :choice(cases) => datum is :choice(index, contents)
+      and 0 <= index < cases.size
+      and index <= max_scaled
+      and fits(cases[index].shape, contents)
+    :repeat(repeat) => datum is :repeat(items)
+      and items.size <= max_scaled
+      and repeat.count.allows(number(items.size))
+      and every item in items { fits(repeat.item, item) }
+  }
+}
+
+pub spec fn fits_field(field: Field, datum: Datum) -> Bool {
+  if datum is :absent { field.is_optional } else { fits(field.shape, datum) }
+}
+
+// A reading, a tag, a flag or a count, with the scale that it's sent by.
+pub spec data Entry { scale: Scale, value: Value }
+
+// The entries that a shape has where it stands. Of a series, that's only its count.
+pub spec fn entries(shape: Shape, datum: Datum) -> [Entry] {
+  match shape {
+    :reading(reading) => {
+      :reading(value) = datum else return []
+      [Entry { scale: reading.scale, value }]
+    }
+    :group(fields) => group_entries(fields, datum, fields.size)
+    :choice(cases) => {
+      :choice(index, contents) = datum else return []
+      if not (0 <= index < cases.size) { return [] }
+      [Entry { scale: tag_scale(cases), value: number(index) }]
+        + entries(cases[index].shape, contents)
+    }
+    :repeat(repeat) => {
+      count = Entry { scale: repeat.count, value: number(datum.parts().size) }
+      if repeat.kind != :list { return [count] }
+      [count] + list_entries(repeat.item, datum.parts())
+    }
+  }
+}
+
+// The entries of a group's first `count` fields.
+pub spec fn group_entries(fields: [Field], datum: Datum, count: Int) -> [Entry] {
+  if not (1 <= count <= fields.size) { return [] }
+  group_entries(fields, datum, count - 1) + field_entries(fields[count - 1], datum.part(count - 1))
+}
+
+pub spec fn field_entries(field: Field, datum: Datum) -> [Entry] {
+  if not field.is_optional { return entries(field.shape, datum) }
+  if datum is :absent { return [Entry { scale: schema.presence, value: :number(0) }] }
+  [Entry { scale: schema.presence, value: :number(1) }] + entries(field.shape, datum)
+}
+
+pub spec fn list_entries(item: Shape, items: [Datum]) -> [Entry] {
+  last = items.last() else return []
+  list_entries(item, items[..items.size - 1]) + entries(item, last)
+}
+
+// The entries of each sample, in the order that samples are numbered.
+pub spec fn samples(shape: Shape, datum: Datum) -> [List<Entry>] {
+  match shape {
+    :reading(_) => []
+    :group(fields) => if datum is :absent { [] } else { group_samples(fields, datum, fields.size) }
+    :choice(cases) => {
+      :choice(index, contents) = datum else return []
+      if 0 <= index < cases.size { samples(cases[index].shape, contents) } else { [] }
+    }
+    :repeat(repeat) => series_samples(repeat.item, datum.parts())
+  }
+}
+
+pub spec fn group_samples(fields: [Field], datum: Datum, count: Int) -> [List<Entry>] {
+  if not (1 <= count <= fields.size) { return [] }
+  group_samples(fields, datum, count - 1) + samples(fields[count - 1].shape, datum.part(count - 1))
+}
+
+pub spec fn series_samples(item: Shape, items: [Datum]) -> [List<Entry>] {
+  items.map(each => entries(item, each))
+}
+
+pub spec fn Entry.code(self) -> Int { @scale.encode(@value) else 0 }
+
+pub spec fn bits_of(row: [Entry]) -> [Bool] {
+  claim result.size == bit_count(row)
+
+  last = row.last() else return []
+  bits_of(row[..row.size - 1]) + bits.digits(last.code(), last.scale.width())
+}
+
+pub spec fn bit_count(row: [Entry]) -> Int { row.sum(entry => entry.scale.width()) }
