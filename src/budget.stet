@@ -1,7 +1,10 @@
 // Shares out the bits of a packet, and works out how many packets a report can take.
 import ./fill { Fill }
 import ./packets { Frame }
-import ./schema { BitRange, Case, Repeat, Schema, Shape }
+import ./schema { BitRange, Case, Field, Repeat, Schema, Shape }
+import ./valid { Datum }
+
+part proofs/budget
 
 // `context` includes the tag that says which report this is.
 pub data Budget { context: BitRange, frame: Frame, most_packets: Int }
@@ -25,7 +28,23 @@ NothingToSend is Shown {
   fn text(self) -> Text { "report {@report} never varies, so there's nothing to send" }
 }
 
+// Whether every valid report of this kind can be sent in the budget's frame.
+pub spec fn Budget.has_room_for(self, whole: Schema, report: Case) -> Bool {
+  @frame.packet_bytes == whole.packet_bytes and every datum: Datum {
+    if valid.fits(report.shape, datum) {
+      @frame.has_room_for(
+        valid.tag_scale(whole.reports).width()
+          + valid.bit_count(valid.entries(report.shape, datum)),
+        valid.sizes_of(valid.samples(report.shape, datum)),
+      )
+    }
+  }
+}
+
 pub fn of(whole: Schema, report: Case) -> Budget {
+  proved require report.shape.is_well_formed(false)
+  claim if succeeds { result.has_room_for(whole, report) }
+
   packet_bits = 8 * whole.packet_bytes
   context = report.shape.bits().plus(schema.tag(whole.reports).width())
   series = series_in(report.shape, report.name)
@@ -43,7 +62,10 @@ pub fn of(whole: Schema, report: Case) -> Budget {
     fail DoesNotFit { what: "the context of {report.name}", bits: header, packet_bits }
   }
 
-  for each in series {
+  spec allowed = BitRange { least: smallest else 0, most: room }
+  for done, each in series {
+    invariant every at in 0..done { allowed.bounds(series[at].repeat.item) }
+
     largest = each.repeat.item.bits().most
     if largest > room {
       fail DoesNotFit {
@@ -54,35 +76,68 @@ pub fn of(whole: Schema, report: Case) -> Budget {
     }
   }
 
-  Budget {
-    context,
-    frame: Frame { packet_bytes: whole.packet_bytes, first_width, count_width, room },
-    most_packets: worst_fill(report.shape, fill.empty, room).packets,
-  }
+  frame = Frame { packet_bytes: whole.packet_bytes, first_width, count_width, room }
+  proof frame_has_room(frame, context.most, report.shape, allowed, sample_count)
+  Budget { context, frame, most_packets: worst_fill(report.shape, fill.empty, room).packets }
 }
 
 // Lists a shape's series in the order that their samples are sent.
 pub fn series_in(shape: Shape, path: Str) -> List<Series> {
+  claim if shape.is_well_formed(false) { items_of(result) == valid.series(shape) }
+
+  var found = List<Series>()
   match shape {
-    :reading(_) => []
-    :group(fields) => fields.flat_map(field => series_in(field.shape, "{path}.{field.name}"))
-    :choice(cases) => cases.flat_map(case => series_in(case.shape, "{path}.{case.name}"))
-    :repeat(repeat) => [Series { path, repeat }]
+    :reading(_) => {}
+    :group(fields) => for done, field in fields {
+      invariant if shape.is_well_formed(false) {
+        items_of(found) == valid.group_series(fields, done)
+      }
+
+      found.append(series_in(field.shape, "{path}.{field.name}"))
+    }
+    :choice(cases) => for done, case in cases {
+      invariant if shape.is_well_formed(false) {
+        items_of(found) == valid.choice_series(cases, done)
+      }
+
+      found.append(series_in(case.shape, "{path}.{case.name}"))
+    }
+    :repeat(repeat) => found.push(Series { path, repeat })
   }
+
+  found
 }
 
 fn most_samples(shape: Shape) -> Int {
+  claim result >= 0 and has_at_most(shape, result)
+
+  var most = 0
   match shape {
-    :reading(_) => 0
-    :group(fields) => fields.sum(field => most_samples(field.shape))
-    :choice(cases) =>
-      cases.map(case => most_samples(case.shape)).max() else panic("a choice has a case")
-    :repeat(repeat) => repeat.count.high
+    :reading(_) => {}
+    :group(fields) => for done, field in fields {
+      invariant most >= 0 and every datum: Datum {
+        if valid.fits(shape, datum) { valid.group_samples(fields, datum, done).size <= most }
+      }
+
+      most += most_samples(field.shape)
+    }
+    :choice(cases) => for done, case in cases {
+      invariant most >= 0 and every at in 0..done { has_at_most(cases[at].shape, most) }
+
+      most = max(most, most_samples(case.shape))
+    }
+    :repeat(repeat) => most = repeat.count.high
   }
+
+  most
 }
 
 // Returns the fewest bits that can count a packet's samples. They come out of the spare bits too.
 fn width_of_count(spare: Int, smallest_sample: Int, sample_count: Int) -> Int {
+  claim 1 <= result <= 62
+    and smallest_sample != 0
+    and min(sample_count, (spare - result) / smallest_sample) < 1 << result
+
   var width = 1
   while min(sample_count, (spare - width) / smallest_sample) >= 1 << width { width += 1 }
   width

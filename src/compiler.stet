@@ -9,6 +9,8 @@ import ./schema { Schema, Shape }
 pub data Program { schema: Schema, budgets: List<Budget>, pack: Routine, unpack: Routine }
 
 pub fn compile(take whole: Schema) -> Program {
+  proved require whole.is_well_formed()
+
   budgets = whole.reports.map(report => budget.of(whole, report))
   pack = generate(whole, budgets, :pack)
   unpack = generate(whole, budgets, :unpack)

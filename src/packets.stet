@@ -8,6 +8,22 @@ import ./schema { PacketBytes }
 // What all the packets of one kind of report have in common. `room` is the bits left for samples.
 pub data Frame { packet_bytes: PacketBytes, first_width: Int, count_width: Int, room: Int }
 
+// Whether the context and each sample fit their share of a packet, each sample's number fits its
+// width, and so does the count of any samples that could share a packet.
+pub spec fn Frame.has_room_for(self, context_size: Int, sizes: [Int]) -> Bool {
+  0 <= @first_width <= 63
+    and 0 <= @count_width <= 63
+    and @room >= 0
+    and context_size + @first_width + @count_width + @room <= 8 * @packet_bytes
+    and (every size in sizes { size <= @room })
+    and sizes.size <= 1 << @first_width
+    and every end in 0..=sizes.size {
+      every first in 0..=end {
+        if sizes[first..end].sum() <= @room { end - first < 1 << @count_width }
+      }
+    }
+}
+
 // The samples of one packet are first..end.
 pub data Window { first: Size, end: Size } where first <= end
 

@@ -118,6 +118,26 @@ pub spec fn series_samples(item: Shape, items: [Datum]) -> [List<Entry>] {
   items.map(each => entries(item, each))
 }
 
+// The shape of each series' samples, in order, whether or not a given report has that series.
+pub spec fn series(shape: Shape) -> [Shape] {
+  match shape {
+    :reading(_) => []
+    :group(fields) => group_series(fields, fields.size)
+    :choice(cases) => choice_series(cases, cases.size)
+    :repeat(repeat) => if repeat.kind == :list { [] } else { [repeat.item] }
+  }
+}
+
+pub spec fn group_series(fields: [Field], count: Int) -> [Shape] {
+  if not (1 <= count <= fields.size) { return [] }
+  group_series(fields, count - 1) + series(fields[count - 1].shape)
+}
+
+pub spec fn choice_series(cases: [Case], count: Int) -> [Shape] {
+  if not (1 <= count <= cases.size) { return [] }
+  choice_series(cases, count - 1) + series(cases[count - 1].shape)
+}
+
 pub spec fn Entry.code(self) -> Int { @scale.encode(@value) else 0 }
 
 pub spec fn bits_of(row: [Entry]) -> [Bool] {
@@ -128,3 +148,5 @@ pub spec fn bits_of(row: [Entry]) -> [Bool] {
 }
 
 pub spec fn bit_count(row: [Entry]) -> Int { row.sum(entry => entry.scale.width()) }
+
+pub spec fn sizes_of(rows: [List<Entry>]) -> [Int] { rows.map(row => bit_count(row)) }

@@ -1,0 +1,112 @@
+part of budget
+
+spec fn items_of(series: [Series]) -> [Shape] { series.map(each => each.repeat.item) }
+
+spec fn has_at_most(shape: Shape, sample_count: Int) -> Bool {
+  every datum: Datum {
+    if valid.fits(shape, datum) { valid.samples(shape, datum).size <= sample_count }
+  }
+}
+
+spec fn are_within(rows: [List<valid.Entry>], allowed: BitRange) -> Bool {
+  every row in rows { allowed.least <= valid.bit_count(row) <= allowed.most }
+}
+
+// Each sample belongs to one of the series, so it's within any range that they're all within.
+proof fn samples_are_within(shape: Shape, datum: Datum, allowed: BitRange) {
+  require shape.is_well_formed(false) and valid.fits(shape, datum)
+  require every item in valid.series(shape) { allowed.bounds(item) }
+  claim are_within(valid.samples(shape, datum), allowed)
+  claim if valid.series(shape).size == 0 { valid.samples(shape, datum).size == 0 }
+
+  if shape is :group(fields) { fields_are_within(fields, datum, fields.size, allowed) }
+  if shape is :repeat(repeat) { prove allowed.bounds(valid.series(shape)[0]) }
+  if shape is :choice(cases) and datum is :choice(index, contents) {
+    case_is_bounded(cases, index, cases.size, allowed)
+    samples_are_within(cases[index].shape, contents, allowed)
+  }
+}
+
+proof fn fields_are_within(fields: [Field], datum: Datum, count: Int, allowed: BitRange) {
+  require Shape.group(fields).is_well_formed(false) and valid.fits(:group(fields), datum)
+  require 0 <= count <= fields.size
+  require every item in valid.group_series(fields, count) { allowed.bounds(item) }
+  claim are_within(valid.group_samples(fields, datum, count), allowed)
+  claim if valid.group_series(fields, count).size == 0 {
+    valid.group_samples(fields, datum, count).size == 0
+  }
+
+  if count == 0 { return }
+  last = fields[count - 1]
+  both_are_bounded(valid.group_series(fields, count - 1), valid.series(last.shape), allowed)
+  fields_are_within(fields, datum, count - 1, allowed)
+  if datum.part(count - 1) is not :absent {
+    samples_are_within(last.shape, datum.part(count - 1), allowed)
+  }
+}
+
+proof fn case_is_bounded(cases: [Case], index: Int, count: Int, allowed: BitRange) {
+  require 0 <= index < count <= cases.size
+  require every item in valid.choice_series(cases, count) { allowed.bounds(item) }
+  claim every item in valid.series(cases[index].shape) { allowed.bounds(item) }
+  claim valid.series(cases[index].shape).size <= valid.choice_series(cases, count).size
+  decreases count
+
+  both_are_bounded(
+    valid.choice_series(cases, count - 1),
+    valid.series(cases[count - 1].shape),
+    allowed,
+  )
+  if index < count - 1 { case_is_bounded(cases, index, count - 1, allowed) }
+}
+
+proof fn both_are_bounded(front: [Shape], back: [Shape], allowed: BitRange) {
+  require every item in front + back { allowed.bounds(item) }
+  claim every at in 0..front.size { allowed.bounds(front[at]) } by {
+    prove allowed.bounds((front + back)[at])
+  }
+
+  claim every at in 0..back.size { allowed.bounds(back[at]) } by {
+    prove allowed.bounds((front + back)[front.size + at])
+  }
+}
+
+proof fn count_is_bounded(sizes: [Int], smallest: Int, room: Int) {
+  require smallest > 0 and sizes.sum() <= room and every size in sizes { size >= smallest }
+  claim sizes.size <= room / smallest
+
+  prove sizes.size * smallest <= sizes.sum()
+}
+
+proof fn frame_has_room(
+  frame: Frame,
+  context_size: Int,
+  shape: Shape,
+  allowed: BitRange,
+  sample_count: Int,
+) {
+  require shape.is_well_formed(false) and has_at_most(shape, sample_count)
+  require allowed.most == frame.room and every item in valid.series(shape) { allowed.bounds(item) }
+  require frame.has_room_for(context_size, []) and sample_count <= 1 << frame.first_width
+  require if valid.series(shape).size > 0 {
+    allowed.least > 0 and min(sample_count, frame.room / allowed.least) < 1 << frame.count_width
+  }
+
+  claim every datum: Datum {
+    if valid.fits(shape, datum) {
+      frame.has_room_for(context_size, valid.sizes_of(valid.samples(shape, datum)))
+    }
+  } by {
+    samples_are_within(shape, datum, allowed)
+    sizes = valid.sizes_of(valid.samples(shape, datum))
+    prove every end in 0..=sizes.size {
+      every first in 0..=end {
+        if sizes[first..end].sum() <= frame.room { end - first < 1 << frame.count_width }
+      }
+    } by {
+      if end > first {
+        count_is_bounded(sizes[first..end], allowed.least, frame.room)
+      }
+    }
+  }
+}
