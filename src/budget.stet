@@ -1,5 +1,5 @@
 // Shares out the bits of a packet, and works out how many packets a report can take.
-import ./fill { Fill }
+import ./fill { Fill, Mark }
 import ./packets { Frame }
 import ./schema { BitRange, Case, Field, Repeat, Schema, Shape }
 import ./valid { Datum }
@@ -41,9 +41,20 @@ pub spec fn Budget.has_room_for(self, whole: Schema, report: Case) -> Bool {
   }
 }
 
+// Whether no valid report of this kind takes more packets than the budget's worst case.
+pub spec fn Budget.is_never_exceeded(self, report: Case) -> Bool {
+  every datum: Datum {
+    if valid.fits(report.shape, datum) {
+      fill.packet_count(valid.sizes_of(valid.samples(report.shape, datum)), @frame.room)
+        <= @most_packets
+    }
+  }
+}
+
 pub fn of(whole: Schema, report: Case) -> Budget {
   proved require report.shape.is_well_formed(false)
   claim if succeeds { result.has_room_for(whole, report) }
+  claim if succeeds { result.is_never_exceeded(report) }
 
   packet_bits = 8 * whole.packet_bytes
   context = report.shape.bits().plus(schema.tag(whole.reports).width())
@@ -145,15 +156,34 @@ fn width_of_count(spare: Int, smallest_sample: Int, sample_count: Int) -> Int {
 
 // A fuller start never ends up less full, so the worst case of each part gives that of the whole.
 fn worst_fill(shape: Shape, start: Fill, room: Int) -> Fill {
+  claim fill.within(start.mark(), result.mark())
+  claim ends_within(shape, start.mark(), result.mark(), room)
+
   var worst = start
   match shape {
     :reading(_) => {}
-    :group(fields) => for field in fields { worst = worst_fill(field.shape, worst, room) }
-    :choice(cases) => for case in cases {
+    :group(fields) => for done, field in fields {
+      invariant fill.within(start.mark(), worst.mark())
+      invariant fields_end_within(fields, done, start.mark(), worst.mark(), room)
+
+      spec before = worst
+      worst = worst_fill(field.shape, worst, room)
+      proof one_more_field(fields, done, start.mark(), before.mark(), worst.mark(), room)
+    }
+    :choice(cases) => for done, case in cases {
+      invariant fill.within(start.mark(), worst.mark())
+      invariant every at in 0..done {
+        ends_within(cases[at].shape, start.mark(), worst.mark(), room)
+      }
+
       candidate = worst_fill(case.shape, start, room)
       if worst.is_within(candidate) { worst = candidate }
     }
-    :repeat(repeat) => worst = start.add(repeat.count.high, repeat.item.bits().most, room)
+    :repeat(repeat) => {
+      item = repeat.item.bits()
+      worst = start.add(repeat.count.high, item.most, room)
+      proof series_ends_within(repeat, item, start.mark(), room)
+    }
   }
 
   worst

@@ -65,6 +65,21 @@ pub spec fn after_each(start: Mark, sizes: [Int], room: Int) -> Mark {
   after_one(after_each(start, sizes[..sizes.size - 1], room), last, room)
 }
 
+// The packets that a report takes, given the sizes of its samples.
+pub spec fn packet_count(sizes: [Int], room: Int) -> Int {
+  after_each(empty.mark(), sizes, room).packets
+}
+
+pub proof fn one_run_follows_another(start: Mark, front: [Int], back: [Int], room: Int) {
+  claim after_each(start, front + back, room)
+    == after_each(after_each(start, front, room), back, room)
+  decreases back.size
+
+  if back.size > 0 {
+    one_run_follows_another(start, front, back[..back.size - 1], room)
+  }
+}
+
 // Fewer or smaller samples, or an earlier start, never take more packets. So a series' worst case
 // is its highest count of its largest sample.
 pub proof fn most_of_the_largest_is_worst(
