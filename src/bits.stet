@@ -58,10 +58,16 @@ pub spec fn bits_in(bytes: [u8]) -> [Bool] {
   bits_in(bytes[..bytes.size - 1]) + digits(last, 8)
 }
 
+// Whether these bytes are those bits, and then just enough zeros to fill the last byte.
+pub spec fn spell(bytes: [u8], bits: [Bool]) -> Bool {
+  bytes.size == (bits.size + 7) / 8
+    and bits.is_prefix_of(bits_in(bytes))
+    and every at in bits.size..8 * bytes.size { not bits_in(bytes)[at] }
+}
+
 // Fills the last byte with zeros.
 pub fn to_bytes(bits: [Bool]) -> List<u8> {
-  claim result.size == (bits.size + 7) / 8
-  claim bits.is_prefix_of(bits_in(result))
+  claim spell(result, bits)
 
   var padded = copy bits
   padded.grow_to(bits.size.round_up(8), false)

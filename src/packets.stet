@@ -27,12 +27,15 @@ pub spec fn Frame.has_room_for(self, context_size: Int, sizes: [Int]) -> Bool {
 // The samples of one packet are first..end.
 pub data Window { first: Size, end: Size } where first <= end
 
-// Whether each of `count` samples is in exactly one window, in order.
+// Whether each of `count` samples is in exactly one window, in order, and no window is empty unless
+// there are no samples.
 pub spec fn tiles(windows: [Window], count: Int) -> Bool {
   windows.size > 0
     and windows[0].first == 0
     and windows[windows.size - 1].end == count
-    and (every window in windows { window.end <= count })
+    and (every window in windows {
+      window.end <= count and (count == 0 or window.first < window.end)
+    })
     and every at in 1..windows.size { windows[at].first == windows[at - 1].end }
 }
 
@@ -41,7 +44,7 @@ pub fn plan(sizes: [Size], room: Int) -> List<Window> {
   require room >= 0 and sizes.all(size => size <= room)
   claim tiles(result, sizes.size)
   claim every window in result { sizes[window.first..window.end].sum() <= room }
-  claim result.size == fill.after_each(fill.empty.mark(), sizes, room).packets
+  claim result.size == fill.packet_count(sizes, room)
 
   var windows = List<Window>(), first: Size = 0, used = 0
   for at, size in sizes {
@@ -76,10 +79,39 @@ pub spec fn contents(frame: Frame, context: [Bool], first: Int, samples: [Bits])
     + joined(samples)
 }
 
+// Whether a packet has the whole context and these samples, each of them whole, and nothing else.
+pub spec fn Frame.carries(
+  self,
+  packet: [u8],
+  context: [Bool],
+  first: Int,
+  samples: [Bits],
+) -> Bool {
+  packet.size <= @packet_bytes
+    and @first_width >= 0
+    and 0 <= first < 1 << @first_width
+    and @count_width >= 0
+    and samples.size < 1 << @count_width
+    and bits.spell(packet, contents(self, context, first, samples))
+}
+
+// Whether each sample is in exactly one of these packets, which have a window each.
+pub spec fn Frame.shares_out(
+  self,
+  packets: [List<u8>],
+  windows: [Window],
+  context: [Bool],
+  samples: [Bits],
+) -> Bool {
+  packets.size == windows.size and tiles(windows, samples.size) and every at, window in windows {
+    @carries(packets[at], context, window.first, samples[window.first..window.end])
+  }
+}
+
 fn Frame.packet(self, context: [Bool], first: Int, samples: [Bits]) -> List<u8> {
-  claim contents(self, context, first, samples).is_prefix_of(bits.bits_in(result))
-  claim 8 * result.size
-    < context.size + @first_width + @count_width + samples.sum(sample => sample.size) + 8
+  proved require context.size + @first_width + @count_width + joined(samples).size
+    <= 8 * @packet_bytes
+  claim @carries(result, context, first, samples)
 
   var row = copy context
   bits.put(edit row, first, @first_width)
@@ -95,26 +127,14 @@ fn Frame.packet(self, context: [Bool], first: Int, samples: [Bits]) -> List<u8> 
   bits.to_bytes(row)
 }
 
-fn windows_of(samples: [Bits], room: Int) -> List<Window> {
-  claim result.size
-    == fill.after_each(fill.empty.mark(), samples.map(sample => sample.size), room).packets
-
-  plan(samples.map(sample => sample.size), room)
-}
-
 pub fn Frame.split(self, context: [Bool], samples: [Bits]) -> List<List<u8>> {
   require context.size + @first_width + @count_width + @room <= 8 * @packet_bytes
   claim every packet in result { packet.size <= @packet_bytes }
+  claim any windows: List<Window> { @shares_out(result, windows, context, samples) }
+  claim result.size == fill.packet_count(samples.map(sample => sample.size), @room)
 
-  // Each packet has the whole context, and then the samples of one window, each of them whole.
-  spec planned = windows_of(samples, @room)
-  claim result.size == planned.size and tiles(planned, samples.size)
-  claim every at, window in planned {
-    contents(self, context, window.first, samples[window.first..window.end])
-      .is_prefix_of(bits.bits_in(result[at]))
-  }
-
-  windows_of(samples, @room).map(window => {
-    @packet(context, window.first, samples[window.first..window.end])
-  })
+  windows = plan(samples.map(sample => sample.size), @room)
+  packets = windows.map(window => @packet(context, window.first, samples[window.first..window.end]))
+  prove @shares_out(packets, windows, context, samples)
+  packets
 }
