@@ -1,7 +1,7 @@
 // Generates a schema's two routines. One walk writes both, so that they agree on the order of bits.
 import ./budget { Budget }
 import ./packets { Frame }
-import ./routine { Address, Counter, Instruction, Routine }
+import ./routine { Address, Counter, Direction, Instruction, Routine }
 import ./scale { Scale }
 import ./schema { Schema, Shape }
 
@@ -18,8 +18,6 @@ pub fn compile(take whole: Schema) -> Program {
 }
 
 pub fn Program.listing(self) -> Text { @pack.listing("pack") + "\n" + @unpack.listing("unpack") }
-
-type Direction = pack | unpack
 
 // A series whose count is in the context. Its samples come after all of that.
 data Pending { counter: Counter, item: Shape, path: Text }

@@ -2,6 +2,10 @@
 import ./bits { Bits }
 import ./routine { Address, Counter, Instruction, Routine }
 import ./scale { Value }
+import ./scripts { Due, Script, State }
+import ./valid
+
+part proofs/machine
 
 // The values of a context or of one sample, in the order of the layout. Tags, flags and counts are
 // among them.
@@ -24,14 +28,39 @@ pub table Damage | message: Str {
 
 data Registers { at: Address = 0, value: Value = :missing, code: Int = 0, counters: List<Int> }
 
+// Whether a pack routine follows a script that has this record's values.
+pub spec fn packs(program: Routine, script: Script, record: Record) -> Bool {
+  script.direction is :pack
+    and script.is_followed_by(program)
+    and script.has_values(record.context, record.samples)
+}
+
 // The record has to be valid for the schema that the routine was compiled from.
 pub fn pack(program: Routine, record: Record) -> List<List<u8>> {
+  claim every script: Script {
+    if packs(program, script, record) { script.is_sent_as(result) }
+  }
+
   var registers = Registers { counters: List.filled(program.counter_count, 0) }
 
   // The first piece is the context, and the others are samples.
   var pieces = List<Bits>(), row: Bits = [], loaded = 0
+  spec var due: Due = :anything
+  prove registers.counters == scripts.zeros(program.counter_count)
   loop {
+    invariant is_packing(
+      program,
+      record,
+      registers.state(pieces.size, loaded, due),
+      registers.code,
+      pieces,
+      row,
+    )
+
+    spec state = registers.state(pieces.size, loaded, due)
     instruction = program.code[registers.at]
+    proof packing_goes_on(program, record, state, registers.code, pieces, row)
+    spec due = due_after(instruction)
     registers.at += 1
     match instruction {
       :load(_) => {
@@ -85,6 +114,11 @@ fn Record.piece(self, index: Size) -> [Value] {
 
 // Runs an instruction that both routines have.
 fn Registers.control(edit self, instruction: Instruction) {
+  claim @value == old @value and @code == old @code
+  claim if scripts.control(instruction, (old self).state(0, 0, :anything)) is some(next) {
+    @at == next.at and @counters == next.counters
+  }
+
   match instruction {
     :switch(targets) => @at = targets[@value.whole_number()]
     :jump(target) => @at = target

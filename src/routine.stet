@@ -3,6 +3,8 @@ import ./packets { Frame }
 import ./scale { Scale }
 import ./schema { PacketBytes }
 
+pub type Direction = pack | unpack
+
 // The position of an instruction in its routine.
 pub type Address = Size
 

@@ -1,6 +1,6 @@
 // What a valid report is, and which values and bits it has. Only claims use this, so it shares no
 // walk of a schema with the code that they judge.
-import ./bits
+import ./bits { Bits }
 import ./scale { Scale, Value, max_scaled }
 import ./schema { Case, Field, Shape }
 
@@ -150,3 +150,9 @@ pub spec fn bits_of(row: [Entry]) -> [Bool] {
 pub spec fn bit_count(row: [Entry]) -> Int { row.sum(entry => entry.scale.width()) }
 
 pub spec fn sizes_of(rows: [List<Entry>]) -> [Int] { rows.map(row => bit_count(row)) }
+
+pub spec fn bits_of_each(rows: [List<Entry>]) -> [Bits] { rows.map(row => bits_of(row)) }
+
+pub spec fn values_of(row: [Entry]) -> [Value] { row.map(entry => entry.value) }
+
+pub spec fn values_of_each(rows: [List<Entry>]) -> [List<Value>] { rows.map(row => values_of(row)) }
