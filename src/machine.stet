@@ -1,5 +1,6 @@
 // Runs the routines. It knows nothing of schemas, and keeps nothing from one run to the next.
 import ./bits { Bits }
+import ./packets
 import ./routine { Address, Counter, Instruction, Routine }
 import ./scale { Value }
 import ./scripts { Due, Script, State }
@@ -80,13 +81,58 @@ pub fn pack(program: Routine, record: Record) -> List<List<u8>> {
   }
 }
 
+// Whether an unpack routine follows a script that has this packet's bits.
+pub spec fn unpacks(program: Routine, script: Script, packet: [u8]) -> Bool {
+  script.direction is :unpack
+    and script.is_followed_by(program)
+    and script.frame.carries(
+      packet,
+      valid.bits_of(script.context),
+      script.first,
+      valid.bits_of_each(script.samples),
+    )
+}
+
 // Decodes one packet, with no help from any other.
 pub fn unpack(program: Routine, packet: [u8]) -> Fragment {
+  claim every script: Script {
+    if unpacks(program, script, packet) {
+      succeeds
+        and result.first == script.first
+        and script.has_values(result.context, result.samples)
+    }
+  }
+
   var registers = Registers { counters: List.filled(program.counter_count, 0) }
   var input = Input { row: bits.from_bytes(packet) }
   var pieces = List<Values>(), values: Values = [], first = 0
+  spec var due: Due = :anything
+  prove registers.counters == scripts.zeros(program.counter_count)
   loop {
+    invariant is_unpacking(
+      program,
+      packet,
+      registers.state(pieces.size, values.size, due),
+      Unpacked { code: registers.code, at: input.at, first, pieces, values },
+    )
+    invariant input.row == bits.bits_in(packet)
+
+    spec state = registers.state(pieces.size, values.size, due)
     instruction = program.code[registers.at]
+    proof unpacking_goes_on(program, packet, state, Unpacked {
+      code: registers.code,
+      at: input.at,
+      first,
+      pieces,
+      values,
+    })
+
+    spec due = if instruction is :cut and pieces.is_empty() {
+      :window
+    } else {
+      due_after(instruction)
+    }
+
     registers.at += 1
     match instruction {
       :get(width) => registers.code = input.get(width)
@@ -134,8 +180,21 @@ fn Registers.control(edit self, instruction: Instruction) {
 
 // Changes each series' counter from its samples in the report to its samples in this packet.
 fn Registers.narrow(edit self, series: [Counter], first: Int, count: Int) {
+  spec low = series.first() else 0
+  spec high = low + series.size
+  claim @at == old @at and @value == old @value
+  claim if scripts.are_consecutive(series, old @counters.size) {
+    succeeds == scripts.is_window(first, count, (old @counters)[low..high].sum())
+      and @counters == scripts.narrowed(old @counters, low, high, first, count)
+  }
+
   var start = 0
-  for counter in series {
+  for done, counter in series {
+    invariant if scripts.are_consecutive(series, old @counters.size) {
+      start == (old @counters)[low..low + done].sum()
+        and @counters == scripts.narrowed(old @counters, low, low + done, first, count)
+    }
+
     end = start + @counters[counter]
     @counters[counter] = max(min(end, first + count) - max(start, first), 0)
     start = end
@@ -148,6 +207,11 @@ fn Registers.narrow(edit self, series: [Counter], first: Int, count: Int) {
 data Input { row: Bits, at: Size = 0 }
 
 fn Input.get(edit self, width: Int) -> Int {
+  claim @row == old @row and fails == (width > @row.size - old @at)
+  claim if succeeds {
+    width >= 0 and @at == old @at + width and result == bits.value_of(@row[old @at..@at])
+  }
+
   if width > @row.size - @at { fail Damage.truncated }
   @at += width
   bits.to_number(@row[@at - width..@at])
