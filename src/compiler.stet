@@ -4,6 +4,10 @@ import ./packets { Frame }
 import ./routine { Address, Counter, Direction, Instruction, Routine }
 import ./scale { Scale }
 import ./schema { Schema, Shape }
+import ./templates { Code, Place }
+import ./valid
+
+part proofs/compiler
 
 // `budgets` has one entry for each of the schema's reports.
 pub data Program { schema: Schema, budgets: List<Budget>, pack: Routine, unpack: Routine }
@@ -41,6 +45,10 @@ fn generate(whole: Schema, budgets: [Budget], direction: Direction) -> Routine {
 
 // Moves one value to or from the bits. It stays in the register, for a `switch` or a `set`.
 fn Generator.transfer(edit self, scale: Scale, name: Str) {
+  spec start = (old self).place()
+  claim @extends(old self, start.skip(3)) and @code().has_transfer(scale, start.at)
+  claim @pending == old @pending
+
   match @direction {
     :pack => @routine.code.append([:load(name), :encode(scale), :put(scale.width())])
     :unpack => @routine.code.append([:get(scale.width()), :decode(scale), :store(name)])
@@ -48,9 +56,24 @@ fn Generator.transfer(edit self, scale: Scale, name: Str) {
 }
 
 fn Generator.shape(edit self, shape: Shape, path: Str) {
+  spec start = (old self).place()
+  claim @extends(old self, start.after_shape(shape)) and @code().has_shape(shape, start)
+  claim @has_queued_series(old self, shape)
+
   match shape {
     :reading(reading) => @transfer(reading.scale, path)
-    :group(fields) => for field in fields { @field(field, "{path}.{field.name}") }
+    :group(fields) => for done, field in fields {
+      invariant @extends(old self, start.after_fields(fields, done))
+      invariant @code().has_fields(fields, done, start)
+      invariant if shape.is_well_formed(true) { @pending == old @pending }
+      invariant if shape.is_well_formed(false) {
+        @has_queued(old self, valid.group_series(fields, done))
+      }
+
+      spec earlier = @code()
+      @field(field, "{path}.{field.name}")
+      proof templates.fields_stay(@code(), earlier, fields, done, start)
+    }
     :choice(cases) => @choice(cases, path)
     :repeat(repeat) => {
       counter = @routine.counter_count
@@ -67,44 +90,113 @@ fn Generator.shape(edit self, shape: Shape, path: Str) {
 }
 
 fn Generator.field(edit self, field: schema.Field, path: Str) {
+  spec start = (old self).place()
+  claim @extends(old self, start.after_field(field)) and @code().has_field(field, start)
+  claim @has_queued_series(old self, field.shape)
+
   if not field.is_optional { return @shape(field.shape, path) }
 
   @transfer(schema.presence, "{path} (present)")
   switch = @reserve()
   @shape(field.shape, path)
+  spec unpatched = @code()
   @patch(switch, :switch([@here(), switch + 1]))
+  proof templates.shape_stays(@code(), unpatched, field.shape, start.skip(4))
 }
 
 fn Generator.choice(edit self, cases: [schema.Case], path: Str) {
+  spec start = (old self).place()
+  claim @extends(old self, start.after_shape(:choice(cases)))
+    and @code().has_shape(:choice(cases), start)
+  claim @has_queued_series(old self, :choice(cases))
+
   @transfer(schema.tag(cases), "{path} (case)")
   switch = @reserve()
+  branches = @branches(cases, path)
 
-  // A case with no contents has no code, so its target is the end, which isn't known yet.
+  end = @here()
+  spec unpatched = self
+  for done, exit in branches.exits {
+    invariant @place() == unpatched.place()
+      and @direction == unpatched.direction
+      and @pending == unpatched.pending
+    invariant every at in 0..end {
+      if branches.exits[..done].has(at) {
+        @code().has_jump(at, end)
+      } else {
+        @code().get(at) == unpatched.code().get(at)
+      }
+    }
+
+    @patch(exit, :jump(end))
+  }
+
+  @patch(switch, :switch(branches.starts.map(target => target else end)))
+  proof templates.exits_are_patched(
+    @code(),
+    unpatched.code(),
+    cases,
+    cases.size,
+    start.skip(4),
+    end,
+  )
+}
+
+// A case with no contents has no code, and so no start. `exits` are the places left for jumps.
+data Branches { starts: List<Address?>, exits: List<Address> }
+
+fn Generator.branches(edit self, cases: [schema.Case], path: Str) -> Branches {
+  spec start = (old self).place()
+  claim @extends(old self, start.after_cases(cases, cases.size))
+    and @code().has_cases(cases, cases.size, start)
+  claim @has_queued_series(old self, :choice(cases))
+  claim are_starts(result.starts, cases, cases.size, start)
+    and result.exits == start.exits(cases, cases.size)
+
   var starts = List<Address?>(), exits = List<Address>(), is_first = true
-  for case in cases {
+  for done, case in cases {
+    invariant @extends(old self, start.after_cases(cases, done))
+      and @code().has_cases(cases, done, start)
+    invariant if Shape.choice(cases).is_well_formed(true) { @pending == old @pending }
+    invariant if Shape.choice(cases).is_well_formed(false) {
+      @has_queued(old self, valid.choice_series(cases, done))
+    }
+
+    invariant are_starts(starts, cases, done, start) and exits == start.exits(cases, done)
+    invariant is_first == (templates.jumps_before(cases, done) == 0)
+
     if not case.has_contents() {
       starts.push(none)
       continue
     }
+
+    spec earlier = @code()
 
     // The case before this one has to jump past it, even if its contents needed no code.
     if not is_first { exits.push(@reserve()) }
     is_first = false
     starts.push(@here())
     @shape(case.shape, "{path}.{case.name}")
+    proof templates.cases_stay(@code(), earlier, cases, done, start)
   }
 
-  end = @here()
-  for exit in exits { @patch(exit, :jump(end)) }
-  @patch(switch, :switch(starts.map(start => start else end)))
+  Branches { starts, exits }
 }
 
 fn Generator.each_item(edit self, counter: Counter, item: Shape, path: Str, are_samples: Bool) {
+  spec body = (old self).place().skip(1)
+  claim @extends(old self, body.after_shape(item).skip(if are_samples { 2 } else { 1 }))
+  claim @code().has_loop(counter, body.at - 1, @place().at) and @code().has_shape(item, body)
+  claim if are_samples { @code().get(@place().at - 2) is some(:cut) }
+  claim if item.is_well_formed(true) { @pending == old @pending }
+
   top = @reserve()
   @shape(item, path)
+  spec unpatched = @code()
   if are_samples { @emit(:cut) }
   @emit(:jump(top))
   @patch(top, :next(counter, @here()))
+  proof templates.shape_stays(@code(), unpatched, item, body)
 }
 
 // Ends the context, and loops over each series. One whose case or optional field was skipped still
