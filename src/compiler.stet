@@ -16,8 +16,9 @@ pub fn compile(take whole: Schema) -> Program {
   proved require whole.is_well_formed()
 
   budgets = whole.reports.map(report => budget.of(whole, report))
-  pack = generate(whole, budgets, :pack)
-  unpack = generate(whole, budgets, :unpack)
+  frames = budgets.map(each => each.frame)
+  pack = generate(whole, frames, :pack)
+  unpack = generate(whole, frames, :unpack)
   Program { schema: whole, budgets, pack, unpack }
 }
 
@@ -28,18 +29,42 @@ data Pending { counter: Counter, item: Shape, path: Text }
 
 data Generator { direction: Direction, routine: Routine = Routine {}, pending: List<Pending> = [] }
 
-fn generate(whole: Schema, budgets: [Budget], direction: Direction) -> Routine {
+fn generate(whole: Schema, frames: [Frame], direction: Direction) -> Routine {
+  proved require whole.is_well_formed()
+  claim templates.is_routine_for(result, direction, whole.reports, frames)
+
   var generator = Generator { direction }
   generator.transfer(schema.tag(whole.reports), "(report)")
   switch = generator.reserve()
+  spec opening = generator
   var targets = List<Address>()
   for index, report in whole.reports {
+    invariant generator.extends(opening, templates.after_reports(direction, whole.reports, index))
+    invariant generator.pending.is_empty()
+      and generator.code().has_reports(whole.reports, frames, index)
+    invariant targets.size == index and every kind, target in targets {
+      target == templates.after_reports(direction, whole.reports, kind).at
+    }
+
+    spec before = generator
     targets.push(generator.here())
     generator.shape(report.shape, report.name)
-    generator.samples(budgets[index].frame)
+    spec context = generator.code()
+    prove items_of(generator.pending) == valid.series(report.shape)
+    generator.samples(frames[index])
+    proof templates.shape_stays(generator.code(), context, report.shape, before.place())
+    proof templates.reports_stay(generator.code(), before.code(), whole.reports, frames, index)
   }
 
+  spec unpatched = generator.code()
   generator.patch(switch, :switch(targets))
+  proof templates.reports_stay(
+    generator.code(),
+    unpatched,
+    whole.reports,
+    frames,
+    whole.reports.size,
+  )
   generator.routine
 }
 
@@ -202,17 +227,34 @@ fn Generator.each_item(edit self, counter: Counter, item: Shape, path: Str, are_
 // Ends the context, and loops over each series. One whose case or optional field was skipped still
 // has a counter of 0.
 fn Generator.samples(edit self, frame: Frame) {
+  spec start = (old self).place()
+  spec items = items_of(old @pending)
+  spec first_counter = start.counter - items.size
+  proved require are_series(@pending, items, first_counter)
+  claim @extends(old self, start.after_samples(@direction, items))
+    and @code().has_samples(items, first_counter, frame, start)
+  claim if every item in items { item.is_well_formed(true) } { @pending.is_empty() }
+
   series = replace(edit @pending, [])
   @emit(:cut)
   if @direction == :unpack {
     @emit(:window(frame.first_width, frame.count_width, series.map(each => each.counter)))
   }
 
-  for each in series {
+  spec opening = self
+  for done, each in series {
+    invariant @extends(opening, opening.place().after_series(items, done))
+    invariant @code().has_series(items, done, first_counter, opening.place())
+    invariant if every item in items { item.is_well_formed(true) } { @pending.is_empty() }
+
+    spec earlier = @code()
     @each_item(each.counter, each.item, each.path, are_samples: true)
+    proof templates.series_stay(@code(), earlier, items, done, first_counter, opening.place())
   }
 
+  spec earlier = @code()
   @emit(if @direction == :pack { :send(frame) } else { :end(frame.packet_bytes) })
+  proof templates.series_stay(@code(), earlier, items, items.size, first_counter, opening.place())
 }
 
 fn Generator.here(self) -> Address { @routine.code.size }

@@ -1,6 +1,7 @@
 // Which instructions stand where in a schema's routines. Only proofs use this, as a halfway point:
 // the compiler writes such code, and such code follows the script of every valid report.
-import ./routine { Direction, Instruction }
+import ./packets { Frame }
+import ./routine { Direction, Instruction, Routine }
 import ./scale { Scale }
 import ./schema { Case, Field, Shape }
 import ./valid
@@ -154,6 +155,109 @@ pub spec fn Code.links_case(self, cases: [Case], index: Int, start: Place, end: 
   exit = start.after_cases(cases, index + 1).at
   @has_branch(start.at - 1, index, start.at_case(cases, index).at)
     and (exit == end or @has_jump(exit, end))
+}
+
+// After the loops over the first `count` of a report's series, whose samples have these shapes.
+pub spec fn Place.after_series(self, items: [Shape], count: Int) -> Place {
+  claim result.is_from(self)
+
+  if not (1 <= count <= items.size) { return self }
+  @after_series(items, count - 1).skip(1).after_shape(items[count - 1]).skip(2)
+}
+
+pub spec fn Code.has_series(
+  self,
+  items: [Shape],
+  count: Int,
+  first_counter: Int,
+  start: Place,
+) -> Bool {
+  if not (1 <= count <= items.size) { return true }
+  top = start.after_series(items, count - 1)
+  end = start.after_series(items, count).at
+  @has_series(items, count - 1, first_counter, start)
+    and @has_loop(first_counter + count - 1, top.at, end)
+    and @has_shape(items[count - 1], top.skip(1))
+    and @get(end - 2) is some(:cut)
+}
+
+// After the `cut` that ends a context, and the `window` that follows it when unpacking.
+pub spec fn Place.after_cut(self, direction: Direction) -> Place {
+  @skip(if direction is :pack { 1 } else { 2 })
+}
+
+pub spec fn Place.after_samples(self, direction: Direction, items: [Shape]) -> Place {
+  @after_cut(direction).after_series(items, items.size).skip(1)
+}
+
+// Whether all that comes after a report's context is here.
+pub spec fn Code.has_samples(
+  self,
+  items: [Shape],
+  first_counter: Int,
+  frame: Frame,
+  start: Place,
+) -> Bool {
+  @get(start.at) is some(:cut)
+    and (@direction is :pack or @has_window(frame, first_counter, items.size, start.at + 1))
+    and @has_series(items, items.size, first_counter, start.after_cut(@direction))
+    and @has_ending(frame, start.after_samples(@direction, items).at - 1)
+}
+
+pub spec fn Code.has_window(self, frame: Frame, first_counter: Int, count: Int, at: Int) -> Bool {
+  @get(at) is some(:window(first_width, count_width, series))
+    and first_width == frame.first_width
+    and count_width == frame.count_width
+    and series.size == count
+    and every index, counter in series { counter == first_counter + index }
+}
+
+pub spec fn Code.has_ending(self, frame: Frame, at: Int) -> Bool {
+  match @direction {
+    :pack => @get(at) is some(:send(used)) and used == frame
+    :unpack => @get(at) is some(:end(packet_bytes)) and packet_bytes == frame.packet_bytes
+  }
+}
+
+pub spec fn Code.has_report(self, shape: Shape, frame: Frame, start: Place) -> Bool {
+  @has_shape(shape, start)
+    and @has_samples(valid.series(shape), start.counter, frame, start.after_shape(shape))
+}
+
+// After the report's tag, its `switch`, and the code of the first `count` reports.
+pub spec fn after_reports(direction: Direction, reports: [Case], count: Int) -> Place {
+  claim result.at >= 4 and result.counter >= 0
+
+  if not (1 <= count <= reports.size) { return Place { at: 4, counter: 0 } }
+  shape = reports[count - 1].shape
+  after_reports(direction, reports, count - 1)
+    .after_shape(shape)
+    .after_samples(direction, valid.series(shape))
+}
+
+pub spec fn Code.has_reports(self, reports: [Case], frames: [Frame], count: Int) -> Bool {
+  if not (1 <= count <= reports.size and count <= frames.size) { return count == 0 }
+  @has_reports(reports, frames, count - 1)
+    and @has_report(
+      reports[count - 1].shape,
+      frames[count - 1],
+      after_reports(@direction, reports, count - 1),
+    )
+}
+
+pub spec fn is_routine_for(
+  routine: Routine,
+  direction: Direction,
+  reports: [Case],
+  frames: [Frame],
+) -> Bool {
+  code = Code { direction, instructions: routine.code }
+  code.has_transfer(valid.tag_scale(reports), 0)
+    and (every kind in 0..reports.size {
+      code.has_branch(3, kind, after_reports(direction, reports, kind).at)
+    })
+    and code.has_reports(reports, frames, reports.size)
+    and routine.counter_count == after_reports(direction, reports, reports.size).counter
 }
 
 // Whether this code still has the instructions from..to of some earlier code.

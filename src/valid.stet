@@ -120,6 +120,8 @@ pub spec fn series_samples(item: Shape, items: [Datum]) -> [List<Entry>] {
 
 // The shape of each series' samples, in order, whether or not a given report has that series.
 pub spec fn series(shape: Shape) -> [Shape] {
+  claim if shape.is_well_formed(false) { are_sample_shapes(result) }
+
   match shape {
     :reading(_) => []
     :group(fields) => group_series(fields, fields.size)
@@ -129,13 +131,21 @@ pub spec fn series(shape: Shape) -> [Shape] {
 }
 
 pub spec fn group_series(fields: [Field], count: Int) -> [Shape] {
+  claim if every field in fields { field.shape.is_well_formed(false) } { are_sample_shapes(result) }
+
   if not (1 <= count <= fields.size) { return [] }
   group_series(fields, count - 1) + series(fields[count - 1].shape)
 }
 
 pub spec fn choice_series(cases: [Case], count: Int) -> [Shape] {
+  claim if every case in cases { case.shape.is_well_formed(false) } { are_sample_shapes(result) }
+
   if not (1 <= count <= cases.size) { return [] }
   choice_series(cases, count - 1) + series(cases[count - 1].shape)
+}
+
+pub spec fn are_sample_shapes(items: [Shape]) -> Bool {
+  every item in items { item.is_well_formed(true) }
 }
 
 pub spec fn Entry.code(self) -> Int { @scale.encode(@value) else 0 }

@@ -18,6 +18,8 @@ spec fn Generator.has_queued(self, before: Generator, items: [Shape]) -> Bool {
     and are_series(@pending[before.pending.size..], items, before.routine.counter_count)
 }
 
+spec fn items_of(pending: [Pending]) -> [Shape] { pending.map(each => each.item) }
+
 spec fn are_series(pending: [Pending], items: [Shape], first_counter: Int) -> Bool {
   pending.size == items.size and every at, each in pending {
     each.item == items[at] and each.counter == first_counter + at

@@ -45,6 +45,44 @@ pub proof fn cases_stay(code: Code, earlier: Code, cases: [Case], count: Int, st
   }
 }
 
+pub proof fn series_stay(
+  code: Code,
+  earlier: Code,
+  items: [Shape],
+  count: Int,
+  first_counter: Int,
+  start: Place,
+) {
+  require earlier.has_series(items, count, first_counter, start)
+    and code.keeps(earlier, start.at, start.after_series(items, count).at)
+  claim code.has_series(items, count, first_counter, start)
+
+  if not (1 <= count <= items.size) { return }
+  series_stay(code, earlier, items, count - 1, first_counter, start)
+  shape_stays(code, earlier, items[count - 1], start.after_series(items, count - 1).skip(1))
+}
+
+pub proof fn reports_stay(code: Code, earlier: Code, reports: [Case], frames: [Frame], count: Int) {
+  require earlier.has_reports(reports, frames, count)
+    and code.keeps(earlier, 4, after_reports(code.direction, reports, count).at)
+  claim code.has_reports(reports, frames, count)
+
+  if count == 0 { return }
+  reports_stay(code, earlier, reports, frames, count - 1)
+  shape = reports[count - 1].shape
+  start = after_reports(code.direction, reports, count - 1)
+  shape_stays(code, earlier, shape, start)
+  items = valid.series(shape)
+  series_stay(
+    code,
+    earlier,
+    items,
+    items.size,
+    start.counter,
+    start.after_shape(shape).after_cut(code.direction),
+  )
+}
+
 proof fn cases_are_in_order(cases: [Case], count: Int, start: Place) {
   require 0 <= count <= cases.size
   claim every index in 0..=count {
