@@ -195,3 +195,25 @@ pub proof fn one_step(script: Script, code: [Instruction], state: State) {
 
   unfold script.finishes(code, state)
 }
+
+// A run that's at its last instruction, or finishes from the next one, finishes.
+pub proof fn step_back(script: Script, code: [Instruction], state: State) {
+  require 0 <= state.at < code.size
+  require script.ends_with(code[state.at], state)
+    or script.step(code[state.at], state) is some(next) and script.finishes(code, next)
+  claim script.finishes(code, state)
+
+  unfold script.finishes(code, state)
+  prove if script.ends_with(code[state.at], state) {
+    script.finishes_in(code, state, Steps { count: 1 })
+  }
+
+  if script.step(code[state.at], state) is some(next) {
+    unfold script.finishes(code, next)
+    prove every steps: Steps {
+      if script.finishes_in(code, next, steps) {
+        script.finishes_in(code, state, Steps { count: steps.count + 1 })
+      }
+    }
+  }
+}

@@ -24,6 +24,7 @@ pub spec fn Place.is_from(self, earlier: Place) -> Bool {
 
 pub spec fn Place.after_shape(self, shape: Shape) -> Place {
   claim result.is_from(self)
+  claim if shape.is_well_formed(false) { result.counter == @counter + valid.series(shape).size }
 
   match shape {
     :reading(_) => @skip(3)
@@ -39,6 +40,9 @@ pub spec fn Place.after_shape(self, shape: Shape) -> Place {
 
 pub spec fn Place.after_fields(self, fields: [Field], count: Int) -> Place {
   claim result.is_from(self)
+  claim if every field in fields { field.shape.is_well_formed(false) } {
+    result.counter == @counter + valid.group_series(fields, count).size
+  }
 
   if not (1 <= count <= fields.size) { return self }
   @after_fields(fields, count - 1).after_field(fields[count - 1])
@@ -46,12 +50,18 @@ pub spec fn Place.after_fields(self, fields: [Field], count: Int) -> Place {
 
 pub spec fn Place.after_field(self, field: Field) -> Place {
   claim result.is_from(self)
+  claim if field.shape.is_well_formed(false) {
+    result.counter == @counter + valid.series(field.shape).size
+  }
 
   if field.is_optional { @skip(4).after_shape(field.shape) } else { @after_shape(field.shape) }
 }
 
 pub spec fn Place.after_cases(self, cases: [Case], count: Int) -> Place {
   claim result.is_from(self)
+  claim if every case in cases { case.shape.is_well_formed(false) } {
+    result.counter == @counter + valid.choice_series(cases, count).size
+  }
 
   if not (1 <= count <= cases.size) { return self }
   before = @after_cases(cases, count - 1)

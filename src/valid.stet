@@ -120,6 +120,7 @@ pub spec fn series_samples(item: Shape, items: [Datum]) -> [List<Entry>] {
 
 // The shape of each series' samples, in order, whether or not a given report has that series.
 pub spec fn series(shape: Shape) -> [Shape] {
+  claim if shape.is_well_formed(true) { result.size == 0 }
   claim if shape.is_well_formed(false) { are_sample_shapes(result) }
 
   match shape {
@@ -131,6 +132,7 @@ pub spec fn series(shape: Shape) -> [Shape] {
 }
 
 pub spec fn group_series(fields: [Field], count: Int) -> [Shape] {
+  claim if every field in fields { field.shape.is_well_formed(true) } { result.size == 0 }
   claim if every field in fields { field.shape.is_well_formed(false) } { are_sample_shapes(result) }
 
   if not (1 <= count <= fields.size) { return [] }
@@ -138,6 +140,7 @@ pub spec fn group_series(fields: [Field], count: Int) -> [Shape] {
 }
 
 pub spec fn choice_series(cases: [Case], count: Int) -> [Shape] {
+  claim if every case in cases { case.shape.is_well_formed(true) } { result.size == 0 }
   claim if every case in cases { case.shape.is_well_formed(false) } { are_sample_shapes(result) }
 
   if not (1 <= count <= cases.size) { return [] }
