@@ -2,7 +2,22 @@
 // walk of a schema with the code that they judge.
 import ./bits { Bits }
 import ./scale { Scale, Value, max_scaled }
-import ./schema { Case, Field, Shape }
+import ./schema { Case, Field, Schema, Shape }
+
+// A whole report, of the schema's kind that has this position.
+pub spec data Report { kind: Int, contents: Datum }
+
+pub spec fn Report.is_valid_for(self, whole: Schema) -> Bool {
+  fits(:choice(whole.reports), :choice(@kind, @contents))
+}
+
+pub spec fn Report.context(self, whole: Schema) -> [Entry] {
+  entries(:choice(whole.reports), :choice(@kind, @contents))
+}
+
+pub spec fn Report.samples(self, whole: Schema) -> [List<Entry>] {
+  samples(:choice(whole.reports), :choice(@kind, @contents))
+}
 
 // What a report says for one shape. Only an optional field may be absent.
 pub spec type Datum =
