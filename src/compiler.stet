@@ -9,8 +9,20 @@ import ./valid
 
 part proofs/compiler
 
-// `budgets` has one entry for each of the schema's reports.
-pub data Program { schema: Schema, budgets: List<Budget>, pack: Routine, unpack: Routine }
+pub type Program {
+  pub readonly schema: Schema,
+  pub readonly budgets: List<Budget>,
+  pub readonly pack: Routine,
+  pub readonly unpack: Routine,
+}
+  claim @schema.is_well_formed() and @budgets.size == @schema.reports.size
+  claim every kind, report in @schema.reports {
+    @budgets[kind].has_room_for(@schema, report) and @budgets[kind].is_never_exceeded(report)
+  }
+  claim templates.is_routine_for(@pack, :pack, @schema.reports, frames_of(@budgets))
+  claim templates.is_routine_for(@unpack, :unpack, @schema.reports, frames_of(@budgets))
+
+pub spec fn frames_of(budgets: [Budget]) -> [Frame] { budgets.map(each => each.frame) }
 
 pub fn compile(take whole: Schema) -> Program {
   proved require whole.is_well_formed()

@@ -3,8 +3,9 @@ import ./bits { Bits }
 import ./packets
 import ./routine { Address, Counter, Instruction, Routine }
 import ./scale { Value }
+import ./schema { Schema }
 import ./scripts { Due, Script, State }
-import ./valid
+import ./valid { Report }
 
 part proofs/machine
 
@@ -15,8 +16,19 @@ pub type Values = List<Value>
 // A whole report. Its samples are numbered from 0, through all of its series.
 pub data Record { context: Values, samples: List<Values> }
 
+pub spec fn Record.is_valid_for(self, whole: Schema) -> Bool {
+  any report: Report { report.is_valid_for(whole) and @holds(report, whole) }
+}
+
+pub spec fn Record.holds(self, report: Report, whole: Schema) -> Bool {
+  @context == valid.values_of(report.context(whole))
+    and @samples == valid.values_of_each(report.samples(whole))
+}
+
 // What one packet holds.
 pub data Fragment { context: Values, first: Int, samples: List<Values> }
+
+pub spec fn Fragment.end(self) -> Int { @first + @samples.size }
 
 // Why a packet can't have come from the pack routine.
 pub table Damage | message: Str {

@@ -11,6 +11,7 @@ import ./machine { Record }
 import ./parser
 import ./receiver
 import ./report_reader
+import ./sender
 import ./trial
 
 // Packs ocean float reports into small packets that can each be decoded alone.
@@ -68,7 +69,7 @@ fn read_reports(program: Program, file: cli.File?) -> List<Record> {
 fn pack(program: Program, file: cli.File?) {
   var lines = ""
   for record in read_reports(program, file) {
-    for packet in machine.pack(program.pack, record) { lines += "{codec.hex(packet)}\n" }
+    for packet in sender.pack(program, record) { lines += "{codec.hex(packet)}\n" }
   }
 
   print(lines)

@@ -5,10 +5,10 @@ import decimal
 import random { Rng }
 import ./budget { DoesNotFit, NothingToSend }
 import ./compiler { Program }
-import ./machine
 import ./parser
 import ./receiver
 import ./report_reader
+import ./sender
 
 pub data Range { low: Int, step: Int, steps: Int, places: decimal.Places, or_missing: Bool }
 
@@ -417,7 +417,7 @@ fn Report.json(self) -> Text { @json_after(List.filled_by(@lines.size, at => at)
 fn sent(program: Program, reports: [Report]) -> List<Text> {
   records =
     report_reader.parse(program.schema, "[{reports.map(report => report.json()).join(",")}]")
-  records.flat_map(record => machine.pack(program.pack, record)).map(packet => codec.hex(packet))
+  records.flat_map(record => sender.pack(program, record)).map(packet => codec.hex(packet))
 }
 
 test "packets match the model, and decode whichever of them are lost" (seed: u64) {

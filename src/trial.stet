@@ -3,11 +3,12 @@ import codec
 import unicode
 import ./compiler { Program }
 import ./machine { Record }
+import ./sender
 
 // Panics if a packet doesn't decode by itself to just what was packed, since that would be a bug in
 // the compiler and not in the report.
 pub fn run(program: Program, record: Record) -> Text {
-  packets = machine.pack(program.pack, record)
+  packets = sender.pack(program, record)
   var rows: List<List<Text>> = [["packet", "bytes", "samples", "hex"]], decoded = 0
   for index, packet in packets {
     fragment = machine.unpack(program.unpack, packet) catch _ { panic("a packet doesn't decode") }

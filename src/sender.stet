@@ -1,0 +1,66 @@
+// Packs a report. The claims here are the tool's main promises, from a record's values to the bytes
+// of its packets and back.
+import ./compiler { Program }
+import ./flow
+import ./machine { Record }
+import ./packets { Window }
+import ./scripts { Script }
+import ./valid { Report }
+
+part proofs/sender
+
+pub fn pack(program: Program, record: Record) -> List<List<u8>> {
+  spec is_valid = record.is_valid_for(program.schema)
+
+  // No packet is over the size limit.
+  claim if is_valid {
+    every packet in result { packet.size <= program.schema.packet_bytes }
+  }
+
+  // A report takes at least one packet, and no more than the worst case for its kind.
+  claim if is_valid {
+    record.context.first() is some(:number(kind))
+      and 1 <= result.size <= program.budgets[kind].most_packets
+  }
+
+  // No packet is refused when it's decoded alone. That decoding never crashes is only tested.
+  claim if is_valid {
+    every packet in result {
+      if machine.unpack(program.unpack, packet) fails _ { false }
+    }
+  }
+
+  // Each packet decodes alone, to exactly the context and some whole samples, with their numbers.
+  claim if is_valid {
+    every packet in result {
+      if machine.unpack(program.unpack, packet) returns fragment {
+        fragment.context == record.context
+          and fragment.samples == record.samples[fragment.first..fragment.end()]
+      }
+    }
+  }
+
+  // Each sample is in exactly one packet, since the packets run from the first sample to the last,
+  // and each one starts where the one before it ends.
+  claim if is_valid {
+    every at, packet in result {
+      if machine.unpack(program.unpack, packet) returns fragment {
+        (at > 0 or fragment.first == 0)
+          and (at < result.size - 1 or fragment.end() == record.samples.size)
+      }
+    }
+  }
+
+  claim if is_valid {
+    every at in 1..result.size {
+      if machine.unpack(program.unpack, result[at - 1]) returns earlier
+          and machine.unpack(program.unpack, result[at]) returns later {
+        later.first == earlier.end()
+      }
+    }
+  }
+
+  sent = machine.pack(program.pack, record)
+  proof if is_valid { record_is_delivered(program, record, sent) }
+  sent
+}
