@@ -4,6 +4,9 @@ import json { Node }
 import ./machine { Record, Values }
 import ./scale { Scaled, Value }
 import ./schema { Case, Field, Reading, Repeat, Schema, Shape }
+import ./valid { Datum, Entry }
+
+part proofs/report_reader
 
 // `path` is where the value is in the JSON, and is empty for the whole text.
 pub data Invalid { path: Text, reason: Text }
@@ -16,18 +19,30 @@ Invalid is Shown {
 
 // Reads one report, or a list of them.
 pub fn parse(whole: Schema, source: [u8]) -> List<Record> {
+  proved require whole.is_well_formed()
+  claim if succeeds {
+    every record in result { record.is_valid_for(whole) }
+  }
+
   parse_reports(whole, source) catch json.Error(e) {
     fail Invalid { path: e.path, reason: "{e.reason}" }
   }
 }
 
 fn parse_reports(whole: Schema, source: [u8]) -> List<Record> {
+  proved require whole.is_well_formed()
+  claim if succeeds {
+    every record in result { record.is_valid_for(whole) }
+  }
+
   document = json.parse(source)
   root = document.root()
   nodes: List<Node> = if root.as_list() is some(items) { items.list() } else { [root] }
 
   var records = List<Record>(), contexts = Set<Values>()
   for node in nodes {
+    invariant every record in records { record.is_valid_for(whole) }
+
     var context: Values = [], samples = List<Values>()
     read_choice(whole.reports, node, edit context, edit samples)
 
@@ -40,6 +55,7 @@ fn parse_reports(whole: Schema, source: [u8]) -> List<Record> {
     }
 
     contexts.add(context)
+    proof report_is_read(whole, Record { context, samples })
     records.push(Record { context, samples })
   }
 
@@ -47,8 +63,15 @@ fn parse_reports(whole: Schema, source: [u8]) -> List<Record> {
 }
 
 fn read_shape(shape: Shape, node: Node, edit values: Values, edit samples: List<Values>) {
+  spec start = Read { values: old values, samples: old samples }
+  claim if succeeds { Read { values, samples }.adds_shape(start, shape) }
+
   match shape {
-    :reading(reading) => values.push(read_value(reading, node))
+    :reading(reading) => {
+      value = read_value(reading, node)
+      values.push(value)
+      prove Read { values, samples }.adds_datum(start, shape, :reading(value))
+    }
     :group(fields) => read_group(fields, node, edit values, edit samples)
     :choice(cases) => read_choice(cases, node, edit values, edit samples)
     :repeat(repeat) => read_repeat(repeat, node, edit values, edit samples)
@@ -56,6 +79,8 @@ fn read_shape(shape: Shape, node: Node, edit values: Values, edit samples: List<
 }
 
 fn read_value(reading: Reading, node: Node) -> Value {
+  claim if succeeds { reading.scale.allows(result) }
+
   match node.value() {
     :null => {
       if not reading.scale.can_be_missing {
@@ -78,31 +103,61 @@ fn read_value(reading: Reading, node: Node) -> Value {
 }
 
 fn read_group(fields: [Field], node: Node, edit values: Values, edit samples: List<Values>) {
+  spec start = Read { values: old values, samples: old samples }
+  claim if succeeds { Read { values, samples }.adds_shape(start, :group(fields)) }
+
   node.deny_unknown_names(fields.map(field => field.name[..]))
-  for field in fields {
-    member = node.get(field.name)
-    if field.is_optional {
-      values.push(:number(if member is none { 0 } else { 1 }))
+  prove start.adds_fields(start, fields, 0, [])
+  for done, field in fields {
+    invariant any parts: List<Datum> {
+      Read { values, samples }.adds_fields(start, fields, done, parts)
     }
 
-    if member is some(present) {
-      read_shape(field.shape, present, edit values, edit samples)
-    } else if not field.is_optional {
-      fail invalid(node.at(field.name), "is needed")
-    }
+    spec before = Read { values, samples }
+    read_field(field, node, edit values, edit samples)
+    proof one_more_field(start, before, Read { values, samples }, fields, done)
+  }
+
+  proof group_is_read(start, Read { values, samples }, fields)
+}
+
+fn read_field(field: Field, group: Node, edit values: Values, edit samples: List<Values>) {
+  spec start = Read { values: old values, samples: old samples }
+  claim if succeeds {
+    any datum: Datum { Read { values, samples }.adds_field(start, field, datum) }
+  }
+
+  member = group.get(field.name)
+  if field.is_optional {
+    values.push(:number(if member is none { 0 } else { 1 }))
+  }
+
+  if member is some(present) {
+    spec flagged = Read { values, samples }
+    read_shape(field.shape, present, edit values, edit samples)
+    proof field_is_read(start, flagged, Read { values, samples }, field)
+  } else {
+    if not field.is_optional { fail invalid(group.at(field.name), "is needed") }
+    prove Read { values, samples }.adds_field(start, field, :absent)
   }
 }
 
 // A case is written as {"name": contents}, or just as "name" if it has no contents.
 fn read_choice(cases: [Case], node: Node, edit values: Values, edit samples: List<Values>) {
+  spec start = Read { values: old values, samples: old samples }
+  claim if succeeds { Read { values, samples }.adds_shape(start, :choice(cases)) }
+
   if node.as_text() is some(name) {
     index = find_case(cases, name, node)
     if cases[index].has_contents() { fail invalid(node, "must be written \{\"{name}\": …}") }
     values.push(:number(index))
+    prove Read { values, samples }.adds_datum(start, :choice(cases), :choice(index, :group([])))
   } else if node.as_object() is some(members) and members.list() is [member] {
     index = find_case(cases, member.name, node)
     values.push(:number(index))
+    spec tagged = Read { values, samples }
     read_shape(cases[index].shape, member.value, edit values, edit samples)
+    proof case_is_read(start, tagged, Read { values, samples }, cases, index)
   } else {
     fail not_a_case(cases, node)
   }
@@ -117,6 +172,9 @@ fn not_a_case(cases: [Case], node: Node) -> Invalid {
 }
 
 fn read_repeat(repeat: Repeat, node: Node, edit values: Values, edit samples: List<Values>) {
+  spec start = Read { values: old values, samples: old samples }
+  claim if succeeds { Read { values, samples }.adds_shape(start, :repeat(repeat)) }
+
   items: List<Node> = if repeat.kind == :once { [node] } else { node.items().list() }
   if not (repeat.count.low <= items.size <= repeat.count.high) {
     fail invalid(
@@ -126,15 +184,26 @@ fn read_repeat(repeat: Repeat, node: Node, edit values: Values, edit samples: Li
   }
 
   values.push(:number(items.size))
-  for item in items {
+  spec counted = Read { values, samples }
+  prove counted.adds_items(counted, repeat, 0, [])
+  for done, item in items {
+    invariant any parts: List<Datum> {
+      Read { values, samples }.adds_items(counted, repeat, done, parts)
+    }
+
+    spec before = Read { values, samples }
     if repeat.kind == :list {
       read_shape(repeat.item, item, edit values, edit samples)
+      proof one_more_item(counted, before, Read { values, samples }, repeat, done)
     } else {
       var sample: Values = []
       read_shape(repeat.item, item, edit sample, edit samples)
+      proof one_more_sample(counted, before, Read { values: sample, samples }, repeat, done)
       samples.push(sample)
     }
   }
+
+  proof repeat_is_read(start, counted, Read { values, samples }, repeat, items.size)
 }
 
 fn invalid(node: Node, reason: Str) -> Invalid {

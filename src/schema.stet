@@ -17,7 +17,9 @@ pub type Shape = reading(Reading) | group(List<Field>) | choice(List<Case>) | re
 pub data Reading { scale: Scale, places: decimal.Places = 0, unit: Text = "" }
 pub data Field { name: Text, is_optional: Bool = false, shape: Shape }
 pub data Case { name: Text, shape: Shape }
-pub data Repeat { kind: RepeatKind, count: Scale, item: Shape } where count.low >= 0
+
+pub data Repeat { kind: RepeatKind, count: Scale, item: Shape }
+  where count.low >= 0 and count.step == 1
 
 // The items of a series are samples, which are spread over packets. `once` is a series of exactly
 // one. A list is a repeat inside a sample, so it travels whole.
