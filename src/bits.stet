@@ -16,7 +16,7 @@ pub spec fn value_of(bits: [Bool]) -> Int {
 }
 
 pub fn put(edit bits: Bits, number: Int, width: Int) {
-  require 0 <= width <= 62 and 0 <= number < 1 << width
+  require 0 <= width <= 63 and 0 <= number < 1 << width
   claim bits == old bits + digits(number, width)
 
   if width == 0 { return }
@@ -25,7 +25,7 @@ pub fn put(edit bits: Bits, number: Int, width: Int) {
 }
 
 pub fn to_number(bits: [Bool]) -> Int {
-  require bits.size <= 62
+  require bits.size <= 63
   claim result == value_of(bits)
 
   var number = 0

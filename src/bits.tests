@@ -9,8 +9,8 @@ test "numbers are written highest bit first, across bytes, and padded with zeros
 
 test "the widest number reads back" {
   var row: Bits = []
-  put(edit row, (1 << 62) - 1, 62)
-  expect to_number(row) == (1 << 62) - 1
+  put(edit row, Int.max_value(), 63)
+  expect to_number(row) == Int.max_value()
 }
 
 test "bytes read back" (bytes: List<u8>) { expect to_bytes(from_bytes(bytes)) == bytes }

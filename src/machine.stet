@@ -41,15 +41,17 @@ pub table Damage | message: Str {
 
 data Registers { at: Address = 0, value: Value = :missing, code: Int = 0, counters: List<Int> }
 
-// Whether a pack routine follows a script that has this record's values.
+// Whether a pack routine follows a script that has this record's values, and room for them.
 pub spec fn packs(program: Routine, script: Script, record: Record) -> Bool {
   script.direction is :pack
     and script.is_followed_by(program)
     and script.has_values(record.context, record.samples)
+    and script.frame.has_room_for(valid.bit_count(script.context), valid.sizes_of(script.samples))
 }
 
-// The record has to be valid for the schema that the routine was compiled from.
 pub fn pack(program: Routine, record: Record) -> List<List<u8>> {
+  proved require any script: Script { packs(program, script, record) }
+  claim never panics except ["deep recursion"]
   claim every script: Script {
     if packs(program, script, record) { script.is_sent_as(result) }
   }

@@ -62,6 +62,10 @@ fn name_of(file: cli.File?) -> Str {
 }
 
 fn read_reports(program: Program, file: cli.File?) -> List<Record> {
+  claim if succeeds {
+    every record in result { record.is_valid_for(program.schema) }
+  }
+
   source = read_file(file?.path())
   report_reader.parse(program.schema, source) catch e { fail invalid("{name_of(file)}: {e}") }
 }

@@ -129,6 +129,8 @@ fn Frame.packet(self, context: [Bool], first: Int, samples: [Bits]) -> List<u8> 
 
 pub fn Frame.split(self, context: [Bool], samples: [Bits]) -> List<List<u8>> {
   require context.size + @first_width + @count_width + @room <= 8 * @packet_bytes
+  proved require @has_room_for(context.size, samples.map(sample => sample.size))
+  claim never panics except ["deep recursion"]
   claim every packet in result { packet.size <= @packet_bytes }
   claim any windows: List<Window> { @shares_out(result, windows, context, samples) }
   claim result.size == fill.packet_count(samples.map(sample => sample.size), @room)

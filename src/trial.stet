@@ -8,6 +8,8 @@ import ./sender
 // Panics if a packet doesn't decode by itself to just what was packed, since that would be a bug in
 // the compiler and not in the report.
 pub fn run(program: Program, record: Record) -> Text {
+  proved require record.is_valid_for(program.schema)
+
   packets = sender.pack(program, record)
   var rows: List<List<Text>> = [["packet", "bytes", "samples", "hex"]], decoded = 0
   for index, packet in packets {

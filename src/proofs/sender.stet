@@ -12,6 +12,27 @@ spec fn packing(program: Program, report: Report) -> Script {
   }
 }
 
+proof fn record_can_be_packed(program: Program, record: Record) {
+  require record.is_valid_for(program.schema)
+  claim any script: Script { machine.packs(program.pack, script, record) }
+
+  prove every report: Report {
+    if report.is_valid_for(program.schema) and record.holds(report, program.schema) {
+      machine.packs(program.pack, packing(program, report), record)
+    }
+  } by {
+    report_is_packed(program, record, report)
+  }
+}
+
+proof fn report_is_packed(program: Program, record: Record, report: Report) {
+  require report.is_valid_for(program.schema) and record.holds(report, program.schema)
+  claim machine.packs(program.pack, packing(program, report), record)
+
+  frames = compiler.frames_of(program.budgets)
+  flow.routine_follows(program.pack, packing(program, report), program.schema, frames, report)
+}
+
 // Whether the unpack routine has a script for this packet, whose values are this window's.
 spec fn unpacks_to(program: Program, packet: [u8], record: Record, window: Window) -> Bool {
   window.end <= record.samples.size
@@ -95,14 +116,7 @@ proof fn record_is_delivered(program: Program, record: Record, sent: [List<u8>])
     }
   } by {
     whole = packing(program, report)
-    flow.routine_follows(
-      program.pack,
-      whole,
-      program.schema,
-      compiler.frames_of(program.budgets),
-      report,
-    )
-    prove machine.packs(program.pack, whole, record)
+    report_is_packed(program, record, report)
     prove every windows: List<Window> {
       if whole.frame.shares_out(
         sent,
