@@ -9,6 +9,7 @@ import ./valid
 
 part proofs/compiler
 
+// Only `compile` makes one, so its budgets and routines are always those of its schema.
 pub type Program {
   pub readonly schema: Schema,
   pub readonly budgets: List<Budget>,
@@ -26,6 +27,7 @@ pub spec fn frames_of(budgets: [Budget]) -> [Frame] { budgets.map(each => each.f
 
 pub fn compile(take whole: Schema) -> Program {
   proved require whole.is_well_formed()
+  claim if succeeds { result.schema == whole }
 
   budgets = whole.reports.map(report => budget.of(whole, report))
   frames = budgets.map(each => each.frame)
