@@ -132,11 +132,7 @@ fn most_samples(shape: Shape) -> Int {
 
       most += most_samples(field.shape)
     }
-    :choice(cases) => for done, case in cases {
-      invariant most >= 0 and every at in 0..done { has_at_most(cases[at].shape, most) }
-
-      most = max(most, most_samples(case.shape))
-    }
+    :choice(cases) => for case in cases { most = max(most, most_samples(case.shape)) }
     :repeat(repeat) => most = repeat.count.high
   }
 
@@ -163,7 +159,7 @@ fn worst_fill(shape: Shape, start: Fill, room: Int) -> Fill {
   match shape {
     :reading(_) => {}
     :group(fields) => for done, field in fields {
-      invariant fill.within(start.mark(), worst.mark())
+      // However a report fills in the fields so far, their samples end within `worst`.
       invariant fields_end_within(fields, done, start.mark(), worst.mark(), room)
 
       spec before = worst
@@ -171,7 +167,6 @@ fn worst_fill(shape: Shape, start: Fill, room: Int) -> Fill {
       proof one_more_field(fields, done, start.mark(), before.mark(), worst.mark(), room)
     }
     :choice(cases) => for done, case in cases {
-      invariant fill.within(start.mark(), worst.mark())
       invariant every at in 0..done {
         ends_within(cases[at].shape, start.mark(), worst.mark(), room)
       }

@@ -103,7 +103,6 @@ fn Generator.shape(edit self, shape: Shape, path: Str) {
     :reading(reading) => @transfer(reading.scale, path)
     :group(fields) => for done, field in fields {
       invariant @extends(old self, start.after_fields(fields, done))
-      invariant @code().has_fields(fields, done, start)
       invariant if shape.is_well_formed(true) { @pending == old @pending }
       invariant if shape.is_well_formed(false) {
         @has_queued(old self, valid.group_series(fields, done))
@@ -258,8 +257,6 @@ fn Generator.samples(edit self, frame: Frame) {
   spec opening = self
   for done, each in series {
     invariant @extends(opening, opening.place().after_series(items, done))
-    invariant @code().has_series(items, done, first_counter, opening.place())
-    invariant if every item in items { item.is_well_formed(true) } { @pending.is_empty() }
 
     spec earlier = @code()
     @each_item(each.counter, each.item, each.path, are_samples: true)

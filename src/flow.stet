@@ -38,13 +38,10 @@ pub proof fn routine_follows(
   tag = Entry { scale: valid.tag_scale(whole.reports), value: valid.number(report.kind) }
   fresh = Progress { counters: scripts.zeros(routine.counter_count), piece: 0, moved: 0 }
   has_each_report(job.code(), whole.reports, frames, report.kind, whole.reports.size)
-  prove job.code().has_report(shape, script.frame, start)
   runs_have_the_samples(shape, report.contents)
   through_samples(job, runs_of(shape, report.contents), start.after_shape(shape), fresh.counters)
-  both_are_next(job, fresh, [tag], valid.entries(shape, report.contents))
   through_shape(job, shape, report.contents, false, start, fresh.skip(1))
   through_switch(job, tag, 0, start.at, fresh)
-  prove job.finishes(fresh.state(0, :missing))
 }
 
 proof fn has_each_report(code: Code, reports: [Case], frames: [Frame], kind: Int, count: Int) {

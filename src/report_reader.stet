@@ -41,8 +41,6 @@ fn parse_reports(whole: Schema, source: [u8]) -> List<Record> {
 
   var records = List<Record>(), contexts = Set<Values>()
   for node in nodes {
-    invariant every record in records { record.is_valid_for(whole) }
-
     var context: Values = [], samples = List<Values>()
     read_choice(whole.reports, node, edit context, edit samples)
 
@@ -109,6 +107,7 @@ fn read_group(fields: [Field], node: Node, edit values: Values, edit samples: Li
   node.deny_unknown_names(fields.map(field => field.name[..]))
   prove start.adds_fields(start, fields, 0, [])
   for done, field in fields {
+    // What has been read so far is that of some valid fields.
     invariant any parts: List<Datum> {
       Read { values, samples }.adds_fields(start, fields, done, parts)
     }
@@ -117,8 +116,6 @@ fn read_group(fields: [Field], node: Node, edit values: Values, edit samples: Li
     read_field(field, node, edit values, edit samples)
     proof one_more_field(start, before, Read { values, samples }, fields, done)
   }
-
-  proof group_is_read(start, Read { values, samples }, fields)
 }
 
 fn read_field(field: Field, group: Node, edit values: Values, edit samples: List<Values>) {
@@ -133,9 +130,7 @@ fn read_field(field: Field, group: Node, edit values: Values, edit samples: List
   }
 
   if member is some(present) {
-    spec flagged = Read { values, samples }
     read_shape(field.shape, present, edit values, edit samples)
-    proof field_is_read(start, flagged, Read { values, samples }, field)
   } else {
     if not field.is_optional { fail invalid(group.at(field.name), "is needed") }
     prove Read { values, samples }.adds_field(start, field, :absent)
@@ -187,6 +182,7 @@ fn read_repeat(repeat: Repeat, node: Node, edit values: Values, edit samples: Li
   spec counted = Read { values, samples }
   prove counted.adds_items(counted, repeat, 0, [])
   for done, item in items {
+    // What has been read since the count is that of some valid items.
     invariant any parts: List<Datum> {
       Read { values, samples }.adds_items(counted, repeat, done, parts)
     }

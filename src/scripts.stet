@@ -186,16 +186,6 @@ pub spec fn narrowed(counters: [Int], low: Int, high: Int, first: Int, count: In
   })
 }
 
-// A run that finishes is either at its last instruction, or finishes from the next one.
-pub proof fn one_step(script: Script, code: [Instruction], state: State) {
-  require script.finishes(code, state)
-  claim 0 <= state.at < code.size
-  claim script.ends_with(code[state.at], state)
-    or script.step(code[state.at], state) is some(next) and script.finishes(code, next)
-
-  unfold script.finishes(code, state)
-}
-
 // A run that's at its last instruction, or finishes from the next one, finishes.
 pub proof fn step_back(script: Script, code: [Instruction], state: State) {
   require 0 <= state.at < code.size
@@ -203,13 +193,11 @@ pub proof fn step_back(script: Script, code: [Instruction], state: State) {
     or script.step(code[state.at], state) is some(next) and script.finishes(code, next)
   claim script.finishes(code, state)
 
-  unfold script.finishes(code, state)
   prove if script.ends_with(code[state.at], state) {
     script.finishes_in(code, state, Steps { count: 1 })
   }
 
   if script.step(code[state.at], state) is some(next) {
-    unfold script.finishes(code, next)
     prove every steps: Steps {
       if script.finishes_in(code, next, steps) {
         script.finishes_in(code, state, Steps { count: steps.count + 1 })

@@ -48,6 +48,7 @@ pub spec fn tag_scale(cases: [Case]) -> Scale {
   Scale { low: 0, high: min(max(cases.size - 1, 0), max_scaled) }
 }
 
+// Whether a report may say this for a shape.
 pub spec fn fits(shape: Shape, datum: Datum) -> Bool {
   match shape {
     :reading(reading) => datum is :reading(value) and reading.scale.allows(value)

@@ -20,7 +20,6 @@ proof fn samples_are_within(shape: Shape, datum: Datum, allowed: BitRange) {
   claim if valid.series(shape).size == 0 { valid.samples(shape, datum).size == 0 }
 
   if shape is :group(fields) { fields_are_within(fields, datum, fields.size, allowed) }
-  if shape is :repeat(repeat) { prove allowed.bounds(valid.series(shape)[0]) }
   if shape is :choice(cases) and datum is :choice(index, contents) {
     case_is_bounded(cases, index, cases.size, allowed)
     samples_are_within(cases[index].shape, contents, allowed)
@@ -38,7 +37,6 @@ proof fn fields_are_within(fields: [Field], datum: Datum, count: Int, allowed: B
 
   if count == 0 { return }
   last = fields[count - 1]
-  both_are_bounded(valid.group_series(fields, count - 1), valid.series(last.shape), allowed)
   fields_are_within(fields, datum, count - 1, allowed)
   if datum.part(count - 1) is not :absent {
     samples_are_within(last.shape, datum.part(count - 1), allowed)
@@ -52,30 +50,12 @@ proof fn case_is_bounded(cases: [Case], index: Int, count: Int, allowed: BitRang
   claim valid.series(cases[index].shape).size <= valid.choice_series(cases, count).size
   decreases count
 
-  both_are_bounded(
-    valid.choice_series(cases, count - 1),
-    valid.series(cases[count - 1].shape),
-    allowed,
-  )
   if index < count - 1 { case_is_bounded(cases, index, count - 1, allowed) }
-}
-
-proof fn both_are_bounded(front: [Shape], back: [Shape], allowed: BitRange) {
-  require every item in front + back { allowed.bounds(item) }
-  claim every at in 0..front.size { allowed.bounds(front[at]) } by {
-    prove allowed.bounds((front + back)[at])
-  }
-
-  claim every at in 0..back.size { allowed.bounds(back[at]) } by {
-    prove allowed.bounds((front + back)[front.size + at])
-  }
 }
 
 proof fn count_is_bounded(sizes: [Int], smallest: Int, room: Int) {
   require smallest > 0 and sizes.sum() <= room and every size in sizes { size >= smallest }
   claim sizes.size <= room / smallest
-
-  prove sizes.size * smallest <= sizes.sum()
 }
 
 proof fn frame_has_room(
@@ -151,7 +131,6 @@ proof fn one_more_field(
   } by {
     front = valid.sizes_of(valid.group_samples(fields, datum, done))
     back = valid.sizes_of(valid.samples(fields[done].shape, datum.part(done)))
-    prove valid.sizes_of(valid.group_samples(fields, datum, done + 1)) == front + back
     fill.one_run_follows_another(from, front, back, room)
   }
 }

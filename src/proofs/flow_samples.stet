@@ -81,24 +81,12 @@ proof fn through_runs(job: Job, runs: [Run], done: Int, start: Place, zeros: [In
   top = start.after_series(items_of(runs), done - 1)
   before = after_runs(runs, done - 1, low, zeros)
   after = after_runs(runs, done, low, zeros)
-  prove samples_in(runs[..done])
-    == samples_in(runs[..done - 1]) + valid.series_samples(last.item, last.samples)
   through_one(job, top.at, after, end.at, after)
   prove after
     == Progress { ..before, piece: before.piece + last.samples.size }.with_counter(counter, 0)
   through_run(job, last.item, last.samples, 0, counter, top, before)
   prove before == before.with_counter(counter, last.samples.size)
   through_runs(job, runs, done - 1, start, zeros)
-}
-
-proof fn through_ending(job: Job, at: Int, progress: Progress) {
-  require job.code().has_ending(job.script.frame, at)
-    and progress.piece == job.script.samples.size + 1
-  claim job.finishes_from(at, progress)
-
-  prove every value: Value { job.finishes(progress.state(at, value)) } by {
-    scripts.step_back(job.script, job.instructions, progress.state(at, value))
-  }
 }
 
 // From the `cut` that ends the context, through the `window` over the counters low..high.
@@ -125,15 +113,6 @@ proof fn through_window(job: Job, at: Int, low: Int, high: Int, counters: [Int])
   }
 
   prove every value: Value { job.finishes(before.state(at, value)) } by {
-    prove job.finishes(after.state(at + 2, value))
-    scripts.step_back(job.script, job.instructions, State {
-      at: at + 1,
-      value,
-      counters,
-      piece: 1,
-      due: :window,
-    })
-
     scripts.step_back(job.script, job.instructions, before.state(at, value))
   }
 }
@@ -164,18 +143,12 @@ proof fn through_samples(job: Job, runs: [Run], start: Place, zeros: [Int]) {
     clipped(runs, script.first, script.first + count)
   }
 
-  entered = Progress { counters: counted(zeros, low, moved), piece: 1, moved: 0 }
   clipping_keeps_the_window(runs, script.first, script.first + count)
   prove items_of(moved) == items_of(runs)
     and are_valid(moved)
     and samples_in(moved) == script.samples
-  through_ending(job, end.at - 1, after_runs(moved, moved.size, low, zeros))
   through_runs(job, moved, moved.size, start.after_cut(script.direction), zeros)
-  prove entered == after_runs(moved, 0, low, zeros)
-  if script.direction is :pack {
-    through_one(job, start.at, before, start.at + 1, entered)
-  } else {
-    counters_add_up(zeros, low, runs, runs.size)
+  if script.direction is :unpack {
     narrowing_clips(zeros, low, runs, script.first, count)
     through_window(job, start.at, low, start.counter, before.counters)
   }

@@ -132,15 +132,7 @@ proof fn through_fields(
   )
   claim job.finishes_from(start.at, progress)
 
-  after = progress.past(
-    valid.group_entries(fields, datum, count),
-    group_runs(fields, datum, count),
-    start,
-  )
-  if count == 0 {
-    prove after == progress
-    return
-  }
+  if count == 0 { return }
 
   front = valid.group_entries(fields, datum, count - 1)
   part = datum.part(count - 1)
@@ -148,7 +140,6 @@ proof fn through_fields(
   last = start.after_fields(fields, count - 1)
   middle = progress.past(front, group_runs(fields, datum, count - 1), start)
   both_are_next(job, progress, front, back)
-  prove after == middle.past(back, runs_of(fields[count - 1].shape, part), last)
   through_field(job, fields[count - 1], part, is_in_sample, last, middle)
   through_fields(job, fields, datum, count - 1, is_in_sample, start, progress)
 }
@@ -180,10 +171,8 @@ proof fn through_field(
 
   flag = Entry { scale: schema.presence, value: :number(if datum is :absent { 0 } else { 1 }) }
   if datum is :absent {
-    prove progress.past([flag], runs_of(field.shape, datum), start) == progress.skip(1)
     through_switch(job, flag, start.at, start.after_field(field).at, progress)
   } else {
-    both_are_next(job, progress, [flag], valid.entries(field.shape, datum))
     through_shape(job, field.shape, datum, is_in_sample, start.skip(4), progress.skip(1))
     through_switch(job, flag, start.at, start.at + 4, progress)
   }

@@ -61,7 +61,6 @@ proof fn through_transfer(job: Job, entry: Entry, at: Int, progress: Progress) {
     due: if is_packing { :put } else { :store },
   }
 
-  scripts.step_back(job.script, job.instructions, third)
   prove every value: Value { job.finishes(progress.state(at, value)) } by {
     second = if is_packing {
       State { ..third, at: at + 1, due: :encode }
@@ -81,8 +80,6 @@ proof fn through_switch(job: Job, tag: Entry, at: Int, target: Int, progress: Pr
   require job.finishes_from(target, progress.skip(1))
   claim job.finishes_from(at, progress)
 
-  prove job.finishes(progress.skip(1).state(target, tag.value))
-
   scripts.step_back(job.script, job.instructions, progress.skip(1).state(at + 3, tag.value))
   through_transfer(job, tag, at, progress)
 }
@@ -97,15 +94,11 @@ proof fn through_set(job: Job, entry: Entry, count: Int, start: Place, progress:
   require job.finishes_from(start.at + 4, progress.skip(1).with_counter(start.counter, count))
   claim job.finishes_from(start.at, progress)
 
-  prove job.finishes(
-    progress.skip(1).with_counter(start.counter, count).state(start.at + 4, entry.value)
-  )
-
   scripts.step_back(job.script, job.instructions, progress.skip(1).state(start.at + 3, entry.value))
   through_transfer(job, entry, start.at, progress)
 }
 
-// For `jump`, `next`, `cut` and `window`, which leave the value alone.
+// For `jump`, `next` and `cut`, which leave the value alone.
 proof fn through_one(job: Job, at: Int, progress: Progress, to: Int, after: Progress) {
   require job.instructions.get(at) is some(instruction) and every value: Value {
     job.script.step(instruction, progress.state(at, value)) == after.state(to, value)
@@ -115,7 +108,6 @@ proof fn through_one(job: Job, at: Int, progress: Progress, to: Int, after: Prog
   claim job.finishes_from(at, progress)
 
   prove every value: Value { job.finishes(progress.state(at, value)) } by {
-    prove job.finishes(after.state(to, value))
     scripts.step_back(job.script, job.instructions, progress.state(at, value))
   }
 }

@@ -1,3 +1,4 @@
+// The machine keeps in step with every script that its routine follows and its input matches.
 part of machine
 
 // `loaded` counts an entry that's on its way to the bits, and a State doesn't yet.
@@ -69,9 +70,6 @@ proof fn packing_goes_on(
           or script.step(program.code[state.at], state) is some(next)
             and script.finishes(program.code, next))
     }
-  } by {
-    unfold is_packing(program, record, state, code, pieces, row)
-    scripts.one_step(script, program.code, state)
   }
 }
 
@@ -128,8 +126,6 @@ proof fn has_both(row: [Bool], at: Int, front: [Bool], back: [Bool]) {
 proof fn has_digits(row: [Bool], at: Int, width: Int, number: Int) {
   require width >= 0 and 0 <= number < 1 << width and has_bits(row, at, bits.digits(number, width))
   claim has_number(row, at, width, number)
-
-  bits.number_reads_back(number, width)
 }
 
 proof fn has_entry(row: [Bool], at: Int, piece: [valid.Entry], index: Int) {
@@ -144,7 +140,6 @@ proof fn has_entry(row: [Bool], at: Int, piece: [valid.Entry], index: Int) {
 
   front = piece[..piece.size - 1]
   last = piece[piece.size - 1]
-  has_both(row, at, valid.bits_of(front), bits.digits(last.code(), last.scale.width()))
   if index < front.size {
     has_entry(row, at, front, index)
   } else {
@@ -158,7 +153,6 @@ proof fn has_sample(row: [Bool], at: Int, samples: [Bits], index: Int) {
   decreases samples.size
 
   front = samples[..samples.size - 1]
-  has_both(row, at, packets.joined(front), samples[front.size])
   if index < front.size { has_sample(row, at, front, index) }
 }
 
@@ -188,10 +182,7 @@ proof fn has_piece(script: Script, packet: [u8], piece: Int) {
   first = bits.digits(script.first, script.frame.first_width)
   count = bits.digits(samples.size, script.frame.count_width)
   has_both(row, 0, context + first + count, packets.joined(samples))
-  has_both(row, 0, context + first, count)
-  has_both(row, 0, context, first)
   has_digits(row, context.size, first.size, script.first)
-  has_digits(row, context.size + first.size, count.size, samples.size)
   if 1 <= piece <= samples.size {
     has_sample(row, context.size + first.size + count.size, samples, piece - 1)
   }
@@ -225,7 +216,6 @@ proof fn unpacking_goes_on(program: Routine, packet: [u8], state: State, done: U
     }
   } by {
     unfold is_unpacking(program, packet, state, done)
-    scripts.one_step(script, program.code, state)
     has_piece(script, packet, state.piece)
     if state.moved < script.piece(state.piece).size {
       has_entry(

@@ -80,16 +80,6 @@ spec fn Read.adds_items(self, start: Read, repeat: Repeat, count: Int, items: [D
     )
 }
 
-proof fn field_is_read(start: Read, flagged: Read, end: Read, field: Field) {
-  require flagged == (if field.is_optional { start.plus_number(1) } else { start })
-    and end.adds_shape(flagged, field.shape)
-  claim any datum: Datum { end.adds_field(start, field, datum) }
-
-  prove every datum: Datum {
-    if end.adds_datum(flagged, field.shape, datum) { end.adds_field(start, field, datum) }
-  }
-}
-
 proof fn a_later_part_is_ignored(fields: [Field], parts: [Datum], later: Datum, count: Int) {
   require 0 <= count <= parts.size
   claim valid.group_entries(fields, :group(parts + [later]), count)
@@ -113,17 +103,6 @@ proof fn one_more_field(start: Read, middle: Read, end: Read, fields: [Field], d
     }
   } by {
     a_later_part_is_ignored(fields, parts, last, done)
-  }
-}
-
-proof fn group_is_read(start: Read, end: Read, fields: [Field]) {
-  require any parts: List<Datum> { end.adds_fields(start, fields, fields.size, parts) }
-  claim end.adds_shape(start, :group(fields))
-
-  prove every parts: List<Datum> {
-    if end.adds_fields(start, fields, fields.size, parts) {
-      end.adds_datum(start, :group(fields), :group(parts))
-    }
   }
 }
 

@@ -23,10 +23,7 @@ proof fn fields_add_up(fields: [Field], parts: [BitRange], count: Int) {
 
   decreases count
 
-  if count > 0 {
-    fields_add_up(fields, parts, count - 1)
-    prove parts[count - 1].bounds_field(fields[count - 1])
-  }
+  if count > 0 { fields_add_up(fields, parts, count - 1) }
 }
 
 proof fn items_add_up(item: Shape, range: BitRange, items: [Datum], low: Int, high: Int) {
@@ -63,11 +60,6 @@ proof fn cases_are_bounded(cases: [Case], parts: [BitRange], least: Int, most: I
       least
         <= valid.bit_count(valid.entries(:choice(cases), datum)) - valid.tag_scale(cases).width()
         <= most
-    }
-  } by {
-    if datum is :choice(index, contents) {
-      prove parts[index].bounds(cases[index].shape)
-      prove least <= valid.bit_count(valid.entries(cases[index].shape, contents)) <= most
     }
   }
 }
