@@ -3,7 +3,7 @@
 ## Open questions about the spec
 - **Which fields are "the context that each packet needs"?** The spec doesn't say. Here it's every field that isn't under a `repeat` or a `once`, and the length of each repeat. So a field is repeated unless its author opts out.
 - **Should a reading between two steps be rounded?** Here it's refused, like one that's out of range, since it couldn't decode exactly.
-- **Can a packet arrive damaged?** The spec only speaks of loss, so packets have no checksum. A packet that no report could give is refused, but a flipped bit may decode as another valid reading.
+- **Can a packet arrive damaged?** The spec only speaks of loss, so packets have no checksum. A packet is refused if it's cut short, too long or badly padded, or has an unused code or a sample number that its report lacks. But a flipped bit may decode as another valid reading, sample number or report.
 
 ## Rules that must always hold
 1. Every valid reading comes back exactly as I sent it.
@@ -15,6 +15,7 @@
 
 ## Other rules
 - A packet's room for samples is what the report's largest context would leave, even when this one's context is smaller. So the printed worst case is one that some report really reaches.
+- A packet's first sample's number takes the fewest bits that number the most samples that its kind of report can have. Its count takes the fewest that count as many of the smallest sample as fit in the room that's then left, or that most if it's lower. A kind of report with no repeat or `once` has neither.
 - A report with no samples still sends one packet.
 - A schema is refused if a sample could ever be too large to fit beside the context, or if a repeated item, or the only report, takes no bits.
 - A range's high end has to be a whole number of steps above its low end. `step`, the unit and `or missing` come in that order, on the range's line.

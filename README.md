@@ -78,12 +78,26 @@ The machine has the registers `value` and `code`, and a counter for each repeat,
 
 ## How far it's checked
 
-**Proved**
+**Proved,** for every schema and report that the tool accepts. The claims on `pack` in src/sender.stet state the first four, of the generated routines as the machine runs them.
+- Packing never panics. The context and every sample fit, and so do each packet's first sample's number and count.
+- No packet is over the size limit, and no report takes more packets than the worst case that was worked out for its kind.
+- No packet that was packed is refused when it's decoded alone, and what it decodes to is exactly the report's context and some whole samples, with their right numbers.
+- Each sample is in exactly one packet.
+- The JSON reader passes on only valid reports, as src/valid.stet defines them.
 - Every valid scaled integer has a code that decodes to exactly that integer, and no other number has one. A reading's width is the fewest bits that hold its codes.
 - The code for a missing reading is never the code of a real one.
-- A number that's written as bits reads back the same, and so do bits that are written as bytes.
-- `send` makes no packet over the size limit, starts each with the whole context, and puts each sample whole in exactly one. That the context and each sample fit their share of a packet is checked on every call.
-- A run of samples never takes more packets than its worst case. Adding up those worst cases over a schema is only tested.
-- Receiving a decoded packet puts each of its samples in its own place, and changes no other.
+- Receiving a decoded packet puts each of its samples in its own place, and changes no other. If it disagrees with an earlier one, it changes nothing.
 
-**Only tested:** reading schemas, reading and writing JSON, the layout, and that the compiler and the machine put those proved parts together correctly. That includes the promise that each packet decodes alone. Random schemas and reports are compared bit for bit with a plain model, and decoded from each single packet and after random losses. `trial` also checks that promise on every report that it's given.
+**Where the proofs stop.** They go from a parsed schema and a report's scaled integers to the bytes of its packets, and back to scaled integers. These are only tested:
+- The text at either end: that a schema and a report's JSON are read as their author meant, that lines of hex are written and then read and gathered, and that the decoded JSON and its `$lost` marks are right.
+- That the printed layout, worst case and routines say what the compiler worked out.
+- That a schema which fits, and a report that's valid, are accepted, and that some report really reaches the worst case.
+- That packing and decoding come to an end, and that nothing else panics. That includes decoding, of a sound packet or a damaged one.
+
+**The tests** draw schemas and reports at random, and half of the schemas have a report that fits its packet to the bit. A plain model works out its own widths and room, and the program has to match it:
+- in every bit of every packet, and in refusing a schema that's one bit too large;
+- in the JSON from each single packet, and from the packets of several reports that were mixed, lost and repeated;
+- in every line of the printed layout;
+- when the printed routines are run from their text, by a second machine that follows the table above.
+
+**Checked at run time:** `trial` decodes each packet alone, and compares it with the report.
