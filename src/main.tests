@@ -127,6 +127,21 @@ test "trial shows how each report was split" with scenarios {
   })
 }
 
+test "trial shows the one packet of a report with no samples" with scenarios {
+  with_tool(() => {
+    result = run_command("trial tiny", input: `{"dive": {"cycle": 42, "levels": []}}`)
+    expect result.exit_code == 0
+    expect result.stdout.lines()[2].words().list() == ["1", "3", "none", "2a0000"]
+  })
+}
+
+test "a byte-order mark doesn't lose a file's first packet" with scenarios {
+  with_tool(() => {
+    write_file("packets", "\u{FEFF}{tiny_packets[0]}\n{tiny_packets[2]}\n")
+    expect run_command("unpack tiny packets") == CommandResult { stdout: without_second }
+  })
+}
+
 test "reports with every kind of field come back as they were sent" with scenarios {
   with_tool(() => {
     packets = run_command("pack argo", input: argo_reports).stdout
