@@ -44,3 +44,10 @@ test "a context or a sample that's one bit too large is refused" {
     packet_bits: 8,
   }
 }
+
+test "a report fits in the packet that its refusal asks for" {
+  // A larger packet has room for more of the 1-bit samples, so its count is wider too.
+  fields = "id: 0..63, levels: repeat 0..500 of \{ a: optional 0..999999999999999999 }"
+  expect budget_for(each(1..=11), fields) fails DoesNotFit { bits: 91, .. }
+  expect budget_for(12, fields) succeeds
+}
