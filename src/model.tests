@@ -531,3 +531,21 @@ test "a schema that fits exactly is accepted, and refused with one more bit" (se
   wider.widen(tightest, 1)
   expect wider.compile() fails DoesNotFit { .. }
 }
+
+test "a refusal gives the smallest packet that the report fits in" (seed: u64) {
+  var rng = random.new(seed)
+  reports = random_schema(edit rng).reports
+  needs = List.filled_by(reports.size, kind => needs_of(reports, kind))
+  needed = needs.map(each => each.smallest_packet_bits())
+
+  // In a packet that's smaller than a sample by itself, the parser may refuse a list first.
+  fewest_bytes = max(highest(needs.map(each => each.largest_sample)).ceil_div(8), 1)
+  for packet_bytes in fewest_bytes..=highest(needed).ceil_div(8) {
+    schema = Schema { packet_bytes, reports }
+    if needed.first_where(size => size > 8 * packet_bytes) is some(smallest) {
+      expect schema.compile() fails DoesNotFit { bits, .. } and bits == smallest
+    } else {
+      expect schema.compile() succeeds
+    }
+  }
+}
