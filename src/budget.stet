@@ -12,7 +12,10 @@ pub data Budget { context: BitRange, frame: Frame, most_packets: Int }
 // A repeat whose samples are spread over packets, and a path such as profile.levels.
 pub data Series { path: Text, repeat: Repeat }
 
-// `bits` is how large a packet would have to be, for the context or sample that's named.
+fn Series.sample_bits(self) -> BitRange { @repeat.item.bits() }
+
+// `bits` is the smallest packet that the report fits in. `what` is its largest sample, or its
+// context if it has no samples.
 pub data DoesNotFit { what: Text, bits: Int, packet_bits: Int }
 
 DoesNotFit is Shown {
@@ -64,32 +67,36 @@ pub fn of(whole: Schema, report: Case) -> Budget {
 
   // Every packet leaves space for the largest context, so that the room is one number.
   spare = packet_bits - context.most - first_width
-  smallest = series.map(each => each.repeat.item.bits().least).min()
+  smallest = series.map(each => each.sample_bits().least).min()
   count_width = if smallest is some(bits) { width_of_count(spare, bits, sample_count) } else { 0 }
   room = spare - count_width
-  header = packet_bits - room
-  if header == 0 { fail NothingToSend { report: report.name } }
-  if room < 0 {
-    fail DoesNotFit { what: "the context of {report.name}", bits: header, packet_bits }
+  if room == packet_bits { fail NothingToSend { report: report.name } }
+  if room < 0 or series.any(each => each.sample_bits().most > room) {
+    fail does_not_fit(report, context.most + first_width, packet_bits)
   }
 
   spec allowed = BitRange { least: smallest else 0, most: room }
-  for done, each in series {
-    invariant every at in 0..done { allowed.bounds(series[at].repeat.item) }
-
-    largest = each.repeat.item.bits().most
-    if largest > room {
-      fail DoesNotFit {
-        what: "a sample of {each.path}, with its context,",
-        bits: header + largest,
-        packet_bits,
-      }
-    }
-  }
-
   frame = Frame { packet_bytes: whole.packet_bytes, first_width, count_width, room }
   proof frame_has_room(frame, context.most, report.shape, allowed, sample_count)
   Budget { context, frame, most_packets: worst_fill(report.shape, fill.empty, room).packets }
+}
+
+// `fixed_bits` are those of the context and the first sample's number.
+fn does_not_fit(report: Case, fixed_bits: Int, packet_bits: Int) -> DoesNotFit {
+  series = series_in(report.shape, report.name)
+  largest = series.max_by(each => each.sample_bits().most)
+    else return DoesNotFit { what: "the context of {report.name}", bits: fixed_bits, packet_bits }
+  smallest = series.map(each => each.sample_bits().least).min() else panic("there's a series")
+
+  // The count's width is that of a packet with just enough room, and not of the one that's too
+  // small.
+  room = largest.sample_bits().most
+  count_width = min(most_samples(report.shape), room / smallest).bit_width()
+  DoesNotFit {
+    what: "a sample of {largest.path}, with its context,",
+    bits: fixed_bits + count_width + room,
+    packet_bits,
+  }
 }
 
 // Lists a shape's series in the order that their samples are sent.
