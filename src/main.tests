@@ -191,3 +191,12 @@ test "a reader that goes away ends the tool with 141" with scenarios {
     expect process.wait_for_exit(1m) == 141
   })
 }
+
+test "a null for an optional group isn't called a field that's needed" with scenarios {
+  with_tool(() => {
+    expect run_command("pack argo", input: `{"profile": {"float": 1, "cycle": 2, "fix": null}}`)
+      == refusal(
+        "standard input: profile.fix: is null, but only a reading can be missing, and an absent field is left out"
+      )
+  })
+}
