@@ -1,3 +1,5 @@
+import random { Rng }
+import ./model { Part }
 import ./parser
 
 fn read_fields(fields: Str, members: Str) -> List<Record> {
@@ -68,4 +70,59 @@ test "two reports that a receiver couldn't tell apart are refused" {
   expect problem_in(example(), `[{"r": {"t": 1, "s": [0]}}, {"r": {"t": 2, "s": [0]}}]`) == "none"
   expect problem_in(example(), `[{"r": {"t": 1, "s": [0]}}, {"r": {"t": 1, "s": [1]}}]`)
     == "[1]: has the same context as an earlier report, so their packets would be mixed up"
+}
+
+// A place in a report's JSON, and the part of the schema that stands there.
+data Place { path: Text, part: Part }
+
+// Returns a valid value with every field, except that it has null at the path `nulled`.
+fn drawn_json(edit rng: Rng, part: Part, path: Str, nulled: Str, edit places: List<Place>) -> Text {
+  written = match part {
+    :optional(inner) | :once(inner) => return drawn_json(edit rng, inner, path, nulled, edit places)
+    :range(range) => range.number(0)
+    :group(fields) => {
+      members = List.filled_by(fields.size, at => {
+        "\"n{at}\":" + drawn_json(edit rng, fields[at], "{path}.n{at}", nulled, edit places)
+      })
+
+      "\{{members.join(",")}}"
+    }
+    :choice(cases) => {
+      at = rng.below(cases.size)
+      "\{\"n{at}\":{drawn_json(edit rng, cases[at], "{path}.n{at}", nulled, edit places)}}"
+    }
+    :repeat(low, _, item) => {
+      items = List.filled_by(
+        max(low, 1),
+        at => drawn_json(edit rng, item, "{path}[{at}]", nulled, edit places),
+      )
+      "[{items.join(",")}]"
+    }
+  }
+
+  places.push(Place { path, part })
+  if path == nulled { "null" } else { written }
+}
+
+// The same seed picks the same cases, wherever the null is.
+fn report_with_null(seed: u64, report: Part, nulled: Str) -> (Text, List<Place>) {
+  var rng = random.new(seed), places = List<Place>()
+  contents = drawn_json(edit rng, report, "n0", nulled, edit places)
+  ("\{\"n0\":{contents}}", places)
+}
+
+test "a null anywhere is one missing reading, or is refused as a null" (seed: u64) {
+  var rng = random.new(seed)
+  drawn = model.random_schema(edit rng)
+  whole = drawn.compile().schema
+  for place in report_with_null(seed, drawn.reports[0], "nowhere").1 {
+    source = report_with_null(seed, drawn.reports[0], place.path).0
+    if place.part is :range(range) and range.or_missing {
+      record = parse(whole, source)[0]
+      values = record.context + record.samples.join([])
+      expect values.count(value => value is :missing) == 1
+    } else {
+      expect problem_in(whole, source).starts_with("{place.path}: is null, but ")
+    }
+  }
 }
