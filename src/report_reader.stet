@@ -64,6 +64,14 @@ fn read_shape(shape: Shape, node: Node, edit values: Values, edit samples: List<
   spec start = Read { values: old values, samples: old samples }
   claim if succeeds { Read { values, samples }.adds_shape(start, shape) }
 
+  // A `once` is written as its item, which may be a reading.
+  if node.value() is :null and shape is not :reading(_) | :repeat(Repeat { kind: :once, .. }) {
+    fail invalid(
+      node,
+      "is null, but only a reading can be missing, and an absent field is left out",
+    )
+  }
+
   match shape {
     :reading(reading) => {
       value = read_value(reading, node)
