@@ -19,6 +19,11 @@ test "a number is read exactly, however it's spelled" {
     == :number(9_007_199_254_740_993)
 }
 
+test "an exponent may have any number of digits" {
+  spelling = each("2.9000000000000000E-0001", "0.29e0000", "0.029E+00001")
+  expect read_fields("a: 0..1 step 0.01", "\"a\": {spelling}")[0].context[1] == :number(29)
+}
+
 test "absent, missing and zero are three different things" {
   fields = "a: optional 0..1 or missing"
   expect read_fields(fields, "")[0].context[1..] == [:number(0)]
