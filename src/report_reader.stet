@@ -1,8 +1,7 @@
 // Checks reports in JSON against a schema, and turns them into records for the pack routine.
-import decimal
 import json { Node }
 import ./machine { Record, Values }
-import ./scale { Scaled, Value }
+import ./scale { Value }
 import ./schema { Case, Field, Reading, Repeat, Schema, Shape }
 import ./valid { Datum, Entry }
 
@@ -96,16 +95,19 @@ fn read_value(reading: Reading, node: Node) -> Value {
       :missing
     }
     :number(text) => {
-      if decimal.read(text, reading.places) is some(units)
-          and Scaled.of(units) is some(scaled)
-          and reading.scale.encode(:number(scaled)) is not none {
-        return :number(scaled)
+      scaled = node.decimal(reading.scale.low, reading.scale.high, reading.places) catch _ {
+        fail not_on_scale(reading, text, node)
       }
 
-      fail invalid(node, "{text} isn't one of {reading.range_text()}")
+      if reading.scale.encode(:number(scaled)) is none { fail not_on_scale(reading, text, node) }
+      :number(scaled)
     }
     else => fail invalid(node, "must be a number")
   }
+}
+
+fn not_on_scale(reading: Reading, number: Str, node: Node) -> Invalid {
+  invalid(node, "{number} isn't one of {reading.range_text()}")
 }
 
 fn read_group(fields: [Field], node: Node, edit values: Values, edit samples: List<Values>) {
