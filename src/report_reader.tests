@@ -1,6 +1,8 @@
+import decimal
 import random { Rng }
 import ./model { Part }
 import ./parser
+import ./scale { Scaled, max_scaled }
 
 fn read_fields(fields: Str, members: Str) -> List<Record> {
   whole = parser.parse("packet 50 bytes report r \{ {fields} }")
@@ -22,6 +24,34 @@ test "a number is read exactly, however it's spelled" {
 test "an exponent may have any number of digits" {
   spelling = each("2.9000000000000000E-0001", "0.29e0000", "0.029E+00001")
   expect read_fields("a: 0..1 step 0.01", "\"a\": {spelling}")[0].context[1] == :number(29)
+}
+
+// Spells `digits` times ten to the `exponent`, with the point anywhere and zeros that add nothing.
+fn random_spelling(edit rng: Rng, digits: Str, exponent: Int) -> Text {
+  zeros = rng.below(25)
+  padded = "0".repeat(1 + rng.below(25)) + digits + "0".repeat(zeros)
+  point = 1 + rng.below(padded.size)
+  whole = padded[min(padded.skip(0, "0"), point - 1)..point]
+  fraction = if point == padded.size { "" } else { ".{padded[point..]}" }
+  power = exponent - zeros + padded.size - point
+  "{whole}{fraction}e{if power < 0 { "-" } else { "+" }}{power.abs().zero_pad(1 + rng.below(6))}"
+}
+
+test "any scaled integer is read exactly, and nothing finer is rounded to it" (
+  scaled: Scaled,
+  places: decimal.Places,
+  seed: u64,
+) {
+  var rng = random.new(seed)
+  highest = decimal.text(max_scaled, places)
+  field = "a: -{highest}..{highest} step {decimal.text(1, places)}"
+  member = if scaled < 0 { `"a": -` } else { `"a": ` }
+  exact = random_spelling(edit rng, "{scaled.abs()}", -places)
+  expect read_fields(field, member + exact)[0].context[1] == :number(scaled)
+
+  extra = 1 + rng.below(25)
+  finer = random_spelling(edit rng, "{scaled.abs()}" + "1".pad_start(extra, '0'), -places - extra)
+  expect read_fields(field, member + finer) fails Invalid { path: "r.a", .. }
 }
 
 test "absent, missing and zero are three different things" {
