@@ -22,6 +22,13 @@ pub fn Inbox.add(edit self, fragment: Fragment) -> Bool {
 
   claim if not result { identical(self, old self) }
 
+  // Its report is kept even if it has no samples, and no other report appears or is dropped.
+  claim if result {
+    every context: Values {
+      @reports.has(context) == (context == fragment.context or (old @reports).has(context))
+    }
+  }
+
   // Each sample lands in its own place, and no other place changes.
   claim if result {
     every context: Values, number: Int {

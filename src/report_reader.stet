@@ -86,6 +86,9 @@ fn read_shape(shape: Shape, node: Node, edit values: Values, edit samples: List<
 fn read_value(reading: Reading, node: Node) -> Value {
   claim if succeeds { reading.scale.allows(result) }
 
+  // A null is never read as a real reading, and nothing else is read as a missing one.
+  claim if succeeds { (result is :missing) == (node.value() is :null) }
+
   match node.value() {
     :null => {
       if not reading.scale.can_be_missing {
