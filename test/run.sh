@@ -37,5 +37,9 @@ expect_text out '{"depth": 0, "temperature": 18.92}'
 expect_exit 2 "$PROGRAM" layout missing
 expect_text err 'no such file or folder'
 
+to_full_disk() { "$@" > /dev/full; }
+expect_exit 3 to_full_disk "$PROGRAM" pack "$project/examples/tiny.schema" "$project/examples/tiny.json"
+expect_text err 'the output is incomplete'
+
 expect_exit 0 "$PROGRAM" --help
 expect_text out usage
