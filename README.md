@@ -24,7 +24,7 @@ Lose the second packet, and the rest still decode:
       }}
     ]
 
-`unpack --each` prints each packet by itself. `pack`, `unpack` and `trial` read standard input if there's no second file. The exit code is 1 for a bad schema, report or packet, 2 for a wrong command line or an unreadable file, and 3 if output was lost.
+`unpack --each` prints each packet by itself. `pack`, `unpack` and `trial` read standard input if there's no second file. The exit code is 1 for a bad schema, report or packet, 2 for a wrong command line or an unreadable file, and 3 if output was lost. A closed pipe, as with `| head`, ends it quietly with 141.
 
 ## Schemas and reports
 
@@ -85,8 +85,8 @@ The machine has the registers `value` and `code`, and a counter for each repeat,
 - Each sample is in exactly one packet.
 - The JSON reader passes on only valid reports, as src/valid.stet defines them.
 - Every valid scaled integer has a code that decodes to exactly that integer, and no other number has one. A reading's width is the fewest bits that hold its codes.
-- The code for a missing reading is never the code of a real one.
-- Receiving a decoded packet puts each of its samples in its own place, and changes no other. If it disagrees with an earlier one, it changes nothing.
+- The code for a missing reading is never the code of a real one. The function that reads one reading from JSON never takes `null` for a number, or a number for missing.
+- Receiving a decoded packet puts each of its samples in its own place, and changes no other. Its report is kept even if it has no samples. If it disagrees with an earlier one, it changes nothing.
 
 **Where the proofs stop.** They go from a parsed schema and a report's scaled integers to the bytes of its packets, and back to scaled integers. These are only tested:
 - The text at either end: that a schema and a report's JSON are read as their author meant, that lines of hex are written and then read and gathered, and that the decoded JSON and its `$lost` marks are right.
@@ -95,7 +95,7 @@ The machine has the registers `value` and `code`, and a counter for each repeat,
 - That packing and decoding come to an end, and that nothing else panics. That includes decoding, of a sound packet or a damaged one.
 
 **The tests** draw schemas and reports at random, and half of the schemas have a report that fits its packet to the bit. A plain model works out its own widths and room, and the program has to match it:
-- in every bit of every packet, and in refusing a schema that's one bit too large;
+- in every bit of every packet, in refusing a schema that's one bit too large, and in the packet size that a refusal asks for;
 - in the JSON from each single packet, and from the packets of several reports that were mixed, lost and repeated;
 - in every line of the printed layout;
 - when the printed routines are run from their text, by a second machine that follows the table above.
