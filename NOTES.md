@@ -1,23 +1,27 @@
 # Notes
 
 ## Open questions about the spec
-- **Which fields are "the context that each packet needs"?** The spec doesn't say. Here it's every field that isn't under a `repeat` or a `once`, and the length of each repeat. So a field is repeated unless its author opts out.
-- **Can two reports have the same context?** Here they're taken for one. `pack` refuses that within a file, but can't see it across runs, as when a cycle number wraps. `unpack` then skips the later report's packets where they disagree, and where the earlier one lost a packet, fills the gap from the later one with no warning. `unpack --each` keeps them apart. The alternative is a report number in every packet, which takes bits and a counter in the sender.
-- **Can the two ends have different schemas?** Here a packet doesn't identify its schema, so both ends need the same one. After a range is changed, old packets may decode with no error to other readings, and a missing one to a real one. The alternative is a few bits of the schema's hash in every packet.
-- **Should each alternative have its own room for samples?** Here they share one, so in 8 bytes `m: choice { park: 0..1099511627775, dive: repeat 0..3 of 0..16777215 }` is refused, though each case would fit by itself. Two kinds of report get around that. A room for each case would accept more schemas and save packets, but change the format.
-- **Does the link pad short messages?** Here a packet has to arrive at the length that it was sent, and one that's filled with zero bytes is refused. Accepting those would suit a link with frames of one size, and catch less damage.
-- **Should a reading between two steps be rounded?** Here it's refused, like one that's out of range, since it couldn't decode exactly. That includes floating-point noise, such as 4.4000000000000004.
-- **Can a packet arrive damaged?** The spec only speaks of loss, so packets have no checksum. A packet is refused if it's cut short, too long or badly padded, or has an unused code or a sample number that its report lacks. But a flipped bit may decode as another valid reading, sample number or report. If such a packet comes first, it's kept, and the sound ones that disagree with it are skipped. The alternative is a checksum in every packet.
+- **Should a comma count as a word where it changes the meaning?** Commas and line ends are never among a schema's words. So `choice { a: 0..1 or missing }` has the same check as `choice { a: 0..1, or, missing }`, which has three cases, and neither catches the other's packets. It takes two cases named `or` and `missing`, right after a range. The alternative is to refuse those names in a checked schema.
 
 ## Rules that must always hold
+The first six hold with or without `checked`, and a packet's size includes its check.
 1. Every valid reading comes back exactly as I sent it.
 2. A missing reading never looks like a real one, and a real one never looks missing.
 3. No packet is larger than the size limit.
 4. Each sample travels whole, in exactly one packet.
 5. Whichever packets are lost, each one that arrives still decodes, and its samples land in their right places.
 6. No report takes more packets than the worst case that was printed for it.
+7. With `checked`, a packet with one flipped bit is never decoded, and never changes what the sound packets decode to.
 
 ## Other rules
+- The context is every field that isn't under a `repeat` or a `once`, and the length of each repeat.
+- Packets with the same context are one report, with or without `checked`, even if they were packed in separate runs.
+- A choice's cases share one room for samples. So in 8 bytes, `m: choice { park: 0..1099511627775, dive: repeat 0..3 of 0..16777215 }` is refused, though each case would fit by itself.
+- A packet has to arrive at the length that it was sent. One that the link has padded is refused, with or without `checked`.
+- A reading between two steps is refused, like one that's out of range. That includes floating-point noise, such as 4.4000000000000004.
+- A checked schema has the packets and worst cases of the same schema with 2 bytes less and no `checked`, and is refused if that one is. So its size is at least 3 bytes. Each packet is followed by the CRC-16 of the schema's words and the packet's other bytes.
+- Every packet size that's printed includes the check, in the routines too.
+- A packet is damaged if it's cut short, too long or badly padded, or has an unused code or a sample number that its report lacks. With `checked`, it's also damaged if its check is wrong, or it has under 2 bytes. The check is tested first, so a wrong one is always the reason that's given.
 - A packet's room for samples is what the report's largest context would leave, even when this one's context is smaller. So the printed worst case is one that some report really reaches.
 - A packet's first sample's number takes the fewest bits that number the most samples that its kind of report can have. Its count takes the fewest that count as many of the smallest sample as fit in the room that's then left, or that most if it's lower. A kind of report with no repeat or `once` has neither.
 - A report with no samples still sends one packet.
