@@ -1,0 +1,39 @@
+// The check that ends each packet of a `checked` schema. It's a CRC-16 that takes the highest bit
+// first, with no final inversion. std's HighCrc gives the same numbers, but has no proofs.
+
+// The CRC of a schema's words, which each packet's CRC carries on from.
+pub type Seed = u16
+
+pub const initial: u16 = 0xffff
+const polynomial: u16 = 0x1021
+
+pub const check_bytes = 2
+
+// Returns the CRC of some earlier bytes followed by these, where `start` is that of the earlier
+// ones.
+pub fn crc(start: u16, bytes: [u8]) -> u16 {
+  var register = start
+  for byte in bytes { register = after_byte(register, byte) }
+
+  register
+}
+
+fn after_byte(start: u16, byte: u8) -> u16 {
+  var register = start ^ (u16(byte) << 8)
+  for _ in 0..8 {
+    register = if register >= 0x8000 { (register <<% 1) ^ polynomial } else { register <<% 1 }
+  }
+
+  register
+}
+
+pub fn with_check(seed: Seed, take body: List<u8>) -> List<u8> {
+  body.put_be16(crc(seed, body))
+  body
+}
+
+// Whether a packet ends with the check of its other bytes.
+pub fn verify(seed: Seed, packet: [u8]) -> Bool {
+  end = packet.size - check_bytes
+  end >= 0 and packet.be16(end) == crc(seed, packet[..end])
+}
