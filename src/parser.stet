@@ -18,7 +18,7 @@ data Number { text: Text, places: Int, offset: Size }
 pub fn parse(text: Str) -> Schema {
   claim if succeeds { result.is_well_formed() }
 
-  var input = scan.new(text.trim_prefix("\u{FEFF}"), scan.Comments { line: "#" })
+  var input = scanner_for(text)
   expect_keyword(edit input, "packet")
   start = next_offset(edit input)
   packet_bytes = PacketBytes.of(parse_count(edit input))
@@ -39,6 +39,34 @@ pub fn parse(text: Str) -> Schema {
   }
 
   Schema { packet_bytes, reports }
+}
+
+// Returns the keywords, names, numbers and signs of a schema that parses, joined by single spaces.
+// They needn't have had spaces between them, as in `0..9step 3`.
+pub fn words_of(text: Str) -> Text {
+  var input = scanner_for(text), words = List<Text>()
+  while input.skip_to_token() is some(first) {
+    match first {
+      ',' => _ = input.eat(",")
+      '"' => _ = parse_unit(edit input)
+      '-' | '0'..='9' => words.push(parse_number(edit input).text)
+      '.' => {
+        input.expect_token("..")
+        words.push("..")
+      }
+      '{' | '}' | ':' => {
+        _ = input.next()
+        words.push("{Char(first)}")
+      }
+      else => words.push(parse_name(edit input))
+    }
+  }
+
+  words.join(" ")
+}
+
+fn scanner_for(text: Str) -> Scanner {
+  scan.new(text.trim_prefix("\u{FEFF}"), scan.Comments { line: "#" })
 }
 
 fn parse_shape(edit input: Scanner, around: Surroundings) -> Shape {
@@ -237,10 +265,16 @@ fn parse_unit(edit input: Scanner) -> Text {
   unit
 }
 
-fn parse_new_name(edit input: Scanner, edit taken: Set<Text>) -> Text {
+fn parse_name(edit input: Scanner) -> Text {
   start = next_offset(edit input)
   name: Text = input.eat_while(name_characters)
   if name.is_empty() or name[0].is_digit() { fail input.error_at(start, "expected a name") }
+  name
+}
+
+fn parse_new_name(edit input: Scanner, edit taken: Set<Text>) -> Text {
+  start = next_offset(edit input)
+  name = parse_name(edit input)
   if taken.has(name) {
     fail input.error_at(start, "`{name}` is already defined here")
   }

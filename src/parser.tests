@@ -86,3 +86,17 @@ test "a schema needs a packet size and a report, and can't nest without end" {
   expect problem_in("packet 1 bytes") == "1:15: expected `report`"
   expect problem_in(with_fields("a: \{".repeat(5000))).ends_with("this is nested too deeply")
 }
+
+test "a schema's words leave out comments, commas, units, spacing and a byte-order mark" {
+  text = each(
+    `packet 4 bytes report a { t: -2..30 step 0.5 "deg C" or missing }`,
+    `packet 4bytes report a{t:-2..30step 0.5"#2, {°C}: 0..1"or missing,}# "the end`,
+    "\u{FEFF}# \"a\rb\r\npacket\t4  bytes\r\nreport a \{\n t :\n-2 .. 30 step 0.5 or # c\nmissing\n}\n",
+  )
+  expect words_of(text) == `packet 4 bytes report a { t : -2 .. 30 step 0.5 or missing }`
+}
+
+test "numbers and names are words as they're written" {
+  expect words_of(`_a1:repeat 01..2of-0.50..-0 step 0.250, B2:choice{c,d:{}}`)
+    == `_a1 : repeat 01 .. 2 of -0.50 .. -0 step 0.250 B2 : choice { c d : { } }`
+}
