@@ -1,4 +1,5 @@
 // Shares out the bits of a packet, and works out how many packets a report can take.
+import ./checksum
 import ./fill { Fill, Mark }
 import ./packets { Frame }
 import ./schema { BitRange, Case, Field, Repeat, Schema, Shape }
@@ -33,7 +34,7 @@ NothingToSend is Shown {
 
 // Whether every valid report of this kind can be sent in the budget's frame.
 pub spec fn Budget.has_room_for(self, whole: Schema, report: Case) -> Bool {
-  @frame.packet_bytes == whole.packet_bytes and every datum: Datum {
+  @frame.packet_bytes == whole.packet_bytes and @frame.seed == whole.seed and every datum: Datum {
     if valid.fits(report.shape, datum) {
       @frame.has_room_for(
         valid.tag_scale(whole.reports).width()
@@ -60,28 +61,36 @@ pub fn of(whole: Schema, report: Case) -> Budget {
   claim if succeeds { result.is_never_exceeded(report) }
 
   packet_bits = 8 * whole.packet_bytes
+  check_width = checksum.width(whole.seed is not none)
   context = report.shape.bits().plus(schema.tag(whole.reports).width())
   series = series_in(report.shape, report.name)
   sample_count = most_samples(report.shape)
   first_width = max(sample_count - 1, 0).bit_width()
 
   // Every packet leaves space for the largest context, so that the room is one number.
-  spare = packet_bits - context.most - first_width
+  spare = packet_bits - context.most - first_width - check_width
   smallest = series.map(each => each.sample_bits().least).min()
   count_width = if smallest is some(bits) { width_of_count(spare, bits, sample_count) } else { 0 }
   room = spare - count_width
-  if room == packet_bits { fail NothingToSend { report: report.name } }
+  if room + check_width == packet_bits { fail NothingToSend { report: report.name } }
   if room < 0 or series.any(each => each.sample_bits().most > room) {
-    fail does_not_fit(report, context.most + first_width, packet_bits)
+    fail does_not_fit(report, context.most + first_width + check_width, packet_bits)
   }
 
   spec allowed = BitRange { least: smallest else 0, most: room }
-  frame = Frame { packet_bytes: whole.packet_bytes, first_width, count_width, room }
+  frame = Frame {
+    packet_bytes: whole.packet_bytes,
+    first_width,
+    count_width,
+    room,
+    seed: whole.seed,
+  }
+
   proof frame_has_room(frame, context.most, report.shape, allowed, sample_count)
   Budget { context, frame, most_packets: worst_fill(report.shape, fill.empty, room).packets }
 }
 
-// `fixed_bits` are those of the context and the first sample's number.
+// `fixed_bits` are those of the context, the first sample's number and any check.
 fn does_not_fit(report: Case, fixed_bits: Int, packet_bits: Int) -> DoesNotFit {
   series = series_in(report.shape, report.name)
   largest = series.max_by(each => each.sample_bits().most)

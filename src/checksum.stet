@@ -9,6 +9,10 @@ const polynomial: u16 = 0x1021
 
 pub const check_bytes = 2
 
+pub fn width(is_checked: Bool) -> Int {
+  if is_checked { 8 * check_bytes } else { 0 }
+}
+
 // Returns the CRC of some earlier bytes followed by these, where `start` is that of the earlier
 // ones.
 pub fn crc(start: u16, bytes: [u8]) -> u16 {

@@ -48,6 +48,7 @@ fn generate(whole: Schema, frames: [Frame], direction: Direction) -> Routine {
   claim templates.is_routine_for(result, direction, whole.reports, frames)
 
   var generator = Generator { direction }
+  if direction == :unpack and whole.seed is some(seed) { generator.emit(:verify(seed)) }
   generator.transfer(schema.tag(whole.reports), "(report)")
   switch = generator.reserve()
   spec opening = generator

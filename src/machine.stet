@@ -1,5 +1,6 @@
 // Runs the routines. It knows nothing of schemas, and keeps nothing from one run to the next.
 import ./bits { Bits }
+import ./checksum
 import ./packets
 import ./routine { Address, Counter, Instruction, Routine }
 import ./scale { Value }
@@ -37,6 +38,8 @@ pub table Damage | message: Str {
   bad_window     | "its samples aren't within the report's"
   left_over      | "there's data after its last sample"
   oversized      | "it's larger than the size limit"
+  no_check       | "it's damaged, and too short to have a check"
+  wrong_check    | "its check is wrong, so it's damaged or was packed with another schema"
 }
 
 data Registers { at: Address = 0, value: Value = :missing, code: Int = 0, counters: List<Int> }
@@ -149,6 +152,11 @@ pub fn unpack(program: Routine, packet: [u8]) -> Fragment {
 
     registers.at += 1
     match instruction {
+      :verify(seed) => {
+        if packet.size < checksum.check_bytes { fail Damage.no_check }
+        if not checksum.verify(seed, packet) { fail Damage.wrong_check }
+        input.row.truncate(8 * (packet.size - checksum.check_bytes))
+      }
       :get(width) => registers.code = input.get(width)
       :decode(scale) => registers.value = scale.decode(registers.code) else fail Damage.unused_code
       :store(_) => values.push(registers.value)

@@ -1,12 +1,24 @@
 // Splits a report's bits into packets. Each packet is:
 //
 //   the whole context | its first sample's number | how many samples it has | those samples | zeros
+//
+// With `checked`, the check follows that.
 import ./bits { Bits }
+import ./checksum { Seed }
 import ./fill { Mark }
 import ./schema { PacketBytes }
 
 // What all the packets of one kind of report have in common. `room` is the bits left for samples.
-pub data Frame { packet_bytes: PacketBytes, first_width: Int, count_width: Int, room: Int }
+pub data Frame {
+  packet_bytes: PacketBytes,
+  first_width: Int,
+  count_width: Int,
+  room: Int,
+  seed: Seed? = none,
+}
+
+// The most bits that a packet can have before its check.
+pub fn Frame.body_bits(self) -> Int { 8 * @packet_bytes - checksum.width(@seed is not none) }
 
 // Whether the context and each sample fit their share of a packet, each sample's number fits its
 // width, and so does the count of any samples that could share a packet.
@@ -14,7 +26,7 @@ pub spec fn Frame.has_room_for(self, context_size: Int, sizes: [Int]) -> Bool {
   0 <= @first_width <= 63
     and 0 <= @count_width <= 63
     and @room >= 0
-    and context_size + @first_width + @count_width + @room <= 8 * @packet_bytes
+    and context_size + @first_width + @count_width + @room <= @body_bits()
     and (every size in sizes { size <= @room })
     and sizes.size <= 1 << @first_width
     and every end in 0..=sizes.size {
@@ -109,8 +121,7 @@ pub spec fn Frame.shares_out(
 }
 
 fn Frame.packet(self, context: [Bool], first: Int, samples: [Bits]) -> List<u8> {
-  proved require context.size + @first_width + @count_width + joined(samples).size
-    <= 8 * @packet_bytes
+  proved require context.size + @first_width + @count_width + joined(samples).size <= @body_bits()
   claim @carries(result, context, first, samples)
 
   var row = copy context
@@ -124,11 +135,12 @@ fn Frame.packet(self, context: [Bool], first: Int, samples: [Bits]) -> List<u8> 
     row.extend(sample)
   }
 
-  bits.to_bytes(row)
+  body = bits.to_bytes(row)
+  if @seed is some(seed) { checksum.with_check(seed, body) } else { body }
 }
 
 pub fn Frame.split(self, context: [Bool], samples: [Bits]) -> List<List<u8>> {
-  require context.size + @first_width + @count_width + @room <= 8 * @packet_bytes
+  require context.size + @first_width + @count_width + @room <= @body_bits()
   proved require @has_room_for(context.size, samples.map(sample => sample.size))
   claim never panics except ["deep recursion"]
   claim every packet in result { packet.size <= @packet_bytes }

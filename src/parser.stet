@@ -1,6 +1,7 @@
 // Reads the text of a schema. README.md describes the language.
 import decimal
 import scan { Scanner }
+import ./checksum
 import ./scale { Scale, Scaled }
 import ./schema { Case, Field, PacketBytes, Reading, Repeat, RepeatKind, Schema, Shape }
 
@@ -9,8 +10,8 @@ const digits = ascii_set("0123456789")
 const spaces = ascii_set(" \t")
 const unit_ends = ascii_set("\"\r\n")
 
-// What surrounds the shape that's being read.
-data Surroundings { packet_bits: Int, is_in_sample: Bool = false }
+// What surrounds the shape that's being read. A packet's body is all of it but the check.
+data Surroundings { body_bits: Int, is_in_sample: Bool = false }
 
 // A number as it's written, and where.
 data Number { text: Text, places: Int, offset: Size }
@@ -19,13 +20,8 @@ pub fn parse(text: Str) -> Schema {
   claim if succeeds { result.is_well_formed() }
 
   var input = scanner_for(text)
-  expect_keyword(edit input, "packet")
-  start = next_offset(edit input)
-  packet_bytes = PacketBytes.of(parse_count(edit input))
-    else fail input.error_at(start, "a packet needs at least 1 byte")
-  expect_keyword(edit input, "bytes")
-
-  around = Surroundings { packet_bits: 8 * packet_bytes }
+  Heading { packet_bytes, is_checked } = parse_heading(edit input)
+  around = Surroundings { body_bits: 8 * packet_bytes - checksum.width(is_checked) }
   var reports = List<Case>(), names = Set<Text>()
   while reports.is_empty() or input.skip_to_token() is not none {
     expect_keyword(edit input, "report")
@@ -38,12 +34,31 @@ pub fn parse(text: Str) -> Schema {
     reports.push(Case { name, shape })
   }
 
-  Schema { packet_bytes, reports }
+  seed = if is_checked { some(checksum.crc(checksum.initial, words_of(text))) } else { none }
+  Schema { packet_bytes, seed, reports }
+}
+
+data Heading { packet_bytes: PacketBytes, is_checked: Bool }
+
+fn parse_heading(edit input: Scanner) -> Heading {
+  expect_keyword(edit input, "packet")
+  start = next_offset(edit input)
+  size = parse_count(edit input)
+  has_unit = input.eat_keyword("bytes", name_characters)
+  is_checked = has_unit and input.eat_keyword("checked", name_characters)
+  if is_checked and size <= checksum.check_bytes {
+    fail input.error_at(start, "a checked packet needs at least {checksum.check_bytes + 1} bytes")
+  }
+
+  packet_bytes =
+    PacketBytes.of(size) else fail input.error_at(start, "a packet needs at least 1 byte")
+  if not has_unit { fail input.error("expected `bytes`") }
+  Heading { packet_bytes, is_checked }
 }
 
 // Returns the keywords, names, numbers and signs of a schema that parses, joined by single spaces.
 // They needn't have had spaces between them, as in `0..9step 3`.
-pub fn words_of(text: Str) -> Text {
+fn words_of(text: Str) -> Text {
   var input = scanner_for(text), words = List<Text>()
   while input.skip_to_token() is some(first) {
     match first {
@@ -153,7 +168,7 @@ fn parse_repeat(
   }
 
   // Testing each list as it's read keeps the size of nested ones from overflowing.
-  if kind == :list and count.high > around.packet_bits / bits.most {
+  if kind == :list and count.high > around.body_bits / bits.most {
     fail input.error_at(
       start,
       "{count.high} of these don't fit in a packet, and a sample can't be split",

@@ -87,6 +87,14 @@ test "a schema needs a packet size and a report, and can't nest without end" {
   expect problem_in(with_fields("a: \{".repeat(5000))).ends_with("this is nested too deeply")
 }
 
+test "a checked packet needs a byte besides its check, and a list has to fit beside it" {
+  expect problem_in("packet {each(0..=2)} bytes checked")
+    == "1:8: a checked packet needs at least 3 bytes"
+  expect problem_in(`packet 3 bytes checked report checked { checked: 0..255 }`) == "none"
+  expect problem_in(`packet 3 bytes checked report r { a: once repeat 9 of 0..1 }`)
+    == "1:55: 9 of these don't fit in a packet, and a sample can't be split"
+}
+
 test "a schema's words leave out comments, commas, units, spacing and a byte-order mark" {
   text = each(
     `packet 4 bytes report a { t: -2..30 step 0.5 "deg C" or missing }`,

@@ -1,4 +1,5 @@
 // The instruction language. README.md says what each instruction does.
+import ./checksum { Seed }
 import ./packets { Frame }
 import ./scale { Scale }
 import ./schema { PacketBytes }
@@ -25,6 +26,7 @@ pub type Instruction =
   | next(counter: Counter, exit: Address)
   | cut
   | send(Frame)
+  | verify(Seed)
   | window(first_width: Int, count_width: Int, series: List<Counter>)
   | end(PacketBytes)
 
@@ -52,8 +54,11 @@ fn Instruction.text(self) -> Text {
     :set(counter) => "set     c{counter}"
     :next(counter, exit) => "next    c{counter} @{exit}"
     :cut => "cut"
-    :send(frame) =>
+    :send(frame) => {
       "send    {frame.first_width} {frame.count_width} {frame.room} {frame.packet_bytes}"
+        + if frame.seed is some(seed) { " check 0x{seed.hex(4)}" } else { "" }
+    }
+    :verify(seed) => "verify  0x{seed.hex(4)}"
     :window(first_width, count_width, series) => {
       "window  {first_width} {count_width}" + series.map(counter => " c{counter}").join("")
     }

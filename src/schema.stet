@@ -1,5 +1,6 @@
 // What an engineer's schema says, and how many bits its parts take.
 import decimal
+import ./checksum { Seed }
 import ./scale { Scale }
 import ./valid { Datum }
 
@@ -10,7 +11,8 @@ pub const max_count = 4_294_967_295
 
 pub type PacketBytes = Int where 1 <= it <= max_count
 
-pub data Schema { packet_bytes: PacketBytes, reports: List<Case> }
+// Only a `checked` schema has a seed. Its packet size includes the check.
+pub data Schema { packet_bytes: PacketBytes, seed: Seed?, reports: List<Case> }
 
 pub type Shape = reading(Reading) | group(List<Field>) | choice(List<Case>) | repeat(Repeat)
 

@@ -35,7 +35,7 @@ pub spec fn Script.is_sent_as(self, sent: [List<u8>]) -> Bool {
 }
 
 // What the next instruction has to be.
-pub spec type Due = anything | encode | put | decode | store | window
+pub spec type Due = anything | encode | put | decode | store | window | verify
 
 // The machine's registers, and how far the script has got: `moved` entries into a piece.
 pub spec data State {
@@ -50,7 +50,8 @@ pub spec data State {
 pub spec fn zeros(count: Int) -> [Int] { range_list(0, count).map(_ => 0) }
 
 pub spec fn Script.is_followed_by(self, routine: Routine) -> Bool {
-  @finishes(routine.code, State { counters: zeros(routine.counter_count) })
+  due: Due = if @direction is :unpack and @frame.seed is not none { :verify } else { :anything }
+  @finishes(routine.code, State { counters: zeros(routine.counter_count), due })
 }
 
 pub spec data Steps { count: Int }
@@ -85,6 +86,10 @@ pub spec fn Script.step(self, instruction: Instruction, state: State) -> State? 
       @transfer(instruction, next)
     :switch(_) | :jump(_) | :set(_) | :next(_, _) => control(instruction, next)
     :cut => @cut(next)
+    :verify(seed) => {
+      if state.due is not :verify or @frame.seed != seed { return none }
+      State { ..next, due: :anything }
+    }
     :window(first_width, count_width, series) => {
       if first_width != @frame.first_width or count_width != @frame.count_width { return none }
       @window(series, next)

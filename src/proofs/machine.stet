@@ -25,7 +25,7 @@ spec fn holds_entry(script: Script, state: State, code: Int) -> Bool {
     and match state.due {
       :encode | :store => state.moved < piece.size and state.value == piece[state.moved].value
       :put | :decode => state.moved < piece.size and code == piece[state.moved].code()
-      :anything | :window => true
+      :anything | :window | :verify => true
     }
 }
 
