@@ -1,6 +1,7 @@
 // Describes the bits of a report's packets, in the order that they're sent.
 import unicode
 import ./budget { Budget }
+import ./checksum { Seed }
 import ./compiler { Program }
 import ./schema { BitRange, Case, Reading, Repeat, Shape }
 
@@ -60,7 +61,15 @@ fn describe_report(program: Program, index: Int) -> Text {
     text += table_of(item_rows)
   }
 
+  if frame.seed is some(seed) { text += describe_check(seed) }
   text
+}
+
+fn describe_check(seed: Seed) -> Text {
+  bits = 8 * checksum.check_bytes
+  meaning = "CRC-16 of the other bytes, starting from {seed.hex(4)} for the schema's words"
+  "\nevery packet is filled to a whole byte, and ends with {bits} bits\n"
+    + table_of([Row { depth: 0, bits, name: "(check)", meaning }])
 }
 
 // Adds a group's fields with no heading, or one shape that has no name of its own.

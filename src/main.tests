@@ -8,6 +8,7 @@ const argo_schema: Str = embed "../examples/argo.schema"
 const argo_reports: Str = embed "../examples/argo.json"
 const argo_trial: Str = embed "../test/expected/argo.trial"
 const argo_layout: Str = embed "../test/expected/argo.layout"
+const checked_layout: Str = embed "../test/expected/checked.layout"
 const tiny_routines: Str = embed "../test/expected/tiny.routines"
 
 fn with_tool(scene: fn()) {
@@ -300,5 +301,11 @@ test "a check alone isn't something to send" with scenarios {
     write_file("constant", "packet 8 bytes checked report r \{ a: 5..5 }")
     expect run_command("layout constant")
       == refusal("constant: report r never varies, so there's nothing to send")
+  })
+}
+
+test "a checked layout counts the check, and gives the CRC of the schema's words" with scenarios {
+  with_tool(() => {
+    expect run_command("layout checked") == CommandResult { stdout: checked_layout }
   })
 }
