@@ -105,7 +105,7 @@ fn report_lines(drawn: Schema, kind: Int) -> List<Text> {
     size_words(fixed + model.fewest_bits(report, false), fixed + model.most_bits(report, false))
   var lines: List<Text> = [
     "report n{kind}",
-    "worst case: {drawn.most_packets(kind).with_noun("packet")} of up to {drawn.packet_bytes.with_noun("byte")}",
+    "worst case: {drawn.most_packets(kind).with_noun("packet")} of up to {drawn.packet_bytes().with_noun("byte")}",
     "every packet starts with {header}",
     row(0, tag_width, "(report) {kind} = n{kind}"),
   ]
@@ -118,7 +118,14 @@ fn report_lines(drawn: Schema, kind: Int) -> List<Text> {
     lines.push(row(0, frame.count_width, "(count) how many samples follow, in up to {room}"))
   }
 
-  lines + samples
+  lines.append(samples)
+  if drawn.is_checked {
+    start = "starting from {drawn.crc_hex([])} for the schema's words"
+    lines.push("every packet is filled to a whole byte, and ends with 16 bits")
+    lines.push(row(0, 16, "(check) CRC-16 of the other bytes, {start}"))
+  }
+
+  lines
 }
 
 test "the printed widths, their order and the worst case are the model's" (seed: u64) {

@@ -1,6 +1,7 @@
 // Compares the program with a plain model, on random schemas and reports. The model follows
 // README.md's description of a packet, with bits as text, and has no routines or machine.
 import codec
+import crc
 import decimal
 import random { Rng }
 import ./budget { DoesNotFit, NothingToSend }
@@ -331,10 +332,16 @@ fn plain_json(written: Str) -> Text {
   json
 }
 
-// The reports are named n0, n1 and so on.
-pub data Schema { packet_bytes: Int, reports: List<Part> }
+// The reports are named n0, n1 and so on. `body_bytes` is the packet size without any check.
+pub data Schema { body_bytes: Int, is_checked: Bool, reports: List<Part> }
 
-pub fn Schema.frame(self, kind: Int) -> Frame { needs_of(@reports, kind).frame(8 * @packet_bytes) }
+fn Schema.check_bytes(self) -> Int {
+  if @is_checked { 2 } else { 0 }
+}
+
+pub fn Schema.packet_bytes(self) -> Int { @body_bytes + @check_bytes() }
+
+pub fn Schema.frame(self, kind: Int) -> Frame { needs_of(@reports, kind).frame(8 * @body_bytes) }
 
 pub fn Schema.most_packets(self, kind: Int) -> Int {
   room = @frame(kind).room
@@ -342,7 +349,7 @@ pub fn Schema.most_packets(self, kind: Int) -> Int {
 }
 
 fn Schema.spare_bits(self, kind: Int) -> Int {
-  8 * @packet_bytes - needs_of(@reports, kind).smallest_packet_bits()
+  8 * @body_bytes - needs_of(@reports, kind).smallest_packet_bits()
 }
 
 // Adds a field of so many bits to a report's context.
@@ -352,23 +359,46 @@ fn Schema.widen(edit self, kind: Int, bits: Int) {
   @reports[kind] = :group(fields + [:range(filler)])
 }
 
-pub fn Schema.compile(self) -> Program {
-  var source = "packet {@packet_bytes} bytes\n"
+fn Schema.source(self) -> Text {
+  var source = "packet {@packet_bytes()} bytes" + if @is_checked { " checked\n" } else { "\n" }
   for at, report in @reports { source += "report n{at} {source_of(report)}\n" }
-  compiler.compile(parser.parse(source))
+  source
 }
+
+pub fn Schema.compile(self) -> Program { compiler.compile(parser.parse(@source())) }
+
+pub const crc16 = crc.HighCrc.of(0x1021, 16)
+
+// The CRC of the schema's words and then these bytes, in hex.
+pub fn Schema.crc_hex(self, bytes: [u8]) -> Text {
+  var spaced = @source()
+  for sign in ["\{", "}", ":", ".."] { spaced = spaced.replace(sign, " {sign} ") }
+  crc16.update_raw(0xffff, concat([spaced.words().list().join(" "), bytes])).hex(4)
+}
+
+fn Schema.with_any_check(self, line: Str) -> Text {
+  if @is_checked { line + @crc_hex(bytes_of(line)) } else { line }
+}
+
+pub fn bytes_of(line: Str) -> List<u8> { codec.from_hex(line) else panic("the model writes hex") }
 
 // Returns a schema, and a kind of report whose largest context and sample fill a packet to the bit.
 fn random_exact_fit(edit rng: Rng) -> (Schema, Int) {
   reports = List.filled_by(1 + rng.below(3), _ => random_group(edit rng, 3, false))
   needed = List.filled_by(reports.size, kind => needs_of(reports, kind).smallest_packet_bits())
+  is_checked = rng.chance(0.5)
   if needed == [0] {
-    expect Schema { packet_bytes: 1 + rng.below(5), reports }.compile() fails NothingToSend { .. }
+    expect Schema {
+      body_bytes: 1 + rng.below(5),
+      is_checked,
+      reports,
+    }.compile() fails NothingToSend { .. }
+
     return random_exact_fit(edit rng)
   }
 
   tightest = needed.find(highest(needed)) else panic("there's a report")
-  var schema = Schema { packet_bytes: needed[tightest].ceil_div(8), reports }
+  var schema = Schema { body_bytes: needed[tightest].ceil_div(8), is_checked, reports }
   schema.widen(tightest, schema.spare_bits(tightest))
   (schema, tightest)
 }
@@ -377,7 +407,7 @@ fn random_exact_fit(edit rng: Rng) -> (Schema, Int) {
 // split.
 pub fn random_schema(edit rng: Rng) -> Schema {
   var schema = random_exact_fit(edit rng).0
-  if rng.chance(0.5) { schema.packet_bytes += 1 + rng.below(5) }
+  if rng.chance(0.5) { schema.body_bytes += 1 + rng.below(5) }
   schema
 }
 
@@ -396,7 +426,8 @@ pub fn random_report(edit rng: Rng, schema: Schema) -> Report {
   kind = context.bits[..width_for(schema.reports.size)].parse_digits(2) else 0
   frame = schema.frame(kind)
   shares = share_out(samples.map(sample => Int(sample.bits.size)), frame.room)
-  lines = shares.map(share => packet_hex(frame, context.bits, samples, share))
+  lines =
+    shares.map(share => schema.with_any_check(packet_hex(frame, context.bits, samples, share)))
   Report { kind, context, samples, shares, lines }
 }
 
@@ -428,7 +459,7 @@ test "packets match the model, and decode whichever of them are lost" (seed: u64
 
   lines = sent(program, [report])
   expect lines == report.lines
-  expect lines.all(line => 1 <= line.size / 2 <= schema.packet_bytes)
+  expect lines.all(line => 1 <= line.size / 2 <= schema.packet_bytes())
   expect lines.size <= program.budgets[report.kind].most_packets
 
   for at, line in lines {
@@ -476,7 +507,7 @@ test "packets of several reports may be mixed, lost and repeated" (seed: u64) {
 }
 
 fn damaged(edit rng: Rng, line: Str) -> Text {
-  var packet = codec.from_hex(line) else panic("the model writes hex")
+  var packet = bytes_of(line)
   if rng.chance(0.2) {
     packet.push(u8(rng.below(256)))
   } else if packet.size > 1 and rng.chance(0.2) {
@@ -498,14 +529,37 @@ test "a damaged copy of a packet changes nothing in a report that has arrived" (
     bad = damaged(edit rng, line)
     reception = receiver.receive(program, (report.lines + [bad]).join("\n"))
     if reception.refusals.is_empty() {
-      // There's no checksum, so a flipped bit can make a packet of another report, or renumber
+      // Without `checked`, a flipped bit can make a packet of another report, or renumber
       // samples to places that have the same readings.
+      expect not schema.is_checked
       expect bad.size == line.size and plain_json(reception.json).starts_with("[{report.json()}")
     } else {
       expect reception.refusals.map(refusal => refusal.line) == [report.lines.size + 1]
       expect plain_json(reception.json) == "[{report.json()}]"
     }
   }
+}
+
+test "checked packets with a flipped bit are skipped, wherever they arrive" (seed: u64) {
+  var rng = random.new(seed)
+  schema = Schema { ..random_schema(edit rng), is_checked: true }
+  program = schema.compile()
+  lines = random_reports(edit rng, schema).flat_map(report => report.lines)
+  sound = lines.filter(_ => rng.chance(0.5))
+
+  var mixed = copy sound
+  for line in lines {
+    var packet = bytes_of(line)
+    at = rng.below(packet.size)
+    packet[at] ^= u8(1 << rng.below(8))
+    mixed.insert(rng.below(mixed.size + 1), codec.hex(packet))
+  }
+
+  keeps_apart = each(false, true)
+  reception = receiver.receive(program, mixed.join("\n"), keeps_apart)
+  expect reception.json == receiver.receive(program, sound.join("\n"), keeps_apart).json
+  expect reception.refusals.map(refusal => mixed[refusal.line - 1])
+    == mixed.filter(line => not sound.has(line))
 }
 
 test "the frame is the model's, and the worst case is that of the worst choices" (seed: u64) {
@@ -534,16 +588,18 @@ test "a schema that fits exactly is accepted, and refused with one more bit" (se
 
 test "a refusal gives the smallest packet that the report fits in" (seed: u64) {
   var rng = random.new(seed)
-  reports = random_schema(edit rng).reports
-  needs = List.filled_by(reports.size, kind => needs_of(reports, kind))
+  drawn = random_schema(edit rng)
+  needs = List.filled_by(drawn.reports.size, kind => needs_of(drawn.reports, kind))
   needed = needs.map(each => each.smallest_packet_bits())
 
   // In a packet that's smaller than a sample by itself, the parser may refuse a list first.
   fewest_bytes = max(highest(needs.map(each => each.largest_sample)).ceil_div(8), 1)
-  for packet_bytes in fewest_bytes..=highest(needed).ceil_div(8) {
-    schema = Schema { packet_bytes, reports }
-    if needed.first_where(size => size > 8 * packet_bytes) is some(smallest) {
-      expect schema.compile() fails DoesNotFit { bits, .. } and bits == smallest
+  for body_bytes in fewest_bytes..=highest(needed).ceil_div(8) {
+    schema = Schema { ..drawn, body_bytes }
+    if needed.first_where(size => size > 8 * body_bytes) is some(smallest) {
+      expect schema.compile() fails DoesNotFit { bits, packet_bits, .. }
+        and bits == smallest + 8 * schema.check_bytes()
+        and packet_bits == 8 * schema.packet_bytes()
     } else {
       expect schema.compile() succeeds
     }

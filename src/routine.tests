@@ -1,6 +1,5 @@
 // Runs the printed routines as an engineer would, from their text and README.md's table of
 // instructions, and compares them with the model. It shares no code with the machine.
-import codec
 import random
 import ./model
 
@@ -26,6 +25,13 @@ fn lines_of(listing: Str, title: Str) -> List<Line> {
 fn Line.number(self, at: Int, prefix: Str = "") -> Int {
   digits = @operands[at].strip_prefix(prefix) else panic("an operand is of the wrong kind")
   digits.to_int() else panic("an operand isn't a number")
+}
+
+// The check of some bytes, from the seed in one of the operands. Both are in hex.
+fn Line.check(self, at: Int, body: Str) -> Text {
+  digits = @operands[at].strip_prefix("0x") else panic("a seed is marked as hex")
+  seed = digits.parse_digits(16) else panic("a seed is in hex")
+  model.crc16.update_raw(u32(seed), model.bytes_of(body)).hex(4)
 }
 
 data Processor { at: Int = 0, value: Int? = none, code: Int = 0, counters: Map<Int, Int> = Map() }
@@ -99,8 +105,10 @@ fn send_by_hand(line: Line, context: Str, samples: [Text]) -> List<Text> {
       + model.binary(first, line.number(0))
       + model.binary(next - first, line.number(1))
       + body
-    expect row.size <= 8 * line.number(3)
-    packets.push(model.padded_hex(row))
+    var hex = model.padded_hex(row)
+    if line.operands[4..] is ["check", _] { hex += line.check(5, hex) }
+    expect hex.size <= 2 * line.number(3)
+    packets.push(hex)
   }
 
   packets
@@ -110,12 +118,16 @@ fn send_by_hand(line: Line, context: Str, samples: [Text]) -> List<Text> {
 data Decoded { first: Int = 0, pieces: List<Values> = [] }
 
 fn unpack_by_hand(lines: [Line], hex: Str) -> Decoded {
-  packet = codec.from_hex(hex) else panic("the model writes hex")
+  packet = model.bytes_of(hex)
   var row: Text = packet.map(byte => model.binary(byte, 8)).join("")
   var processor = Processor {}, decoded = Decoded {}, values: Values = []
   loop {
     line = processor.run(lines)
     match line.name {
+      "verify" => {
+        expect hex[hex.size - 4..] == line.check(0, hex[..hex.size - 4])
+        row.truncate(row.size - 16)
+      }
       "get" => processor.code = take_bits(edit row, line.number(0))
       "store" => values.push(processor.value)
       "cut" => decoded.pieces.push(replace(edit values, []))
@@ -153,7 +165,7 @@ test "the printed pack routine makes the model's packets" (seed: u64) {
   var rng = random.new(seed)
   drawn = model.random_schema(edit rng)
   lines = lines_of(drawn.compile().listing(), "pack")
-  expect lines.all(line => line.name != "send" or line.number(3) == drawn.packet_bytes)
+  expect lines.all(line => line.name != "send" or line.number(3) == drawn.packet_bytes())
 
   report = model.random_report(edit rng, drawn)
   values = report.context.values + report.samples.flat_map(sample => sample.values)
@@ -164,7 +176,7 @@ test "the printed unpack routine decodes each of the model's packets alone" (see
   var rng = random.new(seed)
   drawn = model.random_schema(edit rng)
   lines = lines_of(drawn.compile().listing(), "unpack")
-  expect lines.all(line => line.name != "end" or line.number(0) == drawn.packet_bytes)
+  expect lines.all(line => line.name != "end" or line.number(0) == drawn.packet_bytes())
 
   report = model.random_report(edit rng, drawn)
   for at, share in report.shares {
