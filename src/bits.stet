@@ -58,6 +58,14 @@ pub spec fn bits_in(bytes: [u8]) -> [Bool] {
   bits_in(bytes[..bytes.size - 1]) + digits(last, 8)
 }
 
+pub proof fn start_has_its_bits(bytes: [u8], count: Int) {
+  require 0 <= count <= bytes.size
+  claim bits_in(bytes[..count]) == bits_in(bytes)[..8 * count]
+  decreases bytes.size
+
+  if count < bytes.size { start_has_its_bits(bytes[..bytes.size - 1], count) }
+}
+
 // Whether these bytes are those bits, and then just enough zeros to fill the last byte.
 pub spec fn spell(bytes: [u8], bits: [Bool]) -> Bool {
   bytes.size == (bits.size + 7) / 8

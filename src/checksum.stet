@@ -16,10 +16,21 @@ pub fn width(is_checked: Bool) -> Int {
 // Returns the CRC of some earlier bytes followed by these, where `start` is that of the earlier
 // ones.
 pub fn crc(start: u16, bytes: [u8]) -> u16 {
+  claim result == crc_of(start, bytes)
+
   var register = start
-  for byte in bytes { register = after_byte(register, byte) }
+  for at, byte in bytes {
+    invariant register == crc_of(start, bytes[..at])
+
+    register = after_byte(register, byte)
+  }
 
   register
+}
+
+spec fn crc_of(start: u16, bytes: [u8]) -> u16 {
+  last = bytes.last() else return start
+  after_byte(crc_of(start, bytes[..bytes.size - 1]), last)
 }
 
 fn after_byte(start: u16, byte: u8) -> u16 {
@@ -31,13 +42,22 @@ fn after_byte(start: u16, byte: u8) -> u16 {
   register
 }
 
+// Whether a packet ends with the check of its other bytes.
+pub spec fn passes(seed: Seed, packet: [u8]) -> Bool {
+  end = packet.size - 2
+  end >= 0 and 256 * Int(packet[end]) + packet[end + 1] == crc_of(seed, packet[..end])
+}
+
 pub fn with_check(seed: Seed, take body: List<u8>) -> List<u8> {
+  claim passes(seed, result) and result[..result.size - check_bytes] == old body
+
   body.put_be16(crc(seed, body))
   body
 }
 
-// Whether a packet ends with the check of its other bytes.
 pub fn verify(seed: Seed, packet: [u8]) -> Bool {
+  claim result == passes(seed, packet)
+
   end = packet.size - check_bytes
   end >= 0 and packet.be16(end) == crc(seed, packet[..end])
 }

@@ -20,8 +20,8 @@ pub type Program {
   claim every kind, report in @schema.reports {
     @budgets[kind].has_room_for(@schema, report) and @budgets[kind].is_never_exceeded(report)
   }
-  claim templates.is_routine_for(@pack, :pack, @schema.reports, frames_of(@budgets))
-  claim templates.is_routine_for(@unpack, :unpack, @schema.reports, frames_of(@budgets))
+  claim templates.is_routine_for(@pack, :pack, @schema, frames_of(@budgets))
+  claim templates.is_routine_for(@unpack, :unpack, @schema, frames_of(@budgets))
 
 pub spec fn frames_of(budgets: [Budget]) -> [Frame] { budgets.map(each => each.frame) }
 
@@ -45,7 +45,7 @@ data Generator { direction: Direction, routine: Routine = Routine {}, pending: L
 
 fn generate(whole: Schema, frames: [Frame], direction: Direction) -> Routine {
   proved require whole.is_well_formed()
-  claim templates.is_routine_for(result, direction, whole.reports, frames)
+  claim templates.is_routine_for(result, direction, whole, frames)
 
   var generator = Generator { direction }
   if direction == :unpack and whole.seed is some(seed) { generator.emit(:verify(seed)) }
@@ -54,11 +54,10 @@ fn generate(whole: Schema, frames: [Frame], direction: Direction) -> Routine {
   spec opening = generator
   var targets = List<Address>()
   for index, report in whole.reports {
-    invariant generator.extends(opening, templates.after_reports(direction, whole.reports, index))
-    invariant generator.pending.is_empty()
-      and generator.code().has_reports(whole.reports, frames, index)
+    invariant generator.extends(opening, templates.after_reports(direction, whole, index))
+    invariant generator.pending.is_empty() and generator.code().has_reports(whole, frames, index)
     invariant targets.size == index and every kind, target in targets {
-      target == templates.after_reports(direction, whole.reports, kind).at
+      target == templates.after_reports(direction, whole, kind).at
     }
 
     spec before = generator
@@ -68,18 +67,12 @@ fn generate(whole: Schema, frames: [Frame], direction: Direction) -> Routine {
     prove items_of(generator.pending) == valid.series(report.shape)
     generator.samples(frames[index])
     proof templates.shape_stays(generator.code(), context, report.shape, before.place())
-    proof templates.reports_stay(generator.code(), before.code(), whole.reports, frames, index)
+    proof templates.reports_stay(generator.code(), before.code(), whole, frames, index)
   }
 
   spec unpatched = generator.code()
   generator.patch(switch, :switch(targets))
-  proof templates.reports_stay(
-    generator.code(),
-    unpatched,
-    whole.reports,
-    frames,
-    whole.reports.size,
-  )
+  proof templates.reports_stay(generator.code(), unpatched, whole, frames, whole.reports.size)
   generator.routine
 }
 

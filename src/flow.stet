@@ -27,29 +27,35 @@ pub proof fn routine_follows(
   report: Report,
 ) {
   require whole.is_well_formed()
-    and templates.is_routine_for(routine, script.direction, whole.reports, frames)
+    and templates.is_routine_for(routine, script.direction, whole, frames)
   require report.is_valid_for(whole) and frames.get(report.kind) == script.frame
+  require script.frame.seed == whole.seed
   require script.context == report.context(whole) and has_window_of(script, report.samples(whole))
   claim script.is_followed_by(routine)
 
   job = Job { script, instructions: routine.code }
   shape = whole.reports[report.kind].shape
-  start = templates.after_reports(script.direction, whole.reports, report.kind)
+  start = templates.after_reports(script.direction, whole, report.kind)
   tag = Entry { scale: valid.tag_scale(whole.reports), value: valid.number(report.kind) }
   fresh = Progress { counters: scripts.zeros(routine.counter_count), piece: 0, moved: 0 }
-  has_each_report(job.code(), whole.reports, frames, report.kind, whole.reports.size)
+  has_each_report(job.code(), whole, frames, report.kind, whole.reports.size)
   runs_have_the_samples(shape, report.contents)
   through_samples(job, runs_of(shape, report.contents), start.after_shape(shape), fresh.counters)
   through_shape(job, shape, report.contents, false, start, fresh.skip(1))
-  through_switch(job, tag, 0, start.at, fresh)
+  tag_address = templates.tag_address(script.direction, whole)
+  through_switch(job, tag, tag_address, start.at, fresh)
+  prove job.finishes(fresh.state(tag_address, :missing))
+  if tag_address > 0 {
+    scripts.step_back(script, routine.code, State { counters: fresh.counters, due: :verify })
+  }
 }
 
-proof fn has_each_report(code: Code, reports: [Case], frames: [Frame], kind: Int, count: Int) {
-  require 0 <= kind < count and code.has_reports(reports, frames, count)
-  claim code.has_reports(reports, frames, kind + 1)
-  claim templates.after_reports(code.direction, reports, count)
-    .is_from(templates.after_reports(code.direction, reports, kind + 1))
+proof fn has_each_report(code: Code, whole: Schema, frames: [Frame], kind: Int, count: Int) {
+  require 0 <= kind < count and code.has_reports(whole, frames, count)
+  claim code.has_reports(whole, frames, kind + 1)
+  claim templates.after_reports(code.direction, whole, count)
+    .is_from(templates.after_reports(code.direction, whole, kind + 1))
   decreases count
 
-  if kind < count - 1 { has_each_report(code, reports, frames, kind, count - 1) }
+  if kind < count - 1 { has_each_report(code, whole, frames, kind, count - 1) }
 }

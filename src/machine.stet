@@ -123,21 +123,21 @@ pub fn unpack(program: Routine, packet: [u8]) -> Fragment {
   var registers = Registers { counters: List.filled(program.counter_count, 0) }
   var input = Input { row: bits.from_bytes(packet) }
   var pieces = List<Values>(), values: Values = [], first = 0
-  spec var due: Due = :anything
+  spec var due: Due = if program.code.first() is some(:verify(_)) { :verify } else { :anything }
   prove registers.counters == scripts.zeros(program.counter_count)
   loop {
     invariant is_unpacking(
       program,
       packet,
       registers.state(pieces.size, values.size, due),
-      Unpacked { code: registers.code, at: input.at, first, pieces, values },
+      Unpacked { code: registers.code, row: input.row, at: input.at, first, pieces, values },
     )
-    invariant input.row == bits.bits_in(packet)
 
     spec state = registers.state(pieces.size, values.size, due)
     instruction = program.code[registers.at]
     proof unpacking_goes_on(program, packet, state, Unpacked {
       code: registers.code,
+      row: input.row,
       at: input.at,
       first,
       pieces,
@@ -155,6 +155,7 @@ pub fn unpack(program: Routine, packet: [u8]) -> Fragment {
       :verify(seed) => {
         if packet.size < checksum.check_bytes { fail Damage.no_check }
         if not checksum.verify(seed, packet) { fail Damage.wrong_check }
+        proof bits.start_has_its_bits(packet, packet.size - checksum.check_bytes)
         input.row.truncate(8 * (packet.size - checksum.check_bytes))
       }
       :get(width) => registers.code = input.get(width)

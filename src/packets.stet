@@ -91,7 +91,13 @@ pub spec fn contents(frame: Frame, context: [Bool], first: Int, samples: [Bits])
     + joined(samples)
 }
 
-// Whether a packet has the whole context and these samples, each of them whole, and nothing else.
+// A packet without its check, if it has one.
+pub spec fn Frame.body_of(self, packet: [u8]) -> [u8] {
+  if @seed is none { packet } else { packet[..max(packet.size - checksum.check_bytes, 0)] }
+}
+
+// Whether a packet has the whole context and these samples, each of them whole, then the right
+// check if the frame has a seed, and nothing else.
 pub spec fn Frame.carries(
   self,
   packet: [u8],
@@ -104,7 +110,8 @@ pub spec fn Frame.carries(
     and 0 <= first < 1 << @first_width
     and @count_width >= 0
     and samples.size < 1 << @count_width
-    and bits.spell(packet, contents(self, context, first, samples))
+    and bits.spell(@body_of(packet), contents(self, context, first, samples))
+    and if @seed is some(seed) { checksum.passes(seed, packet) } else { true }
 }
 
 // Whether each sample is in exactly one of these packets, which have a window each.

@@ -3,7 +3,7 @@
 import ./packets { Frame }
 import ./routine { Direction, Instruction, Routine }
 import ./scale { Scale }
-import ./schema { Case, Field, Shape }
+import ./schema { Case, Field, Schema, Shape }
 import ./valid
 
 part proofs/templates
@@ -234,40 +234,50 @@ pub spec fn Code.has_report(self, shape: Shape, frame: Frame, start: Place) -> B
     and @has_samples(valid.series(shape), start.counter, frame, start.after_shape(shape))
 }
 
-// After the report's tag, its `switch`, and the code of the first `count` reports.
-pub spec fn after_reports(direction: Direction, reports: [Case], count: Int) -> Place {
-  claim result.at >= 4 and result.counter >= 0
+// The address of the code for the report's tag, which only a `verify` comes before.
+pub spec fn tag_address(direction: Direction, whole: Schema) -> Int {
+  if direction is :unpack and whole.seed is not none { 1 } else { 0 }
+}
 
-  if not (1 <= count <= reports.size) { return Place { at: 4, counter: 0 } }
-  shape = reports[count - 1].shape
-  after_reports(direction, reports, count - 1)
+// After the report's tag, its `switch`, and the code of the first `count` reports.
+pub spec fn after_reports(direction: Direction, whole: Schema, count: Int) -> Place {
+  claim result.at >= tag_address(direction, whole) + 4 and result.counter >= 0
+
+  if not (1 <= count <= whole.reports.size) {
+    return Place { at: tag_address(direction, whole) + 4, counter: 0 }
+  }
+
+  shape = whole.reports[count - 1].shape
+  after_reports(direction, whole, count - 1)
     .after_shape(shape)
     .after_samples(direction, valid.series(shape))
 }
 
-pub spec fn Code.has_reports(self, reports: [Case], frames: [Frame], count: Int) -> Bool {
-  if not (1 <= count <= reports.size and count <= frames.size) { return count == 0 }
-  @has_reports(reports, frames, count - 1)
+pub spec fn Code.has_reports(self, whole: Schema, frames: [Frame], count: Int) -> Bool {
+  if not (1 <= count <= whole.reports.size and count <= frames.size) { return count == 0 }
+  @has_reports(whole, frames, count - 1)
     and @has_report(
-      reports[count - 1].shape,
+      whole.reports[count - 1].shape,
       frames[count - 1],
-      after_reports(@direction, reports, count - 1),
+      after_reports(@direction, whole, count - 1),
     )
 }
 
 pub spec fn is_routine_for(
   routine: Routine,
   direction: Direction,
-  reports: [Case],
+  whole: Schema,
   frames: [Frame],
 ) -> Bool {
   code = Code { direction, instructions: routine.code }
-  code.has_transfer(valid.tag_scale(reports), 0)
-    and (every kind in 0..reports.size {
-      code.has_branch(3, kind, after_reports(direction, reports, kind).at)
+  tag = tag_address(direction, whole)
+  (tag == 0 or code.get(0) is some(:verify(seed)) and whole.seed == seed)
+    and code.has_transfer(valid.tag_scale(whole.reports), tag)
+    and (every kind in 0..whole.reports.size {
+      code.has_branch(tag + 3, kind, after_reports(direction, whole, kind).at)
     })
-    and code.has_reports(reports, frames, reports.size)
-    and routine.counter_count == after_reports(direction, reports, reports.size).counter
+    and code.has_reports(whole, frames, whole.reports.size)
+    and routine.counter_count == after_reports(direction, whole, whole.reports.size).counter
 }
 
 // Whether this code still has the instructions from..to of some earlier code.

@@ -74,7 +74,14 @@ proof fn packing_goes_on(
 }
 
 // What `unpack` has decoded so far, and the bit that it's at.
-spec data Unpacked { code: Int, at: Int, first: Int, pieces: List<Values>, values: Values }
+spec data Unpacked {
+  code: Int,
+  row: Bits,
+  at: Int,
+  first: Int,
+  pieces: List<Values>,
+  values: Values,
+}
 
 // Where a piece starts in its packet.
 spec fn start_of(script: Script, piece: Int) -> Int {
@@ -85,17 +92,19 @@ spec fn start_of(script: Script, piece: Int) -> Int {
     + packets.joined(valid.bits_of_each(script.samples)[..piece - 1]).size
 }
 
-spec fn has_unpacked(script: Script, state: State, done: Unpacked) -> Bool {
+spec fn has_unpacked(script: Script, packet: [u8], state: State, done: Unpacked) -> Bool {
   piece = script.piece(state.piece)
   holds_entry(script, state, done.code)
-    and state.due is :anything | :decode | :store | :window
+    and state.due is :anything | :decode | :store | :window | :verify
+    and done.row
+      == bits.bits_in(if state.due is :verify { packet } else { script.frame.body_of(packet) })
     and done.pieces.size == state.piece
     and (every at, values in done.pieces { values == valid.values_of(script.piece(at)) })
     and done.values == valid.values_of(piece[..state.moved])
     and if state.due is :window {
       state.piece == 1 and state.moved == 0 and done.at == valid.bit_count(script.context)
     } else {
-      entries_read = if state.due is :anything { state.moved } else { state.moved + 1 }
+      entries_read = if state.due is :anything | :verify { state.moved } else { state.moved + 1 }
       done.at == start_of(script, state.piece) + valid.bit_count(piece[..entries_read])
         and (state.piece == 0 or done.first == script.first)
     }
@@ -105,7 +114,7 @@ spec fn is_unpacking(program: Routine, packet: [u8], state: State, done: Unpacke
   opaque
   every script: Script {
     if unpacks(program, script, packet) {
-      script.finishes(program.code, state) and has_unpacked(script, state, done)
+      script.finishes(program.code, state) and has_unpacked(script, packet, state, done)
     }
   }
 }
@@ -170,7 +179,7 @@ spec fn has_framing(row: [Bool], script: Script) -> Bool {
 proof fn has_piece(script: Script, packet: [u8], piece: Int) {
   spec context = valid.bits_of(script.context)
   spec samples = valid.bits_of_each(script.samples)
-  spec row = bits.bits_in(packet)
+  spec row = bits.bits_in(script.frame.body_of(packet))
 
   require script.frame.carries(packet, context, script.first, samples)
 
@@ -207,9 +216,10 @@ proof fn unpacking_goes_on(program: Routine, packet: [u8], state: State, done: U
   require is_unpacking(program, packet, state, done) and 0 <= state.at < program.code.size
   claim every script: Script {
     if unpacks(program, script, packet) {
-      has_unpacked(script, state, done)
-        and has_framing(bits.bits_in(packet), script)
-        and has_next_entry(bits.bits_in(packet), script, state)
+      row = bits.bits_in(script.frame.body_of(packet))
+      has_unpacked(script, packet, state, done)
+        and has_framing(row, script)
+        and has_next_entry(row, script, state)
         and (script.ends_with(program.code[state.at], state)
           or script.step(program.code[state.at], state) is some(next)
             and script.finishes(program.code, next))
@@ -219,7 +229,7 @@ proof fn unpacking_goes_on(program: Routine, packet: [u8], state: State, done: U
     has_piece(script, packet, state.piece)
     if state.moved < script.piece(state.piece).size {
       has_entry(
-        bits.bits_in(packet),
+        bits.bits_in(script.frame.body_of(packet)),
         start_of(script, state.piece),
         script.piece(state.piece),
         state.moved,

@@ -62,15 +62,19 @@ pub proof fn series_stay(
   shape_stays(code, earlier, items[count - 1], start.after_series(items, count - 1).skip(1))
 }
 
-pub proof fn reports_stay(code: Code, earlier: Code, reports: [Case], frames: [Frame], count: Int) {
-  require earlier.has_reports(reports, frames, count)
-    and code.keeps(earlier, 4, after_reports(code.direction, reports, count).at)
-  claim code.has_reports(reports, frames, count)
+pub proof fn reports_stay(code: Code, earlier: Code, whole: Schema, frames: [Frame], count: Int) {
+  require earlier.has_reports(whole, frames, count)
+    and code.keeps(
+      earlier,
+      tag_address(code.direction, whole) + 4,
+      after_reports(code.direction, whole, count).at,
+    )
+  claim code.has_reports(whole, frames, count)
 
   if count == 0 { return }
-  reports_stay(code, earlier, reports, frames, count - 1)
-  shape = reports[count - 1].shape
-  start = after_reports(code.direction, reports, count - 1)
+  reports_stay(code, earlier, whole, frames, count - 1)
+  shape = whole.reports[count - 1].shape
+  start = after_reports(code.direction, whole, count - 1)
   shape_stays(code, earlier, shape, start)
   items = valid.series(shape)
   series_stay(
