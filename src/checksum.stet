@@ -1,6 +1,8 @@
 // The check that ends each packet of a `checked` schema. It's a CRC-16 that takes the highest bit
 // first, with no final inversion. std's HighCrc gives the same numbers, but has no proofs.
 
+part proofs/checksum
+
 // The CRC of a schema's words, which each packet's CRC carries on from.
 pub type Seed = u16
 
@@ -28,18 +30,21 @@ pub fn crc(start: u16, bytes: [u8]) -> u16 {
   register
 }
 
-spec fn crc_of(start: u16, bytes: [u8]) -> u16 {
-  last = bytes.last() else return start
-  after_byte(crc_of(start, bytes[..bytes.size - 1]), last)
-}
-
 fn after_byte(start: u16, byte: u8) -> u16 {
+  claim result == after_bits(start ^ (u16(byte) << 8), 8)
+
   var register = start ^ (u16(byte) << 8)
-  for _ in 0..8 {
-    register = if register >= 0x8000 { (register <<% 1) ^ polynomial } else { register <<% 1 }
+  for done in 0..8 {
+    invariant register == after_bits(start ^ (u16(byte) << 8), done)
+
+    register = after_bit(register)
   }
 
   register
+}
+
+fn after_bit(register: u16) -> u16 {
+  if register >= 0x8000 { (register <<% 1) ^ polynomial } else { register <<% 1 }
 }
 
 // Whether a packet ends with the check of its other bytes.
@@ -60,4 +65,14 @@ pub fn verify(seed: Seed, packet: [u8]) -> Bool {
 
   end = packet.size - check_bytes
   end >= 0 and packet.be16(end) == crc(seed, packet[..end])
+}
+
+// One flipped bit is such a difference.
+pub spec fn differ_in_one_byte(sound: [u8], damaged: [u8]) -> Bool {
+  any at in 0..sound.size { differ_only_at(sound, damaged, at) }
+}
+
+spec fn differ_only_at(sound: [u8], damaged: [u8], at: Int) -> Bool {
+  sound.size == damaged.size
+    and every other in 0..sound.size { (sound[other] != damaged[other]) == (other == at) }
 }

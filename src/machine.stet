@@ -110,6 +110,11 @@ pub spec fn unpacks(program: Routine, script: Script, packet: [u8]) -> Bool {
     )
 }
 
+// Whether a routine starts by testing a check that this packet doesn't have.
+pub spec fn lacks_check(program: Routine, packet: [u8]) -> Bool {
+  program.code.first() is some(:verify(seed)) and not checksum.passes(seed, packet)
+}
+
 // Decodes one packet, with no help from any other.
 pub fn unpack(program: Routine, packet: [u8]) -> Fragment {
   claim every script: Script {
@@ -120,12 +125,15 @@ pub fn unpack(program: Routine, packet: [u8]) -> Fragment {
     }
   }
 
+  claim if lacks_check(program, packet) { fails }
+
   var registers = Registers { counters: List.filled(program.counter_count, 0) }
   var input = Input { row: bits.from_bytes(packet) }
   var pieces = List<Values>(), values: Values = [], first = 0
   spec var due: Due = if program.code.first() is some(:verify(_)) { :verify } else { :anything }
   prove registers.counters == scripts.zeros(program.counter_count)
   loop {
+    invariant if lacks_check(program, packet) { registers.at == 0 }
     invariant is_unpacking(
       program,
       packet,

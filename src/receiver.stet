@@ -1,5 +1,6 @@
 // Turns lines of hex into reports. A line that's refused has no effect on any other.
 import codec
+import ./checksum
 import ./compiler { Program }
 import ./inbox { Inbox }
 import ./machine
@@ -27,6 +28,13 @@ pub fn receive(program: Program, lines: [u8], keeps_apart: Bool = false) -> Rece
 
 // Adds one packet, or returns why it can't.
 fn accept(program: Program, hex: [u8], edit received: Inbox) -> Text? {
+  claim if result is not none { identical(received, old received) }
+  claim if program.schema.seed is some(seed)
+      and codec.from_hex(hex) is some(packet)
+      and not checksum.passes(seed, packet) {
+    result is not none
+  }
+
   packet = codec.from_hex(hex) else return "it isn't hex"
   fragment = machine.unpack(program.unpack, packet) catch damage { return damage.message }
   if received.add(fragment) {

@@ -1,5 +1,6 @@
 // Packs a report. The claims here are the tool's main promises, from a record's values to the bytes
 // of its packets and back.
+import ./checksum
 import ./compiler { Program }
 import ./flow
 import ./machine { Record }
@@ -49,6 +50,22 @@ pub fn pack(program: Program, record: Record) -> List<List<u8>> {
         and machine.unpack(program.unpack, result[at]) returns later {
       later.first == earlier.end()
     }
+  }
+
+  // With `checked`, each packet ends with its check, and is never decoded if one of its bytes has
+  // changed, as it has when one bit is flipped.
+  claim if program.schema.seed is some(seed) {
+    every packet in result { checksum.passes(seed, packet) }
+  }
+
+  claim every seed: checksum.Seed, packet: List<u8>, damaged: List<u8> {
+    if program.schema.seed == seed
+        and result.has(packet)
+        and checksum.differ_in_one_byte(packet, damaged) {
+      if machine.unpack(program.unpack, damaged) returns _ { false }
+    }
+  } by {
+    checksum.changed_byte_is_caught(seed, packet, damaged)
   }
 
   proof record_can_be_packed(program, record)

@@ -37,6 +37,7 @@ proof fn report_is_packed(program: Program, record: Record, report: Report) {
 spec fn unpacks_to(program: Program, packet: [u8], record: Record, window: Window) -> Bool {
   window.end <= record.samples.size
     and packet.size <= program.schema.packet_bytes
+    and not machine.lacks_check(program.unpack, packet)
     and any script: Script {
       machine.unpacks(program.unpack, script, packet)
         and script.first == window.first
