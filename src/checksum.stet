@@ -21,11 +21,7 @@ pub fn crc(start: u16, bytes: [u8]) -> u16 {
   claim result == crc_of(start, bytes)
 
   var register = start
-  for at, byte in bytes {
-    invariant register == crc_of(start, bytes[..at])
-
-    register = after_byte(register, byte)
-  }
+  for byte in bytes { register = after_byte(register, byte) }
 
   register
 }
