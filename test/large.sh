@@ -3,8 +3,7 @@
 set -eu
 
 samples=${SAMPLES:-300000}
-cat > schema <<END
-packet 340 bytes
+cat > profile <<END
 report profile {
   cycle: 0..1023
   levels: repeat 0..$samples of {
@@ -25,25 +24,43 @@ awk -v samples="$samples" 'BEGIN {
 
 levels_in() { grep -o '{"index[^}]*}' "$1"; }
 
-# This is the largest report that the schema allows, so it takes exactly the worst case.
-"$PROGRAM" pack schema report > packets
-worst=$("$PROGRAM" layout schema | awk '/^worst case/ { gsub(",", "", $3); print $3 }')
-[ "$(wc -l < packets)" -eq "$worst" ]
-awk 'length($0) > 2 * 340 { exit 1 }' packets
-"$PROGRAM" trial schema report | tail -n 1 | grep -q 'each packet decodes alone'
-
 levels_in report > sent
-sort packets | "$PROGRAM" unpack schema > whole
-levels_in whole | cmp - sent
 
-# Each sample that arrives is unchanged, and the marks for the lost ones put it in its place.
-awk 'NR % 3 != 1' packets | "$PROGRAM" unpack schema > partial
-awk -v samples="$samples" '
-  NR == FNR { sent[NR - 1] = $0; next }
-  /\$lost/ { at += $2; next }
-  /"index"/ { if (index($0, sent[at++]) == 0) exit 1; arrived++ }
-  END { if (at != samples || arrived < 0.66 * samples || arrived > 0.67 * samples) exit 1 }
-' sent partial
+for heading in 'packet 340 bytes' 'packet 340 bytes checked'; do
+  { echo "$heading"; cat profile; } > schema
+
+  # This is the largest report that the schema allows, so it takes exactly the worst case.
+  "$PROGRAM" pack schema report > packets
+  worst=$("$PROGRAM" layout schema | awk '/^worst case/ { gsub(",", "", $3); print $3 }')
+  [ "$(wc -l < packets)" -eq "$worst" ]
+  awk 'length($0) > 2 * 340 { exit 1 }' packets
+  "$PROGRAM" trial schema report | tail -n 1 | grep -q 'each packet decodes alone'
+
+  sort packets | "$PROGRAM" unpack schema > whole
+  levels_in whole | cmp - sent
+
+  # Each sample that arrives is unchanged, and the marks for the lost ones put it in its place.
+  awk 'NR % 3 != 1' packets | "$PROGRAM" unpack schema > partial
+  awk -v samples="$samples" '
+    NR == FNR { sent[NR - 1] = $0; next }
+    /\$lost/ { at += $2; next }
+    /"index"/ { if (index($0, sent[at++]) == 0) exit 1; arrived++ }
+    END { if (at != samples || arrived < 0.66 * samples || arrived > 0.67 * samples) exit 1 }
+  ' sent partial
+done
+
+# A copy of each checked packet comes first with one bit flipped, and changes nothing.
+awk '{
+  at = NR % length($0) + 1
+  flipped = substr("1032547698badcfe", index("0123456789abcdef", substr($0, at, 1)), 1)
+  print substr($0, 1, at - 1) flipped substr($0, at + 1)
+  print
+}' packets > noisy
+code=0
+"$PROGRAM" unpack schema noisy > kept 2> skipped || code=$?
+[ "$code" -eq 1 ]
+cmp whole kept
+[ "$(grep -c 'its check is wrong' skipped)" -eq "$worst" ]
 
 # One small packet may speak of billions of samples, and mustn't cost memory for each of them.
 echo 'packet 8 bytes report r { x: repeat 4294967295 of 0..255 }' > vast
