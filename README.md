@@ -52,11 +52,29 @@ A schema has a packet size and one or more reports. `#` starts a comment, and a 
 
 Everything outside `repeat` and `once` is the *context*, along with each repeat's count. Packets with the same context belong to the same report, so give it something like a float's id and a cycle number.
 
+Nothing else in a packet tells two reports apart. So after a cycle number wraps, one report's gap can be filled from another with no warning, with or without `checked`. To avoid that, give the context something that won't repeat in the float's life, such as a wider cycle number or a date. For a float that's already at sea, unpack the packets from before and after each wrap separately, or use `unpack --each`.
+
 ## Packets
 
     report tag | context | first sample's number | sample count | whole samples | zeros to fill the byte
 
 Bits go highest first. A reading is scaled to an integer by its decimal places, and its code is the number of steps above its low end. Missing is the code after the highest. A repeat's count is coded like a reading. Samples are numbered from 0 through all of a report's repeats, in the schema's order, and each packet takes as many as there's room for.
+
+### Checked packets
+
+A plain packet has no checksum and doesn't identify its schema, so a flipped bit or a revised schema can give wrong readings that look right. To catch both, begin the schema with `packet 10 bytes checked`, as examples/checked.schema does.
+
+The size then includes two check bytes. The packets are those of the same schema with 2 bytes less and no `checked`, each followed by its check, high byte first. `unpack` names and skips a packet whose check is wrong or that's too short to have one, decodes the rest, and exits with 1.
+
+The check is the CRC-16 of the schema's words, followed by the packet's other bytes. It has polynomial 0x1021, starts at 0xffff, takes the highest bit first and has no final inversion, so `123456789` gives 29b1. `layout` and `routines` give the CRC of the words alone, the *seed*, which a float's firmware starts each packet's CRC from.
+
+The words are the schema's keywords, names, numbers (as written, with any minus sign) and the signs `{`, `}`, `:` and `..`, joined by single spaces:
+
+    packet 4 bytes checked report a { t : -2 .. 30 step 0.5 or missing }
+
+So comments, commas, quoted units, spacing, line ends and a byte-order mark can change freely. Renaming a field, or writing `0.50` for `0.5`, makes another schema, so keep the one that each float left with.
+
+One flipped bit is always caught. But **about one wrong schema or garbled packet in 65,536 passes the check**, and a wrong schema that passes does so for all of its packets.
 
 ## The instruction language
 
@@ -73,28 +91,33 @@ The machine has the registers `value` and `code`, and a counter for each repeat,
 | `next C @A` | Goes to A if the counter is 0, and otherwise subtracts 1 from it |
 | `cut` | Ends the context, or a sample |
 | `send F N ROOM BYTES` | Ends packing. Each packet gets the context, its first sample's number in F bits, its count in N bits, and up to ROOM bits of samples |
+| `send F N ROOM BYTES check SEED` | The same, and after its padding each packet gets the CRC-16 of its bytes, as above, starting from SEED. BYTES includes those two bytes |
+| `verify SEED` | Refuses a packet that doesn't end with that check, and drops the check from the bits to be read |
 | `window F N C…` | Reads that number and count, and lowers each counter to its samples in this packet |
-| `end BYTES` | Ends unpacking, and refuses a packet that has more than padding left, or is over BYTES |
+| `end BYTES` | Ends unpacking, and refuses a packet that has more than padding left, or is over BYTES with any check included |
 
 ## How far it's checked
 
-**Proved,** for every schema and report that the tool accepts. The claims on `pack` in src/sender.stet state the first four, of the generated routines as the machine runs them.
+**Proved,** for every schema and report that the tool accepts, with or without `checked`. The claims on `pack` in src/sender.stet state the first five, of the generated routines as the machine runs them.
 - Packing never panics. The context and every sample fit, and so do each packet's first sample's number and count.
-- No packet is over the size limit, and no report takes more packets than the worst case that was worked out for its kind.
+- No packet is over the size limit, with any check included, and no report takes more packets than the worst case that was worked out for its kind.
 - No packet that was packed is refused when it's decoded alone, and what it decodes to is exactly the report's context and some whole samples, with their right numbers.
 - Each sample is in exactly one packet.
+- With `checked`, a packet is never decoded if one of its bits is flipped, or any one of its bytes is changed. That includes the check's bytes.
 - The JSON reader passes on only valid reports, as src/valid.stet defines them.
 - Every valid scaled integer has a code that decodes to exactly that integer, and no other number has one. A reading's width is the fewest bits that hold its codes.
 - The code for a missing reading is never the code of a real one. The function that reads one reading from JSON never takes `null` for a number, or a number for missing.
 - Receiving a decoded packet puts each of its samples in its own place, and changes no other. Its report is kept even if it has no samples. If it disagrees with an earlier one, it changes nothing.
+- Receiving a line that's refused changes none of the reports gathered so far, and one whose packet fails its check is never accepted.
 
 **Where the proofs stop.** They go from a parsed schema and a report's scaled integers to the bytes of its packets, and back to scaled integers. These are only tested:
 - The text at either end: that a schema and a report's JSON are read as their author meant, that lines of hex are written and then read and gathered, and that the decoded JSON and its `$lost` marks are right.
+- That a schema's words are listed as described, and that the CRC is the standard one. So catching a wrong schema is only tested, and so is refusing a packet that's cut short or padded.
 - That the printed layout, worst case and routines say what the compiler worked out.
 - That a schema which fits, and a report that's valid, are accepted, and that some report really reaches the worst case.
 - That packing and decoding come to an end, and that nothing else panics. That includes decoding, of a sound packet or a damaged one.
 
-**The tests** draw schemas and reports at random, and half of the schemas have a report that fits its packet to the bit. A plain model works out its own widths and room, and the program has to match it:
+**The tests** draw schemas and reports at random. Half of the schemas are checked, and half have a report that fits its packet to the bit. A plain model works out its own widths, room and checks, and the program has to match it:
 - in every bit of every packet, in refusing a schema that's one bit too large, and in the packet size that a refusal asks for;
 - in the JSON from each single packet, and from the packets of several reports that were mixed, lost and repeated;
 - in every line of the printed layout;
