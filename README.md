@@ -74,6 +74,8 @@ The words are the schema's keywords, names, numbers (as written, with any minus 
 
 So comments, commas, quoted units, spacing, line ends and a byte-order mark can change freely. Renaming a field, or writing `0.50` for `0.5`, makes another schema, so keep the one that each float left with.
 
+Since commas aren't words, the check can't tell apart two schemas that differ only in them. `choice { a: 0..1 or missing }` has one case and `choice { a: 0..1, or, missing }` has three, but neither's check catches the other's packets.
+
 One flipped bit is always caught. But **about one wrong schema or garbled packet in 65,536 passes the check**, and a wrong schema that passes does so for all of its packets.
 
 ## The instruction language
