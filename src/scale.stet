@@ -34,6 +34,9 @@ pub fn Scale.last_code(self) -> Code {
   @step_count() + if @can_be_missing { 1 } else { 0 }
 }
 
+// Whether a code stands for a number.
+pub fn Scale.is_real(self, code: Int) -> Bool { 0 <= code <= @step_count() }
+
 // Returns the fewest bits that hold every code.
 pub fn Scale.width(self) -> Int {
   claim 0 <= result <= 61 and @last_code() < 1 << result
