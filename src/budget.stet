@@ -40,6 +40,7 @@ pub spec fn Budget.has_room_for(self, whole: Schema, report: Case) -> Bool {
         valid.tag_scale(whole.reports).width()
           + valid.bit_count(valid.entries(report.shape, datum)),
         valid.sizes_of(valid.samples(report.shape, datum)),
+        valid.following_sizes_of(valid.samples(report.shape, datum)),
       )
     }
   }

@@ -1,7 +1,7 @@
 // Runs the routines. It knows nothing of schemas, and keeps nothing from one run to the next.
 import ./bits { Bits }
 import ./checksum
-import ./packets
+import ./packets { Sample }
 import ./routine { Address, Counter, Instruction, Routine }
 import ./scale { Value }
 import ./schema { Schema }
@@ -49,7 +49,11 @@ pub spec fn packs(program: Routine, script: Script, record: Record) -> Bool {
   script.direction is :pack
     and script.is_followed_by(program)
     and script.has_values(record.context, record.samples)
-    and script.frame.has_room_for(valid.bit_count(script.context), valid.sizes_of(script.samples))
+    and script.frame.has_room_for(
+      valid.bit_count(script.context),
+      valid.sizes_of(script.samples),
+      valid.following_sizes_of(script.samples),
+    )
 }
 
 pub fn pack(program: Routine, record: Record) -> List<List<u8>> {
@@ -62,7 +66,7 @@ pub fn pack(program: Routine, record: Record) -> List<List<u8>> {
   var registers = Registers { counters: List.filled(program.counter_count, 0) }
 
   // The first piece is the context, and the others are samples.
-  var pieces = List<Bits>(), row: Bits = [], loaded = 0
+  var pieces = List<Sample>(), row = Sample {}, loaded = 0
   spec var due: Due = :anything
   prove registers.counters == scripts.zeros(program.counter_count)
   loop {
@@ -87,12 +91,12 @@ pub fn pack(program: Routine, record: Record) -> List<List<u8>> {
       }
       :encode(scale) =>
         registers.code = scale.encode(registers.value) else panic("the record is valid")
-      :put(width) => bits.put(edit row, registers.code, width)
+      :put(width) => row.put(registers.code, width)
       :cut => {
-        pieces.push(replace(edit row, []))
+        pieces.push(replace(edit row, Sample {}))
         loaded = 0
       }
-      :send(frame) => return frame.split(pieces[0], pieces[1..])
+      :send(frame) => return frame.split(pieces[0].in_full, pieces[1..])
       else => registers.control(instruction)
     }
   }

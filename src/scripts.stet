@@ -28,9 +28,21 @@ pub spec fn Script.has_values(self, context: [Value], samples: [List<Value>]) ->
 
 // Whether these packets each have the script's context, and share out its samples.
 pub spec fn Script.is_sent_as(self, sent: [List<u8>]) -> Bool {
-  sent.size == fill.packet_count(valid.sizes_of(@samples), @frame.room)
-    and any windows: List<Window> {
-      @frame.shares_out(sent, windows, valid.bits_of(@context), valid.bits_of_each(@samples))
+  sent.size <= fill.packet_count(valid.sizes_of(@samples), @frame.room)
+    and any windows: List<Window> { @is_shared_out(sent, windows) }
+}
+
+// A packet's bits come from the context and its own samples, and from no other.
+pub spec fn Script.is_shared_out(self, sent: [List<u8>], windows: [Window]) -> Bool {
+  sent.size == windows.size
+    and packets.tiles(windows, @samples.size)
+    and every at, window in windows {
+      @frame.carries(
+        sent[at],
+        valid.bits_of(@context),
+        window.first,
+        valid.bits_of_each(@samples[window.first..window.end]),
+      )
     }
 }
 

@@ -182,6 +182,10 @@ pub spec fn sizes_of(rows: [List<Entry>]) -> [Int] { rows.map(row => bit_count(r
 
 pub spec fn bits_of_each(rows: [List<Entry>]) -> [Bits] { rows.map(row => bits_of(row)) }
 
+pub spec fn following_sizes_of(rows: [List<Entry>]) -> [Int] {
+  bits_of_each(rows).map(row => row.size)
+}
+
 pub spec fn values_of(row: [Entry]) -> [Value] { row.map(entry => entry.value) }
 
 pub spec fn values_of_each(rows: [List<Entry>]) -> [List<Value>] { rows.map(row => values_of(row)) }

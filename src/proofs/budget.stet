@@ -67,18 +67,19 @@ proof fn frame_has_room(
 ) {
   require shape.is_well_formed(false) and has_at_most(shape, sample_count)
   require allowed.most == frame.room and every item in valid.series(shape) { allowed.bounds(item) }
-  require frame.has_room_for(context_size, []) and sample_count <= 1 << frame.first_width
+  require frame.has_room_for(context_size, [], []) and sample_count <= 1 << frame.first_width
   require if valid.series(shape).size > 0 {
     allowed.least > 0 and min(sample_count, frame.room / allowed.least) < 1 << frame.count_width
   }
 
   claim every datum: Datum {
     if valid.fits(shape, datum) {
-      frame.has_room_for(context_size, valid.sizes_of(valid.samples(shape, datum)))
+      samples = valid.samples(shape, datum)
+      frame.has_room_for(context_size, valid.sizes_of(samples), valid.following_sizes_of(samples))
     }
   } by {
     samples_are_within(shape, datum, allowed)
-    sizes = valid.sizes_of(valid.samples(shape, datum))
+    sizes = valid.following_sizes_of(valid.samples(shape, datum))
     prove every end in 0..=sizes.size {
       every first in 0..=end {
         if sizes[first..end].sum() <= frame.room { end - first < 1 << frame.count_width }

@@ -29,12 +29,12 @@ spec fn holds_entry(script: Script, state: State, code: Int) -> Bool {
     }
 }
 
-spec fn has_packed(script: Script, state: State, code: Int, pieces: [Bits], row: [Bool]) -> Bool {
+spec fn has_packed(script: Script, state: State, code: Int, pieces: [Sample], row: Sample) -> Bool {
   holds_entry(script, state, code)
     and state.due is :anything | :encode | :put
     and pieces.size == state.piece
-    and (every at, piece in pieces { piece == valid.bits_of(script.piece(at)) })
-    and row == valid.bits_of(script.piece(state.piece)[..state.moved])
+    and (every at, piece in pieces { piece.in_full == valid.bits_of(script.piece(at)) })
+    and row.in_full == valid.bits_of(script.piece(state.piece)[..state.moved])
 }
 
 spec fn is_packing(
@@ -42,8 +42,8 @@ spec fn is_packing(
   record: Record,
   state: State,
   code: Int,
-  pieces: [Bits],
-  row: [Bool],
+  pieces: [Sample],
+  row: Sample,
 ) -> Bool {
   opaque
   every script: Script {
@@ -58,8 +58,8 @@ proof fn packing_goes_on(
   record: Record,
   state: State,
   code: Int,
-  pieces: [Bits],
-  row: [Bool],
+  pieces: [Sample],
+  row: Sample,
 ) {
   require is_packing(program, record, state, code, pieces, row)
     and 0 <= state.at < program.code.size

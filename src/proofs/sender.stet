@@ -79,7 +79,7 @@ proof fn packet_is_delivered(
     packet,
     valid.bits_of(whole.context),
     window.first,
-    valid.bits_of_each(whole.samples)[window.first..window.end],
+    valid.bits_of_each(whole.samples[window.first..window.end]),
   )
 
   claim unpacks_to(program, packet, record, window)
@@ -98,8 +98,6 @@ proof fn packet_is_delivered(
     compiler.frames_of(program.budgets),
     report,
   )
-  prove valid.bits_of_each(script.samples)
-    == valid.bits_of_each(whole.samples)[window.first..window.end]
   prove machine.unpacks(program.unpack, script, packet)
 }
 
@@ -119,14 +117,7 @@ proof fn record_is_delivered(program: Program, record: Record, sent: [List<u8>])
     whole = packing(program, report)
     report_is_packed(program, record, report)
     prove every windows: List<Window> {
-      if whole.frame.shares_out(
-        sent,
-        windows,
-        valid.bits_of(whole.context),
-        valid.bits_of_each(whole.samples),
-      ) {
-        is_delivered_in(program, record, sent, windows)
-      }
+      if whole.is_shared_out(sent, windows) { is_delivered_in(program, record, sent, windows) }
     } by {
       prove every at, packet in sent { unpacks_to(program, packet, record, windows[at]) } by {
         packet_is_delivered(program, record, report, packet, windows[at])
