@@ -50,9 +50,9 @@ pub fn Bases.keep(edit self, change: Change, scale: Scale, code: Int) {
   if scale.is_real(code) { @current[change.slot] = code }
 }
 
-// A reading that this sample didn't have is left with no base. No slot is in two repeats, so that
-// includes all of the next repeat's.
-pub fn Bases.end_sample(edit self) {
-  swap(edit @before, edit @current)
+// Ends the context or a sample. A reading that the sample didn't have is left with no base. No slot
+// is in two repeats, so that includes all of the next repeat's.
+pub fn Bases.end_piece(edit self, is_sample: Bool) {
+  if is_sample { swap(edit @before, edit @current) }
   @current.clear()
 }

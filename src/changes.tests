@@ -26,10 +26,10 @@ test "a base lasts for just the next sample, and is never missing" {
   var bases = Bases {}
   bases.keep(drift, temperature, 7)
   expect bases.of(drift) is none
-  bases.end_sample()
+  bases.end_piece(is_sample: true)
   expect bases.of(drift) == 7 and bases.of(Change { ..drift, slot: 1 }) is none
 
   if each(false, true) { bases.keep(drift, temperature, temperature.last_code()) }
-  bases.end_sample()
+  bases.end_piece(is_sample: true)
   expect bases.of(drift) is none
 }

@@ -1,9 +1,10 @@
 // Runs the routines. It knows nothing of schemas, and keeps nothing from one run to the next.
 import ./bits { Bits }
+import ./changes { Bases, Change, Slot }
 import ./checksum
 import ./packets { Sample }
 import ./routine { Address, Counter, Instruction, Routine }
-import ./scale { Value }
+import ./scale { Code, Scale, Value }
 import ./schema { Schema }
 import ./scripts { Due, Script, State }
 import ./valid { Report }
@@ -27,7 +28,10 @@ pub spec fn Record.holds(self, report: Report, whole: Schema) -> Bool {
 }
 
 // What one packet holds.
-pub data Fragment { context: Values, first: Int, samples: List<Values> }
+pub data Fragment { context: Values, first: Int, samples: List<Values>, flags: List<Flag> = [] }
+
+// How one reading with `change` was sent.
+pub data Flag { slot: Slot, is_change: Bool }
 
 pub spec fn Fragment.end(self) -> Int { @first + @samples.size }
 
@@ -35,6 +39,8 @@ pub spec fn Fragment.end(self) -> Int { @first + @samples.size }
 pub table Damage | message: Str {
   truncated      | "it ends too soon"
   unused_code    | "it has a code that stands for no value"
+  no_base        | "it has a change with no reading before it to change from"
+  out_of_range   | "it has a change that leads outside its reading's range"
   bad_window     | "its samples aren't within the report's"
   left_over      | "there's data after its last sample"
   oversized      | "it's larger than the size limit"
@@ -66,7 +72,7 @@ pub fn pack(program: Routine, record: Record) -> List<List<u8>> {
   var registers = Registers { counters: List.filled(program.counter_count, 0) }
 
   // The first piece is the context, and the others are samples.
-  var pieces = List<Sample>(), row = Sample {}, loaded = 0
+  var pieces = List<Sample>(), row = Sample {}, loaded = 0, bases = Bases {}
   spec var due: Due = :anything
   prove registers.counters == scripts.zeros(program.counter_count)
   loop {
@@ -92,13 +98,28 @@ pub fn pack(program: Routine, record: Record) -> List<List<u8>> {
       :encode(scale) =>
         registers.code = scale.encode(registers.value) else panic("the record is valid")
       :put(width) => row.put(registers.code, width)
+      :put_change(scale, change) => {
+        put_reading(edit row, scale, change, registers.code, bases.of(change))
+        bases.keep(change, scale, registers.code)
+      }
       :cut => {
+        bases.end_piece(is_sample: not pieces.is_empty())
         pieces.push(replace(edit row, Sample {}))
         loaded = 0
       }
       :send(frame) => return frame.split(pieces[0].in_full, pieces[1..])
       else => registers.control(instruction)
     }
+  }
+}
+
+fn put_reading(edit row: Sample, scale: Scale, change: Change, code: Code, base: Code?) {
+  if change.encode(scale, code, base) is some(sent) {
+    row.put_either(0, changes.flag_width, 1, changes.flag_width)
+    row.put_either(code, scale.width(), sent, change.width())
+  } else {
+    row.put(0, changes.flag_width)
+    row.put(code, scale.width())
   }
 }
 
@@ -134,6 +155,7 @@ pub fn unpack(program: Routine, packet: [u8]) -> Fragment {
   var registers = Registers { counters: List.filled(program.counter_count, 0) }
   var input = Input { row: bits.from_bytes(packet) }
   var pieces = List<Values>(), values: Values = [], first = 0
+  var bases = Bases {}, flags = List<Flag>()
   spec var due: Due = if program.code.first() is some(:verify(_)) { :verify } else { :anything }
   prove registers.counters == scripts.zeros(program.counter_count)
   loop {
@@ -171,9 +193,23 @@ pub fn unpack(program: Routine, packet: [u8]) -> Fragment {
         input.row.truncate(8 * (packet.size - checksum.check_bytes))
       }
       :get(width) => registers.code = input.get(width)
+      :get_change(scale, change) => {
+        is_change = input.get(changes.flag_width) == 1
+        registers.code = if is_change {
+          input.get_change(scale, change, bases.of(change))
+        } else {
+          input.get(scale.width())
+        }
+
+        bases.keep(change, scale, registers.code)
+        flags.push(Flag { slot: change.slot, is_change })
+      }
       :decode(scale) => registers.value = scale.decode(registers.code) else fail Damage.unused_code
       :store(_) => values.push(registers.value)
-      :cut => pieces.push(replace(edit values, []))
+      :cut => {
+        bases.end_piece(is_sample: not pieces.is_empty())
+        pieces.push(replace(edit values, []))
+      }
       :window(first_width, count_width, series) => {
         first = input.get(first_width)
         registers.narrow(series, first, input.get(count_width))
@@ -182,7 +218,7 @@ pub fn unpack(program: Routine, packet: [u8]) -> Fragment {
         if not input.has_only_padding() { fail Damage.left_over }
         if packet.size > packet_bytes { fail Damage.oversized }
         context = pieces.remove(0)
-        return Fragment { context, first, samples: pieces }
+        return Fragment { context, first, samples: pieces, flags }
       }
       else => registers.control(instruction)
     }
@@ -250,6 +286,14 @@ fn Input.get(edit self, width: Int) -> Int {
   if width > @row.size - @at { fail Damage.truncated }
   @at += width
   bits.to_number(@row[@at - width..@at])
+}
+
+// Reads the change that follows a flag of 1, and returns the reading's own code.
+fn Input.get_change(edit self, scale: Scale, change: Change, base: Code?) -> Code {
+  earlier = base else fail Damage.no_base
+  sent = @get(change.width())
+  if sent > change.high - change.low { fail Damage.unused_code }
+  change.decode(scale, sent, earlier) else fail Damage.out_of_range
 }
 
 fn Input.has_only_padding(self) -> Bool { @row.size - @at < 8 and not @row[@at..].has(true) }

@@ -47,3 +47,36 @@ test "any bytes are refused, or decode to samples that the context has" (bytes: 
   [_, _, :number(a), :number(b)] = fragment.context else panic("the context has four values")
   expect fragment.first + fragment.samples.size <= a + b
 }
+
+// Reads two samples of a reading with the codes 0 to 12, where 13 is missing.
+fn changing() -> Routine {
+  scale = Scale { low: 0, high: 12, can_be_missing: true }
+  sample: List<Instruction> = [
+    :get_change(scale, Change { slot: 0, low: -1, high: 1 }),
+    :decode(scale),
+    :store("t"),
+    :cut,
+  ]
+  Routine { code: List.filled(1, Instruction.cut) + sample + sample + [:end(2)] }
+}
+
+test "a change is added to its base, and a reading in full is accepted where one would have done" {
+  fragment = unpack(changing(), [0b0_0101_1_10])
+  expect fragment.samples == [numbers([5]), numbers([6])]
+  expect fragment.flags.map(flag => flag.is_change) == [false, true]
+  expect unpack(changing(), [0b0_0101_0_01, 0b10_000000]).samples == fragment.samples
+}
+
+test "a change with no base, with an unused code or that leaves the range is refused" {
+  expect unpack(changing(), [0b1_01_1_01_00]) fails :no_base
+  expect unpack(changing(), [0b0_1101_1_00]) fails :no_base
+  expect unpack(changing(), [0b0_0101_1_11]) fails :unused_code
+  expect unpack(changing(), [0b0_0000_1_00]) fails :out_of_range
+  expect unpack(changing(), [0b0_1100_1_10]) fails :out_of_range
+}
+
+test "a reading is put as its flag and its change, and as its flag and its code" {
+  var row = Sample {}
+  put_reading(edit row, Scale { low: 0, high: 7 }, Change { slot: 0, low: -1, high: 0 }, 5, 6)
+  expect row == Sample { in_full: [false, true, false, true], with_changes: [true, false] }
+}

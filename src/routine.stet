@@ -1,4 +1,5 @@
 // The instruction language. README.md says what each instruction does.
+import ./changes { Change }
 import ./checksum { Seed }
 import ./packets { Frame }
 import ./scale { Scale }
@@ -17,7 +18,9 @@ pub type Instruction =
   | load(name: Text)
   | encode(Scale)
   | put(width: Int)
+  | put_change(Scale, Change)
   | get(width: Int)
+  | get_change(Scale, Change)
   | decode(Scale)
   | store(name: Text)
   | switch(targets: List<Address>)
@@ -46,7 +49,9 @@ fn Instruction.text(self) -> Text {
     :load(name) => "load    {name}"
     :encode(scale) => "encode  {operands_of(scale)}"
     :put(width) => "put     {width}"
+    :put_change(scale, change) => "put     {change_operands(scale, change)}"
     :get(width) => "get     {width}"
+    :get_change(scale, change) => "get     {change_operands(scale, change)}"
     :decode(scale) => "decode  {operands_of(scale)}"
     :store(name) => "store   {name}"
     :switch(targets) => "switch  " + targets.map(target => "@{target}").join(" ")
@@ -68,4 +73,9 @@ fn Instruction.text(self) -> Text {
 
 fn operands_of(scale: Scale) -> Text {
   "{scale.low} {scale.high} {scale.step}" + if scale.can_be_missing { " missing" } else { "" }
+}
+
+fn change_operands(scale: Scale, change: Change) -> Text {
+  "{scale.width()} change b{change.slot} {change.low} {change.high} {change.width()} "
+    + "{scale.step_count()}"
 }

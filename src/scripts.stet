@@ -94,8 +94,8 @@ pub spec fn Script.ends_with(self, instruction: Instruction, state: State) -> Bo
 pub spec fn Script.step(self, instruction: Instruction, state: State) -> State? {
   next = State { ..state, at: state.at + 1 }
   match instruction {
-    :load(_) | :encode(_) | :put(_) | :get(_) | :decode(_) | :store(_) =>
-      @transfer(instruction, next)
+    :load(_) | :encode(_) | :put(_) | :put_change(_, _) => @transfer(instruction, next)
+    :get(_) | :get_change(_, _) | :decode(_) | :store(_) => @transfer(instruction, next)
     :switch(_) | :jump(_) | :set(_) | :next(_, _) => control(instruction, next)
     :cut => @cut(next)
     :verify(seed) => {
