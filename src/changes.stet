@@ -19,6 +19,11 @@ pub fn Change.width(self) -> Int {
   (@high - @low).bit_width()
 }
 
+// Whether a reading's change, if it has one, is shorter than its own code.
+pub fn saves_bits(change: Change?, scale: Scale) -> Bool {
+  if change is some(allowed) { allowed.width() < scale.width() } else { true }
+}
+
 // Returns the code of the change from `base` to `code`, or none if the reading is sent in full.
 pub fn Change.encode(self, scale: Scale, code: Code, base: Code?) -> Code? {
   claim (result is not none)

@@ -1,5 +1,6 @@
 // Generates a schema's two routines. One walk writes both, so that they agree on the order of bits.
 import ./budget { Budget }
+import ./changes { Change }
 import ./packets { Frame }
 import ./routine { Address, Counter, Direction, Instruction, Routine }
 import ./scale { Scale }
@@ -77,14 +78,30 @@ fn generate(whole: Schema, frames: [Frame], direction: Direction) -> Routine {
 }
 
 // Moves one value to or from the bits. It stays in the register, for a `switch` or a `set`.
-fn Generator.transfer(edit self, scale: Scale, name: Str) {
+fn Generator.transfer(edit self, scale: Scale, name: Str, change: Change? = none) {
   spec start = (old self).place()
   claim @extends(old self, start.skip(3)) and @code().has_transfer(scale, start.at)
   claim @pending == old @pending
 
   match @direction {
-    :pack => @routine.code.append([:load(name), :encode(scale), :put(scale.width())])
-    :unpack => @routine.code.append([:get(scale.width()), :decode(scale), :store(name)])
+    :pack => {
+      put: Instruction = if change is some(allowed) {
+        :put_change(scale, allowed)
+      } else {
+        :put(scale.width())
+      }
+
+      @routine.code.append([:load(name), :encode(scale), put])
+    }
+    :unpack => {
+      get: Instruction = if change is some(allowed) {
+        :get_change(scale, allowed)
+      } else {
+        :get(scale.width())
+      }
+
+      @routine.code.append([get, :decode(scale), :store(name)])
+    }
   }
 }
 
@@ -94,7 +111,7 @@ fn Generator.shape(edit self, shape: Shape, path: Str) {
   claim @has_queued_series(old self, shape)
 
   match shape {
-    :reading(reading) => @transfer(reading.scale, path)
+    :reading(reading) => @transfer(reading.scale, path, reading.change)
     :group(fields) => for done, field in fields {
       invariant @extends(old self, start.after_fields(fields, done))
       invariant if shape.is_well_formed(true) { @pending == old @pending }

@@ -4,6 +4,8 @@ import server/scenarios { CommandResult, run_command, start_command, write_file 
 const tiny_schema: Str = embed "../examples/tiny.schema"
 const tiny_report: Str = embed "../examples/tiny.json"
 const checked_schema: Str = embed "../examples/checked.schema"
+const changes_schema: Str = embed "../examples/changes.schema"
+const changes_report: Str = embed "../examples/changes.json"
 const argo_schema: Str = embed "../examples/argo.schema"
 const argo_reports: Str = embed "../examples/argo.json"
 const argo_trial: Str = embed "../test/expected/argo.trial"
@@ -12,7 +14,12 @@ const checked_layout: Str = embed "../test/expected/checked.layout"
 const tiny_routines: Str = embed "../test/expected/tiny.routines"
 
 fn with_tool(scene: fn()) {
-  files = [("tiny", tiny_schema), ("argo", argo_schema), ("checked", checked_schema)]
+  files = [
+    ("tiny", tiny_schema),
+    ("argo", argo_schema),
+    ("checked", checked_schema),
+    ("changes", changes_schema),
+  ]
   scenarios.run(main, autostart: false, files: files.map(x => (x.0, x.1.bytes)), scene)
 }
 
@@ -307,5 +314,124 @@ test "a check alone isn't something to send" with scenarios {
 test "a checked layout counts the check, and gives the CRC of the schema's words" with scenarios {
   with_tool(() => {
     expect run_command("layout checked") == CommandResult { stdout: checked_layout }
+  })
+}
+
+// These were given with the definition of `change`.
+const changes_packets = ["2aa08c80cffd8680", "2aa44a00d4c368", "2aa648c640c370", "2aa846e0d9ea"]
+
+test "a reading is sent as a change whenever it can be" with scenarios {
+  with_tool(() => {
+    expect run_command("pack changes", input: changes_report)
+      == CommandResult { stdout: changes_packets.join("\n") + "\n" }
+  })
+}
+
+const changes_without_second = `
+  [
+    {"dive": {
+      "cycle": 42,
+      "levels": [
+        {"depth": 2000, "temperature": 2.15},
+        {"depth": 1900, "temperature": 2.25},
+        {"depth": 1800, "temperature": 2.21},
+        {"depth": 1700, "temperature": 2.21},
+        {"$lost": 2},
+        {"depth": 1400, "temperature": null},
+        {"depth": 1300, "temperature": 2.40},
+        {"depth": 1100, "temperature": 2.35},
+        {"depth": 1000, "temperature": 2.36}
+      ]
+    }}
+  ]
+
+  `
+
+test "losing a packet of changes costs only its own samples" with scenarios {
+  with_tool(() => {
+    lines = [3, 2, 0].map(at => changes_packets[at]).join("\n")
+    expect run_command("unpack changes", input: lines)
+      == CommandResult { stdout: changes_without_second }
+  })
+}
+
+const nested_schema = `
+  packet 12 bytes checked
+  report a {
+    id: 0..15
+    down: repeat 0..6 of {
+      oxygen: optional 0..500 step 0.5 change -1.00..0.5
+      mode: choice { slow: 0..63 change 0..1, fast: 0..63 change 0..1 }
+    }
+    up: repeat 0..3 of 0..63 change 0..1
+  }
+  `
+
+const nested_report = `
+  {"a": {"id": 9, "down": [
+    {"oxygen": 200, "mode": {"slow": 7}},
+    {"oxygen": 199, "mode": {"slow": 8}},
+    {"mode": {"fast": 8}},
+    {"oxygen": 199, "mode": {"fast": 9}},
+    {"oxygen": 199.5, "mode": {"slow": 9}}
+  ], "up": [9, 10, 10]}}
+  `
+
+test "an absent field, another case or another repeat isn't a base" with scenarios {
+  with_tool(() => {
+    write_file("nested", nested_schema)
+    expect run_command("pack nested", input: nested_report)
+      == CommandResult { stdout: "9b82cc803e3444c77f09ffef\n9ba989e07bd2\n" }
+  })
+}
+
+const last_two_cycles = `
+  [
+    {"dive": {
+      "cycle": 6,
+      "levels": [
+        {"depth": 2000, "temperature": 2.15},
+        {"depth": 1900, "temperature": 2.16}
+      ]
+    }},
+    {"dive": {
+      "cycle": 7,
+      "levels": [
+        {"depth": 100, "temperature": 29.90},
+        {"depth": 0, "temperature": 30.00}
+      ]
+    }}
+  ]
+
+  `
+
+test "a packet with a bad change is skipped, and one that forgoes a change isn't" with scenarios {
+  no_base = "it has a change with no reading before it to change from"
+  out_of_range = "it has a change that leads outside its reading's range"
+  with_tool(() => {
+    lines = "01102c8a00\n02204c8640e8\n03204c86406a\n04204090cfe8\n05204c80cffe\n"
+      + "06204c80cfaf8340\n072040a63b7c\n"
+    expect run_command("unpack changes", input: lines) == CommandResult {
+      exit_code: 1,
+      stdout: last_two_cycles,
+      stderr: skipped(1, no_base)
+        + skipped(2, no_base)
+        + skipped(3, out_of_range)
+        + skipped(4, out_of_range)
+        + skipped(5, "it has a code that stands for no value"),
+    }
+  })
+}
+
+test "a change in the context, that saves nothing or that's off step is refused" with scenarios {
+  fields = each(
+    "cycle: 0..255 change 0..1, t: repeat 0..10 of 0..255",
+    "t: repeat 0..10 of 0..255 change -64..64",
+    "t: repeat 0..10 of 0..2000 step 10 change -15..15",
+  )
+  with_tool(() => {
+    write_file("bad", "packet 8 bytes\nreport a \{ {fields} }\n")
+    result = run_command("layout bad")
+    expect result.exit_code == 1 and result.stdout == "" and result.stderr.contains("`change`")
   })
 }

@@ -1,6 +1,7 @@
 // Reads the text of a schema. README.md describes the language.
 import decimal
 import scan { Scanner }
+import ./changes { Change, Slot }
 import ./checksum
 import ./scale { Scale, Scaled }
 import ./schema { Case, Field, PacketBytes, Reading, Repeat, RepeatKind, Schema, Shape }
@@ -11,7 +12,7 @@ const spaces = ascii_set(" \t")
 const unit_ends = ascii_set("\"\r\n")
 
 // What surrounds the shape that's being read. A packet's body is all of it but the check.
-data Surroundings { body_bits: Int, is_in_sample: Bool = false }
+data Surroundings { body_bits: Int, is_in_sample: Bool = false, allows_change: Bool = false }
 
 // A number as it's written, and where.
 data Number { text: Text, places: Int, offset: Size }
@@ -22,12 +23,12 @@ pub fn parse(text: Str) -> Schema {
   var input = scanner_for(text)
   Heading { packet_bytes, is_checked } = parse_heading(edit input)
   around = Surroundings { body_bits: 8 * packet_bytes - checksum.width(is_checked) }
-  var reports = List<Case>(), names = Set<Text>()
+  var reports = List<Case>(), names = Set<Text>(), next_slot: Slot = 0
   while reports.is_empty() or input.skip_to_token() is not none {
     expect_keyword(edit input, "report")
     name = parse_new_name(edit input, edit names)
     input.expect_token("\{")
-    shape = parse_group(edit input, around) catch TooDeep(_) {
+    shape = parse_group(edit input, edit next_slot, around) catch TooDeep(_) {
       fail input.error("this is nested too deeply")
     }
 
@@ -84,27 +85,35 @@ fn scanner_for(text: Str) -> Scanner {
   scan.new(text.trim_prefix("\u{FEFF}"), scan.Comments { line: "#" })
 }
 
-fn parse_shape(edit input: Scanner, around: Surroundings) -> Shape {
+fn parse_shape(edit input: Scanner, edit next_slot: Slot, around: Surroundings) -> Shape {
   max_depth 64  // A report has to stay within the 100 levels that JSON is read to.
   claim if succeeds { result.is_well_formed(around.is_in_sample) }
 
   start = next_offset(edit input)
-  if input.eat("\{") { return parse_group(edit input, around) }
-  if input.peek_byte() is some('-' | '0'..='9') { return :reading(parse_reading(edit input)) }
+  if input.eat("\{") { return parse_group(edit input, edit next_slot, around) }
+  if input.peek_byte() is some('-' | '0'..='9') {
+    return :reading(parse_reading(edit input, edit next_slot, around))
+  }
 
   match input.eat_while(name_characters) {
-    "choice" => parse_choice(edit input, around)
+    "choice" => parse_choice(edit input, edit next_slot, around)
     "repeat" => {
       count = parse_count_range(edit input)
       expect_keyword(edit input, "of")
-      parse_repeat(edit input, around, if around.is_in_sample { :list } else { :series }, count)
+      parse_repeat(
+        edit input,
+        edit next_slot,
+        around,
+        if around.is_in_sample { :list } else { :series },
+        count,
+      )
     }
     "once" => {
       if around.is_in_sample {
         fail input.error_at(start, "a sample is already sent only once")
       }
 
-      parse_repeat(edit input, around, :once, Scale { low: 1, high: 1 })
+      parse_repeat(edit input, edit next_slot, around, :once, Scale { low: 1, high: 1 })
     }
     "optional" => fail input.error_at(start, "`optional` has to come right after a field's name")
     else => fail input.error_at(start, "expected a range, `\{`, `choice`, `repeat` or `once`")
@@ -112,7 +121,7 @@ fn parse_shape(edit input: Scanner, around: Surroundings) -> Shape {
 }
 
 // Starts after the opening brace.
-fn parse_group(edit input: Scanner, around: Surroundings) -> Shape {
+fn parse_group(edit input: Scanner, edit next_slot: Slot, around: Surroundings) -> Shape {
   claim if succeeds { result.is_well_formed(around.is_in_sample) }
 
   var fields = List<Field>(), names = Set<Text>()
@@ -120,21 +129,26 @@ fn parse_group(edit input: Scanner, around: Surroundings) -> Shape {
     name = parse_new_name(edit input, edit names)
     input.expect_token(":")
     is_optional = input.eat_keyword("optional", name_characters)
-    fields.push(Field { name, is_optional, shape: parse_shape(edit input, around) })
+    fields.push(Field { name, is_optional, shape: parse_shape(edit input, edit next_slot, around) })
     expect_separator(edit input)
   }
 
   :group(fields)
 }
 
-fn parse_choice(edit input: Scanner, around: Surroundings) -> Shape {
+fn parse_choice(edit input: Scanner, edit next_slot: Slot, around: Surroundings) -> Shape {
   claim if succeeds { result.is_well_formed(around.is_in_sample) }
 
   input.expect_token("\{")
   var cases = List<Case>(), names = Set<Text>()
   while cases.is_empty() or not input.eat_token("}") {
     name = parse_new_name(edit input, edit names)
-    shape = if input.eat_token(":") { parse_shape(edit input, around) } else { Shape.group([]) }
+    shape = if input.eat_token(":") {
+      parse_shape(edit input, edit next_slot, around)
+    } else {
+      Shape.group([])
+    }
+
     cases.push(Case { name, shape })
     expect_separator(edit input)
   }
@@ -151,6 +165,7 @@ fn expect_separator(edit input: Scanner) {
 
 fn parse_repeat(
   edit input: Scanner,
+  edit next_slot: Slot,
   around: Surroundings,
   kind: RepeatKind,
   count: Scale,
@@ -159,7 +174,8 @@ fn parse_repeat(
   claim if succeeds { result.is_well_formed(around.is_in_sample) }
 
   start = next_offset(edit input)
-  item = parse_shape(edit input, Surroundings { ..around, is_in_sample: true })
+  inside = Surroundings { ..around, is_in_sample: true, allows_change: kind == :series }
+  item = parse_shape(edit input, edit next_slot, inside)
   bits = item.bits()
 
   // Otherwise a few bits in a packet could stand for billions of items.
@@ -202,7 +218,7 @@ fn parse_count(edit input: Scanner) -> Int {
   fail input.error_at(start, "expected a whole number of at most {schema.max_count}")
 }
 
-fn parse_reading(edit input: Scanner) -> Reading {
+fn parse_reading(edit input: Scanner, edit next_slot: Slot, around: Surroundings) -> Reading {
   low = parse_number(edit input)
   input.expect_token("..")
   high = parse_number(edit input)
@@ -221,11 +237,64 @@ fn parse_reading(edit input: Scanner) -> Reading {
 
   places = decimal.Places.of(max(step.places, max(low.places, high.places)))
     else fail input.error_at(low.offset, "a reading can have at most 18 decimal places")
-  Reading {
+  reading = Reading {
     scale: Scale { ..to_scale(input, low, high, step, places), can_be_missing },
     places,
     unit,
   }
+
+  input.skip_while(spaces)
+  start = input.offset()
+  if not eat_on_this_line(edit input, "change") { return reading }
+  if not around.allows_change {
+    fail input.error_at(
+      start,
+      "`change` is for the samples of a repeat, and can't be in the context, a `once` or a list",
+    )
+  }
+
+  change = parse_change(edit input, reading, next_slot)
+  next_slot += 1
+  Reading { ..reading, change }
+}
+
+// Starts after the keyword.
+fn parse_change(edit input: Scanner, reading: Reading, slot: Slot) -> Change {
+  first = parse_number(edit input)
+  input.expect_token("..")
+  last = parse_number(edit input)
+  low = to_steps(input, first, reading)
+  high = to_steps(input, last, reading)
+  if low > high {
+    fail input.error_at(first.offset, "the low end of this `change` is above its high end")
+  }
+
+  change = Change { slot, low, high }
+  if not changes.saves_bits(change, reading.scale) {
+    fail input.error_at(
+      first.offset,
+      "this `change` takes {change.width().with_noun("bit")}, "
+        + "and has to take fewer than the reading's {reading.scale.width()}",
+    )
+  }
+
+  change
+}
+
+// Returns one end of a `change` as a number of the reading's steps.
+fn to_steps(input: Scanner, end: Number, reading: Reading) -> Scaled {
+  step = reading.scale.step
+  if decimal.read(end.text, reading.places) is some(units)
+      and Scaled.of(units) is some(scaled)
+      and scaled % step == 0 {
+    return scaled / step
+  }
+
+  fail input.error_at(
+    end.offset,
+    "an end of a `change` has to be a whole number of steps of {reading.number_text(step)}, "
+      + "with at most 18 digits",
+  )
 }
 
 fn to_scale(input: Scanner, first: Number, last: Number, precision: Number, places: Int) -> Scale {

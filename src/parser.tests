@@ -108,3 +108,57 @@ test "numbers and names are words as they're written" {
   expect words_of(`_a1:repeat 01..2of-0.50..-0 step 0.250, B2:choice{c,d:{}}`)
     == `_a1 : repeat 01 .. 2 of -0.50 .. -0 step 0.250 B2 : choice { c d : { } }`
 }
+
+fn sample_of(text: Str) -> Shape {
+  :repeat(series) = fields_of("x: repeat 9 of {text}")[0].shape else panic("a repeat")
+  series.item
+}
+
+test "a change is counted in steps, and its decimal places aren't the reading's" {
+  expect sample_of(`0.5..500 step 1.5 "m" or missing change -3.000..1.5`) == :reading(Reading {
+    scale: Scale { low: 5, high: 5000, step: 15, can_be_missing: true },
+    places: 1,
+    unit: "m",
+    change: Change { slot: 0, low: -2, high: 1 },
+  })
+}
+
+test "a reading with a change is between its flag and change, and its flag and full code" {
+  expect sample_of("0..255 change -64..63").bits() == schema.BitRange { least: 8, most: 9 }
+  expect sample_of("0..255 change 300..300").bits() == schema.BitRange { least: 1, most: 9 }
+  expect sample_of("0..255 or missing change -64..64").bits()
+    == schema.BitRange { least: 9, most: 10 }
+}
+
+test "`change` can be a name, and is a keyword only on a range's line" {
+  expect fields_of("a: 0..7\nchange: 0..7").map(field => field.name) == ["a", "change"]
+  :choice(cases) = sample_of("choice \{ a: 0..7 change 0..1\nchange }") else panic("a choice")
+  expect cases.map(case => case.name) == ["a", "change"]
+}
+
+const misplaced =
+  "`change` is for the samples of a repeat, and can't be in the context, a `once` or a list"
+
+const off_step =
+  "an end of a `change` has to be a whole number of steps of 10, with at most 18 digits"
+
+table BadChange | shape: Str                                   | column: Int       | problem: Str {
+  in_context    | `0..255 change 0..1`                         | 11                | misplaced
+  under_once    | `once { b: 0..255 change 0..1 }`             | 21                | misplaced
+  in_list       | `repeat 9 of repeat 2 of { b: 0..255 change 0..1 }` | 40         | misplaced
+  low_off_step  | `repeat 9 of 5..2005 step 10 change -15..10` | 39                | off_step
+  high_too_fine | `repeat 9 of 0..2000 step 10 change 0..10.5` | 42                | off_step
+  too_long      | `repeat 9 of 0..2000 step 10 change 0..1000000000000000000` | 42 | off_step
+  backward      | `repeat 9 of 0..255 change 1..0`             | 30                | "the low end of this `change` is above its high end"
+  no_saving     | `repeat 9 of 0..255 change -64..64`          | 30                | "this `change` takes 8 bits, and has to take fewer than the reading's 8"
+  constant      | `repeat 9 of 5..5 change 0..0`               | 28                | "this `change` takes 0 bits, and has to take fewer than the reading's 0"
+}
+
+test "a bad change is reported where it is" {
+  bad = each(BadChange.all)
+  expect problem_in(with_fields("a: {bad.shape}")) == "2:{bad.column}: {bad.problem}"
+}
+
+test "a change is among the words" {
+  expect words_of(`t:0..9"m"change-1.00..0`) == `t : 0 .. 9 change -1.00 .. 0`
+}

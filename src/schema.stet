@@ -1,5 +1,6 @@
 // What an engineer's schema says, and how many bits its parts take.
 import decimal
+import ./changes { Change }
 import ./checksum { Seed }
 import ./scale { Scale }
 import ./valid { Datum }
@@ -16,7 +17,13 @@ pub data Schema { packet_bytes: PacketBytes, seed: Seed?, reports: List<Case> }
 
 pub type Shape = reading(Reading) | group(List<Field>) | choice(List<Case>) | repeat(Repeat)
 
-pub data Reading { scale: Scale, places: decimal.Places = 0, unit: Text = "" }
+pub data Reading {
+  scale: Scale,
+  places: decimal.Places = 0,
+  unit: Text = "",
+  change: Change? = none,
+} where changes.saves_bits(change, scale)
+
 pub data Field { name: Text, is_optional: Bool = false, shape: Shape }
 pub data Case { name: Text, shape: Shape }
 
@@ -75,7 +82,11 @@ pub fn Shape.bits(self) -> BitRange {
   claim result.bounds(self)
 
   match self {
-    :reading(reading) => exactly(reading.scale.width())
+    :reading(reading) => {
+      full = reading.scale.width()
+      change = reading.change else return exactly(full)
+      BitRange { least: change.width(), most: full }.plus(changes.flag_width)
+    }
     :group(fields) => {
       parts = fields.map(field => field.bits())
       proof fields_add_up(fields, parts, fields.size)
