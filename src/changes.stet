@@ -3,7 +3,7 @@
 // This works on codes, so every difference here is a number of the reading's steps.
 import ./scale { Code, Scale, Scaled }
 
-// Each reading with `change` has a slot of its own, where its base is kept.
+// Each reading with `change` has a slot of its own for its base.
 pub type Slot = Size
 
 pub data Change { slot: Slot, low: Scaled, high: Scaled } where low <= high

@@ -435,3 +435,39 @@ test "a change in the context, that saves nothing or that's off step is refused"
     expect result.exit_code == 1 and result.stdout == "" and result.stderr.contains("`change`")
   })
 }
+
+const changes_trial = `
+  dive: 10 samples in 4 packets (worst case 5), 28 bytes
+  packet  bytes  samples  hex
+       1      8  0..3     2aa08c80cffd8680
+       2      7  4..5     2aa44a00d4c368
+       3      7  6..7     2aa648c640c370
+       4      6  8..9     2aa846e0d9ea
+  dive.levels.depth: 6 of 10 sent as changes
+  dive.levels.temperature: 4 of 10 sent as changes
+  each packet decodes alone, to exactly what was packed
+
+  `
+
+test "trial counts the changes that were sent, out of real and missing readings" with scenarios {
+  with_tool(() => {
+    expect run_command("trial changes", input: changes_report)
+      == CommandResult { stdout: changes_trial }
+  })
+}
+
+test "trial counts each report's readings in the schema's order, and no absent one" with scenarios {
+  with_tool(() => {
+    write_file("nested", nested_schema)
+    sparse = `{"a": {"id": 1, "down": [{"mode": {"fast": 1}}, {"mode": {"slow": 1}}], "up": []}}`
+    lines = run_command("trial nested", input: "[{nested_report}, {sparse}]").stdout.lines()
+    expect lines.filter(line => line.ends_with("changes")) == [
+      "a.down.oxygen: 2 of 4 sent as changes",
+      "a.down.mode.slow: 1 of 3 sent as changes",
+      "a.down.mode.fast: 1 of 2 sent as changes",
+      "a.up: 2 of 3 sent as changes",
+      "a.down.mode.slow: 0 of 1 sent as changes",
+      "a.down.mode.fast: 0 of 1 sent as changes",
+    ]
+  })
+}

@@ -1,5 +1,5 @@
 // The instruction language. README.md says what each instruction does.
-import ./changes { Change }
+import ./changes { Change, Slot }
 import ./checksum { Seed }
 import ./packets { Frame }
 import ./scale { Scale }
@@ -42,6 +42,18 @@ pub fn Routine.listing(self, title: Str) -> Text {
   }
 
   text
+}
+
+// Returns the name of each reading that a pack routine may send as a change, in the schema's order.
+pub fn Routine.slot_names(self) -> Map<Slot, Text> {
+  var names = Map<Slot, Text>()
+  for address, instruction in @code {
+    :put_change(_, change) = instruction else continue
+    :load(name) = @code[address - 2] else panic("a value is loaded, encoded and then put")
+    names[change.slot] = name
+  }
+
+  names
 }
 
 fn Instruction.text(self) -> Text {

@@ -1,6 +1,7 @@
 // Runs both routines on a sample report, and says how it was split.
 import codec
 import unicode
+import ./changes { Slot }
 import ./compiler { Program }
 import ./machine { Record }
 import ./sender
@@ -12,6 +13,7 @@ pub fn run(program: Program, record: Record) -> Text {
 
   packets = sender.pack(program, record)
   var rows: List<List<Text>> = [["packet", "bytes", "samples", "hex"]], decoded = 0
+  var tallies = Map<Slot, Tally>()
   for index, packet in packets {
     fragment = machine.unpack(program.unpack, packet) catch _ { panic("a packet doesn't decode") }
     end = decoded + fragment.samples.size
@@ -19,6 +21,12 @@ pub fn run(program: Program, record: Record) -> Text {
         or fragment.first != decoded
         or fragment.samples != record.samples[decoded..end] {
       panic("a packet decodes to something else")
+    }
+
+    for flag in fragment.flags {
+      edit tally = tallies.get_or_insert(flag.slot, Tally {})
+      tally.total += 1
+      if flag.is_change { tally.as_changes += 1 }
     }
 
     samples = if end == decoded { "none" } else { "{decoded}..{end - 1}" }
@@ -34,7 +42,22 @@ pub fn run(program: Program, record: Record) -> Text {
     + "{packets.size.with_noun("packet")} (worst case {program.budgets[kind].most_packets.with_commas()}), "
     + "{bytes.with_noun("byte")}\n"
     + unicode.format_table(rows, [:right, :right])
+    + tally_lines(program, tallies)
     + "each packet decodes alone, to exactly what was packed\n"
+}
+
+// How often one reading with `change` was sent.
+data Tally { as_changes: Int = 0, total: Int = 0 }
+
+fn tally_lines(program: Program, tallies: Map<Slot, Tally>) -> Text {
+  if tallies.is_empty() { return "" }
+  var lines = ""
+  for slot, name in program.pack.slot_names() {
+    tally = tallies.get(slot) else continue
+    lines += "{name}: {tally.as_changes} of {tally.total} sent as changes\n"
+  }
+
+  lines
 }
 
 const preview_bytes = 20
