@@ -1,8 +1,10 @@
 // Describes the bits of a report's packets, in the order that they're sent.
 import unicode
 import ./budget { Budget }
+import ./changes
 import ./checksum { Seed }
 import ./compiler { Program }
+import ./scale { Scale }
 import ./schema { BitRange, Case, Reading, Repeat, Shape }
 
 // `bits` is none for a heading, which takes no bits itself.
@@ -93,8 +95,7 @@ fn add_contents(edit rows: List<Row>, shape: Shape, depth: Int) {
 
 fn add_shape(edit rows: List<Row>, shape: Shape, name: Str, depth: Int) {
   match shape {
-    :reading(reading) =>
-      rows.push(Row { depth, bits: reading.scale.width(), name, meaning: values_of(reading) })
+    :reading(reading) => add_reading(edit rows, reading, name, depth)
     :group(_) => {
       rows.push(Row { depth, bits: none, name })
       add_contents(edit rows, shape, depth + 1)
@@ -113,6 +114,23 @@ fn add_shape(edit rows: List<Row>, shape: Shape, name: Str, depth: Int) {
       if repeat.kind == :list { add_contents(edit rows, repeat.item, depth + 1) }
     }
   }
+}
+
+fn add_reading(edit rows: List<Row>, reading: Reading, name: Str, depth: Int) {
+  full = Row { depth, bits: reading.scale.width(), name, meaning: values_of(reading) }
+  change = reading.change else return rows.push(full)
+  meaning = "0 = in full, 1 = as a change from the sample before"
+  rows.push(Row { depth, bits: changes.flag_width, name, meaning })
+  rows.push(Row { ..full, depth: depth + 1, name: "(full)" })
+
+  step = reading.scale.step
+  differences = Scale { low: change.low * step, high: change.high * step, step }
+  rows.push(Row {
+    depth: depth + 1,
+    bits: change.width(),
+    name: "(change)",
+    meaning: values_of(Reading { ..reading, scale: differences, change: none }),
+  })
 }
 
 fn values_of(reading: Reading) -> Text {

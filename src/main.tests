@@ -11,6 +11,7 @@ const argo_reports: Str = embed "../examples/argo.json"
 const argo_trial: Str = embed "../test/expected/argo.trial"
 const argo_layout: Str = embed "../test/expected/argo.layout"
 const checked_layout: Str = embed "../test/expected/checked.layout"
+const changes_layout: Str = embed "../test/expected/changes.layout"
 const tiny_routines: Str = embed "../test/expected/tiny.routines"
 
 fn with_tool(scene: fn()) {
@@ -469,5 +470,11 @@ test "trial counts each report's readings in the schema's order, and no absent o
       "a.down.mode.slow: 0 of 1 sent as changes",
       "a.down.mode.fast: 0 of 1 sent as changes",
     ]
+  })
+}
+
+test "layout shows each change's range and bits" with scenarios {
+  with_tool(() => {
+    expect run_command("layout changes") == CommandResult { stdout: changes_layout }
   })
 }
