@@ -80,7 +80,7 @@ One flipped bit is always caught. But **about one wrong schema or garbled packet
 
 ## The instruction language
 
-The machine has the registers `value` and `code`, and a counter for each repeat, which starts at 0. `pack` runs once for a report, and `unpack` once for a packet. Values come and go in the layout's order, as scaled integers, with the context before the samples. A `once` has a count too, which is always 1. The layout leaves that out, since it takes no bits.
+The machine has the registers `value` and `code`, a counter for each repeat, which starts at 0, and a base for each reading with `change`, which starts empty. `pack` runs once for a report, and `unpack` once for a packet. Values come and go in the layout's order, as scaled integers, with the context before the samples. A `once` has a count too, which is always 1. The layout leaves that out, since it takes no bits.
 
 | Instruction | What it does |
 |-|-|
@@ -88,11 +88,13 @@ The machine has the registers `value` and `code`, and a counter for each repeat,
 | `encode LOW HIGH STEP [missing]` | Sets `code` from `value` |
 | `decode LOW HIGH STEP [missing]` | Sets `value` from `code`, and refuses a code that stands for nothing |
 | `put N`, `get N` | Writes or reads `code` in N bits |
+| `put N change B LOW HIGH M LAST` | Writes a reading in two forms, for `send` to choose from. *In full,* it's a 0 and then `code` in N bits. *With changes,* it's a 1 and then `code` − B − LOW in M bits, if base B isn't empty, `code` is at most LAST, and `code` − B is from LOW to HIGH. Otherwise it's the same as in full. LOW and HIGH are in steps, and LAST is the highest real reading's code |
+| `get N change B LOW HIGH M LAST` | Reads a bit. After 0, it reads `code` in N bits. After 1, it reads X in M bits, and sets `code` to B + LOW + X. It refuses that if base B is empty, LOW + X is over HIGH, or `code` is outside 0 to LAST |
 | `jump @A`, `switch @A @B …` | Goes to A, or to the address that `value` picks, counting from 0 |
 | `set C` | Copies `value` to a counter |
 | `next C @A` | Goes to A if the counter is 0, and otherwise subtracts 1 from it |
-| `cut` | Ends the context, or a sample |
-| `send F N ROOM BYTES` | Ends packing. Each packet gets the context, its first sample's number in F bits, its count in N bits, and up to ROOM bits of samples |
+| `cut` | Ends the context, or a sample. Each base becomes the `code` that was put or got with it since the last `cut`. It becomes empty if there was none, or that was over LAST |
+| `send F N ROOM BYTES` | Ends packing. Each packet gets the context, its first sample's number in F bits, its count in N bits, and up to ROOM bits of samples: the first in full, and then as many as fit with changes |
 | `send F N ROOM BYTES check SEED` | The same, and after its padding each packet gets the CRC-16 of its bytes, as above, starting from SEED. BYTES includes those two bytes |
 | `verify SEED` | Refuses a packet that doesn't end with that check, and drops the check from the bits to be read |
 | `window F N C…` | Reads that number and count, and lowers each counter to its samples in this packet |

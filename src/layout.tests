@@ -26,11 +26,27 @@ fn range_words(range: Range) -> Text {
   words
 }
 
+fn range_rows(range: Range, name: Str, depth: Int) -> List<Text> {
+  width = model.width_for(range.codes())
+  change = range.change else return [row(depth, width, "{name} {range_words(range)}")]
+  differences = Range {
+    ..range,
+    low: change.low * range.step,
+    steps: change.high - change.low,
+    or_missing: false,
+  }
+
+  [
+    row(depth, 1, "{name} 0 = in full, 1 = as a change from the sample before"),
+    row(depth + 1, width, "(full) {range_words(range)}"),
+    row(depth + 1, change.width(), "(change) {range_words(differences)}"),
+  ]
+}
+
 fn named_rows(part: Part, name: Str, depth: Int, in_sample: Bool) -> List<Text> {
   var rows = List<Text>()
   match part {
-    :range(range) =>
-      rows.push(row(depth, model.width_for(range.codes()), "{name} {range_words(range)}"))
+    :range(range) => rows = range_rows(range, name, depth)
     :optional(inner) => {
       rows.push(row(depth, 1, "{name} 1 if present"))
       rows.append(unnamed_rows(inner, depth + 1, in_sample))

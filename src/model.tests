@@ -10,8 +10,21 @@ import ./parser
 import ./receiver
 import ./report_reader
 import ./sender
+import ./trial
 
-pub data Range { low: Int, step: Int, steps: Int, places: decimal.Places, or_missing: Bool }
+pub data Range {
+  low: Int,
+  step: Int,
+  steps: Int,
+  places: decimal.Places,
+  or_missing: Bool,
+  change: Change? = none,
+}
+
+// Both ends are numbers of steps.
+pub data Change { low: Int, high: Int }
+
+pub fn Change.width(self) -> Int { width_for(@high - @low + 1) }
 
 // Fields and cases are named n0, n1 and so on. Only a group's fields are optional.
 pub type Part =
@@ -71,6 +84,26 @@ fn random_group(edit rng: Rng, depth: Int, in_sample: Bool) -> Part {
   }))
 }
 
+// Gives a `change` to most of the readings that can have one.
+fn with_changes(edit rng: Rng, part: Part, in_sample: Bool) -> Part {
+  match part {
+    :range(range) if in_sample and range.codes() > 1 and rng.chance(0.8) => {
+      most_codes = 1 << rng.below(width_for(range.codes()))
+      span = max(most_codes - 1 - rng.below(3), 0)
+      low = [-span / 2, -span, 0, rng.below(7) - 3][rng.below(4)]
+      :range(Range { ..range, change: Change { low, high: low + span } })
+    }
+    :optional(inner) => :optional(with_changes(edit rng, inner, in_sample))
+    :group(parts) => :group(parts.map(inner => with_changes(edit rng, inner, in_sample)))
+    :choice(parts) => :choice(parts.map(inner => with_changes(edit rng, inner, in_sample)))
+    :repeat(low, high, item) if not in_sample =>
+      :repeat(low, high, with_changes(edit rng, item, true))
+    else => part
+  }
+}
+
+pub fn Range.difference(self, steps: Int) -> Text { decimal.text(steps * @step, @places) }
+
 pub fn Range.number(self, steps: Int) -> Text { decimal.text(@low + steps * @step, @places) }
 
 pub fn Range.codes(self) -> Int {
@@ -81,7 +114,12 @@ fn source_of(part: Part) -> Text {
   match part {
     :range(range) => {
       "{range.number(0)}..{range.number(range.steps)} step {decimal.text(range.step, range.places)}"
-        + if range.or_missing { " or missing" } else { "" }
+        + (if range.or_missing { " or missing" } else { "" })
+        + if range.change is some(change) {
+          " change {range.difference(change.low)}..{range.difference(change.high)}"
+        } else {
+          ""
+        }
     }
     :optional(inner) => "optional {source_of(inner)}"
     :group(parts) => source_of_all(parts)
@@ -107,12 +145,54 @@ pub fn binary(code: Int, width: Int) -> Text {
 }
 
 // A random value. Its JSON has <n> in place of sample n, and `values` has none for a missing
-// reading.
-pub data Drawn { json: Text = "", bits: Text = "", values: List<Int?> = [] }
+// reading. `bits` has every reading in full, and `following` has changes wherever it can.
+pub data Drawn {
+  json: Text = "",
+  bits: Text = "",
+  following: Text = "",
+  values: List<Int?> = [],
+
+  // These go by a reading's path: its code if it's real, that in the sample before, and whether
+  // `following` has it as a change.
+  real: Map<Text, Int> = Map(),
+  bases: Map<Text, Int> = Map(),
+  is_change: Map<Text, Bool> = Map(),
+}
+
+fn random_code(edit rng: Rng, codes: Int) -> Int {
+  [0, codes - 1, max(codes - 2, 0), rng.below(codes)][rng.below(4)]
+}
 
 fn Drawn.pick(edit self, edit rng: Rng, codes: Int) -> Int {
-  code = [0, codes - 1, max(codes - 2, 0), rng.below(codes)][rng.below(4)]
+  code = random_code(edit rng, codes)
   @bits += binary(code, width_for(codes))
+  @following += binary(code, width_for(codes))
+  code
+}
+
+// Codes gather around both ends of the change, just inside and just outside.
+fn Drawn.pick_reading(edit self, edit rng: Rng, range: Range, path: Str) -> Int {
+  change = range.change else return @pick(edit rng, range.codes())
+  var code = random_code(edit rng, range.codes())
+  if @bases.get(path) is some(base) and rng.chance(0.8) {
+    inside = change.low + rng.below(change.high - change.low + 1)
+    near = base + [change.low - 1, change.low, inside, change.high, change.high + 1][rng.below(5)]
+    if 0 <= near < range.codes() { code = near }
+  }
+
+  full = "0" + binary(code, width_for(range.codes()))
+  @bits += full
+  if code <= range.steps { @real[path] = code }
+  if code <= range.steps
+      and @bases.get(path) is some(base)
+      and change.low <= code - base <= change.high {
+    @following += "1" + binary(code - base - change.low, change.width())
+    @is_change[path] = true
+  } else {
+    @following += full
+    @is_change[path] = false
+  }
+
   code
 }
 
@@ -123,20 +203,27 @@ fn Drawn.pick_number(edit self, edit rng: Rng, low: Int, high: Int) -> Int {
   number
 }
 
-fn Drawn.add(edit self, edit rng: Rng, part: Part, in_sample: Bool, edit samples: List<Drawn>) {
+fn Drawn.add(
+  edit self,
+  edit rng: Rng,
+  part: Part,
+  path: Str,
+  in_sample: Bool,
+  edit samples: List<Drawn>,
+) {
   match part {
     :range(range) => {
-      code = @pick(edit rng, range.codes())
+      code = @pick_reading(edit rng, range, path)
       @json += if code > range.steps { "null" } else { range.number(code) }
       @values.push(if code > range.steps { none } else { range.low + code * range.step })
     }
-    :optional(inner) => @add(edit rng, inner, in_sample, edit samples)
+    :optional(inner) => @add(edit rng, inner, path, in_sample, edit samples)
     :group(parts) => {
       @json += "\{"
       for at, field in parts {
         if field is :optional(_) and @pick_number(edit rng, 0, 1) == 0 { continue }
         @json += if @json.ends_with("\{") { "\"n{at}\":" } else { ",\"n{at}\":" }
-        @add(edit rng, field, in_sample, edit samples)
+        @add(edit rng, field, "{path}.n{at}", in_sample, edit samples)
       }
 
       @json += "}"
@@ -149,7 +236,7 @@ fn Drawn.add(edit self, edit rng: Rng, part: Part, in_sample: Bool, edit samples
       }
 
       @json += "\{\"n{at}\":"
-      @add(edit rng, parts[at], in_sample, edit samples)
+      @add(edit rng, parts[at], "{path}.n{at}", in_sample, edit samples)
       @json += "}"
     }
     :repeat(low, high, item) => {
@@ -157,9 +244,10 @@ fn Drawn.add(edit self, edit rng: Rng, part: Part, in_sample: Bool, edit samples
       for at in 0..@pick_number(edit rng, low, high) {
         if at > 0 { @json += "," }
         if in_sample {
-          @add(edit rng, item, true, edit samples)
+          @add(edit rng, item, path, true, edit samples)
         } else {
-          @add_sample(edit rng, item, edit samples)
+          bases = if at == 0 { Map<Text, Int>() } else { samples[samples.size - 1].real }
+          @add_sample(edit rng, item, path, bases, edit samples)
         }
       }
 
@@ -167,14 +255,21 @@ fn Drawn.add(edit self, edit rng: Rng, part: Part, in_sample: Bool, edit samples
     }
     :once(item) => {
       @values.push(1)
-      @add_sample(edit rng, item, edit samples)
+      @add_sample(edit rng, item, path, Map(), edit samples)
     }
   }
 }
 
-fn Drawn.add_sample(edit self, edit rng: Rng, item: Part, edit samples: List<Drawn>) {
-  var sample = Drawn {}
-  sample.add(edit rng, item, true, edit samples)
+fn Drawn.add_sample(
+  edit self,
+  edit rng: Rng,
+  item: Part,
+  path: Str,
+  bases: Map<Text, Int>,
+  edit samples: List<Drawn>,
+) {
+  var sample = Drawn { bases }
+  sample.add(edit rng, item, path, true, edit samples)
   @json += "<{samples.size}>"
   samples.push(sample)
 }
@@ -184,7 +279,9 @@ data Largest { bits: Int = 0, samples: List<Int> = [] }
 
 fn largest_of(part: Part, in_sample: Bool) -> List<Largest> {
   all: List<Largest> = match part {
-    :range(range) => [Largest { bits: width_for(range.codes()) }]
+    :range(range) => [
+      Largest { bits: width_for(range.codes()) + if range.change is none { 0 } else { 1 } },
+    ]
     :optional(inner) => after(1, largest_of(inner, in_sample))
     :group(parts) => {
       var so_far: List<Largest> = [Largest {}]
@@ -232,7 +329,11 @@ pub fn most_bits(part: Part, in_sample: Bool) -> Int {
 
 pub fn fewest_bits(part: Part, in_sample: Bool) -> Int {
   match part {
-    :range(range) => width_for(range.codes())
+    :range(range) => if range.change is some(change) {
+      1 + change.width()
+    } else {
+      width_for(range.codes())
+    }
     :optional(_) => 1
     :group(parts) => parts.sum(field => fewest_bits(field, in_sample))
     :choice(parts) =>
@@ -287,11 +388,12 @@ fn Needs.smallest_packet_bits(self) -> Int {
   bits
 }
 
-// Returns the numbers of the samples in each packet.
-fn share_out(sizes: [Int], room: Int) -> List<List<Int>> {
+// Returns the numbers of the samples in each packet, from their sizes in full and with changes.
+fn share_out(sizes: [Int], following: [Int], room: Int) -> List<List<Int>> {
   var shares: List<List<Int>> = [[]]
-  for number, size in sizes {
-    if shares[shares.size - 1].sum(earlier => sizes[earlier]) + size > room { shares.push([]) }
+  for number in 0..sizes.size {
+    share = shares[shares.size - 1] + [number]
+    if sizes[share[0]] + share[1..].sum(later => following[later]) > room { shares.push([]) }
     shares[shares.size - 1].push(number)
   }
 
@@ -302,7 +404,13 @@ fn packet_hex(frame: Frame, context: Str, samples: [Drawn], share: [Int]) -> Tex
   row = context
     + binary(share.first() else 0, frame.first_width)
     + binary(share.size, frame.count_width)
-    + share.map(number => samples[number].bits).join("")
+    + share
+      .map(number => if number == share[0] {
+        samples[number].bits
+      } else {
+        samples[number].following
+      })
+      .join("")
   padded_hex(row)
 }
 
@@ -345,7 +453,10 @@ pub fn Schema.frame(self, kind: Int) -> Frame { needs_of(@reports, kind).frame(8
 
 pub fn Schema.most_packets(self, kind: Int) -> Int {
   room = @frame(kind).room
-  highest(largest_of(@reports[kind], false).map(way => Int(share_out(way.samples, room).size)))
+  highest(
+    largest_of(@reports[kind], false)
+      .map(way => Int(share_out(way.samples, way.samples, room).size))
+  )
 }
 
 fn Schema.spare_bits(self, kind: Int) -> Int {
@@ -384,7 +495,11 @@ pub fn bytes_of(line: Str) -> List<u8> { codec.from_hex(line) else panic("the mo
 
 // Returns a schema, and a kind of report whose largest context and sample fill a packet to the bit.
 fn random_exact_fit(edit rng: Rng) -> (Schema, Int) {
-  reports = List.filled_by(1 + rng.below(3), _ => random_group(edit rng, 3, false))
+  var reports = List.filled_by(1 + rng.below(3), _ => random_group(edit rng, 3, false))
+  if rng.chance(0.5) {
+    reports = reports.map(report => with_changes(edit rng, report, false))
+  }
+
   needed = List.filled_by(reports.size, kind => needs_of(reports, kind).smallest_packet_bits())
   is_checked = rng.chance(0.5)
   if needed == [0] {
@@ -422,13 +537,35 @@ pub data Report {
 
 pub fn random_report(edit rng: Rng, schema: Schema) -> Report {
   var context = Drawn {}, samples = List<Drawn>()
-  context.add(edit rng, :choice(schema.reports), false, edit samples)
+  context.add(edit rng, :choice(schema.reports), "", false, edit samples)
   kind = context.bits[..width_for(schema.reports.size)].parse_digits(2) else 0
   frame = schema.frame(kind)
-  shares = share_out(samples.map(sample => Int(sample.bits.size)), frame.room)
+  shares = share_out(
+    samples.map(sample => Int(sample.bits.size)),
+    samples.map(sample => Int(sample.following.size)),
+    frame.room,
+  )
   lines =
     shares.map(share => schema.with_any_check(packet_hex(frame, context.bits, samples, share)))
   Report { kind, context, samples, shares, lines }
+}
+
+// For each sample, the paths of its readings that have `change`, and whether each was sent as one.
+fn Report.flags(self) -> List<(Text, Bool)> {
+  @shares.flat_map(share => share.flat_map(number => {
+    @samples[number].is_change.map(
+      (path, is_change) => ("{path}", is_change and number != share[0])
+    )
+  }))
+}
+
+// With `sends_change`, this draws until some packet has a change, which few do by chance.
+pub fn random_case(edit rng: Rng, sends_change: Bool) -> (Schema, Report) {
+  loop {
+    schema = random_schema(edit rng)
+    report = random_report(edit rng, schema)
+    if not sends_change or report.flags().any(flag => flag.1) { return (schema, report) }
+  }
 }
 
 // The report's JSON, if just these of its packets arrive.
@@ -453,9 +590,8 @@ fn sent(program: Program, reports: [Report]) -> List<Text> {
 
 test "packets match the model, and decode whichever of them are lost" (seed: u64) {
   var rng = random.new(seed)
-  schema = random_schema(edit rng)
+  (schema, report) = random_case(edit rng, sends_change: each(false, true))
   program = schema.compile()
-  report = random_report(edit rng, schema)
 
   lines = sent(program, [report])
   expect lines == report.lines
@@ -470,6 +606,22 @@ test "packets match the model, and decode whichever of them are lost" (seed: u64
   rng.shuffle(edit order)
   kept = order[..each(1 + rng.below(order.size), order.size)]
   expect received(program, kept.map(at => lines[at])) == "[{report.json_after(kept)}]"
+}
+
+test "a trial counts the changes in the model's packets" (seed: u64) {
+  var rng = random.new(seed)
+  (schema, report) = random_case(edit rng, sends_change: each(false, true))
+  program = schema.compile()
+  records = report_reader.parse(program.schema, report.json())
+
+  // The names n0, n1 and so on sort in the schema's order.
+  expected = Set.of(report.flags().map(flag => flag.0)).keys().sorted().map(path => {
+    flags = report.flags().filter(flag => flag.0 == path)
+    "{path[1..]}: {flags.count(flag => flag.1)} of {flags.size} sent as changes"
+  })
+
+  lines = trial.run(program, records[0]).lines().map(line => "{line}")
+  expect lines[2 + report.lines.size..lines.size - 1] == expected
 }
 
 // A receiver can only tell reports apart by their contexts.
@@ -522,9 +674,8 @@ fn damaged(edit rng: Rng, line: Str) -> Text {
 
 test "a damaged copy of a packet changes nothing in a report that has arrived" (seed: u64) {
   var rng = random.new(seed)
-  schema = random_schema(edit rng)
+  (schema, report) = random_case(edit rng, sends_change: each(false, true))
   program = schema.compile()
-  report = random_report(edit rng, schema)
   for line in report.lines.first_items(4) {
     bad = damaged(edit rng, line)
     reception = receiver.receive(program, (report.lines + [bad]).join("\n"))

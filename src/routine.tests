@@ -34,7 +34,15 @@ fn Line.check(self, at: Int, body: Str) -> Text {
   model.crc16.update_raw(u32(seed), model.bytes_of(body)).hex(4)
 }
 
-data Processor { at: Int = 0, value: Int? = none, code: Int = 0, counters: Map<Int, Int> = Map() }
+// `kept` has the codes that the next `cut` makes the bases.
+data Processor {
+  at: Int = 0,
+  value: Int? = none,
+  code: Int = 0,
+  counters: Map<Int, Int> = Map(),
+  bases: Map<Int, Int> = Map(),
+  kept: Map<Int, Int> = Map(),
+}
 
 fn Processor.whole_value(self) -> Int { @value else panic("only a reading can be missing") }
 
@@ -51,6 +59,10 @@ fn Processor.run(edit self, lines: [Line]) -> Line {
       "next" => {
         edit counter = @counters.get_or_insert(line.number(0, "c"), 0)
         if counter == 0 { @at = line.number(1, "@") } else { counter -= 1 }
+      }
+      "cut" => {
+        @bases = replace(edit @kept, Map())
+        return line
       }
       else => return line
     }
@@ -73,9 +85,57 @@ fn Processor.convert(edit self, line: Line) {
   }
 }
 
+// The operands of a `put` or a `get` after `change`.
+data ChangeOperands { base: Int, low: Int, high: Int, width: Int, last: Int }
+
+fn Line.change(self) -> ChangeOperands? {
+  if @operands.get(1) != "change" { return none }
+  ChangeOperands {
+    base: @number(2, "b"),
+    low: @number(3),
+    high: @number(4),
+    width: @number(5),
+    last: @number(6),
+  }
+}
+
+// Some bits in full, and with their changes.
+data Forms { full: Text = "", changed: Text = "" }
+
+fn Processor.put(edit self, line: Line) -> Forms {
+  plain = model.binary(@code, line.number(0))
+  change = line.change() else return Forms { full: plain, changed: plain }
+  var forms = Forms { full: "0{plain}", changed: "0{plain}" }
+  if @code > change.last { return forms }
+  @kept[change.base] = @code
+  if @bases.get(change.base) is some(base) and change.low <= @code - base <= change.high {
+    forms.changed = "1" + model.binary(@code - base - change.low, change.width)
+  }
+
+  forms
+}
+
+fn Processor.get(edit self, line: Line, edit row: Text) {
+  change = line.change() else {
+    @code = take_bits(edit row, line.number(0))
+    return
+  }
+
+  if take_bits(edit row, 1) == 0 {
+    @code = take_bits(edit row, line.number(0))
+  } else {
+    base = @bases.get(change.base) else panic("a change has a base")
+    steps = change.low + take_bits(edit row, change.width)
+    @code = base + steps
+    expect steps <= change.high and 0 <= @code <= change.last
+  }
+
+  if @code <= change.last { @kept[change.base] = @code }
+}
+
 // `values` has the context's, and then each sample's. Returns the packets in hex.
 fn pack_by_hand(lines: [Line], values: [Int?]) -> List<Text> {
-  var processor = Processor {}, loaded = 0, pieces = List<Text>(), row = ""
+  var processor = Processor {}, loaded = 0, pieces = List<Forms>(), row = Forms {}
   loop {
     line = processor.run(lines)
     match line.name {
@@ -83,21 +143,26 @@ fn pack_by_hand(lines: [Line], values: [Int?]) -> List<Text> {
         processor.value = values[loaded]
         loaded += 1
       }
-      "put" => row += model.binary(processor.code, line.number(0))
-      "cut" => pieces.push(replace(edit row, ""))
-      "send" => return send_by_hand(line, pieces[0], pieces[1..])
+      "put" => {
+        added = processor.put(line)
+        row = Forms { full: row.full + added.full, changed: row.changed + added.changed }
+      }
+      "cut" => pieces.push(replace(edit row, Forms {}))
+      "send" => return send_by_hand(line, pieces[0].full, pieces[1..])
       else => panic("README.md has no such instruction for packing")
     }
   }
 }
 
-fn send_by_hand(line: Line, context: Str, samples: [Text]) -> List<Text> {
+fn send_by_hand(line: Line, context: Str, samples: [Forms]) -> List<Text> {
   var packets = List<Text>(), next = 0
   while packets.is_empty() or next < samples.size {
     first = next
     var body = ""
-    while next < samples.size and body.size + samples[next].size <= line.number(2) {
-      body += samples[next]
+    while next < samples.size {
+      sample = if next == first { samples[next].full } else { samples[next].changed }
+      if body.size + sample.size > line.number(2) { break }
+      body += sample
       next += 1
     }
 
@@ -128,7 +193,7 @@ fn unpack_by_hand(lines: [Line], hex: Str) -> Decoded {
         expect hex[hex.size - 4..] == line.check(0, hex[..hex.size - 4])
         row.truncate(row.size - 16)
       }
-      "get" => processor.code = take_bits(edit row, line.number(0))
+      "get" => processor.get(line, edit row)
       "store" => values.push(processor.value)
       "cut" => decoded.pieces.push(replace(edit values, []))
       "window" => {
@@ -163,22 +228,20 @@ fn Processor.keep_samples(edit self, line: Line, first: Int, count: Int) {
 
 test "the printed pack routine makes the model's packets" (seed: u64) {
   var rng = random.new(seed)
-  drawn = model.random_schema(edit rng)
+  (drawn, report) = model.random_case(edit rng, sends_change: each(false, true))
   lines = lines_of(drawn.compile().listing(), "pack")
   expect lines.all(line => line.name != "send" or line.number(3) == drawn.packet_bytes())
 
-  report = model.random_report(edit rng, drawn)
   values = report.context.values + report.samples.flat_map(sample => sample.values)
   expect pack_by_hand(lines, values) == report.lines
 }
 
 test "the printed unpack routine decodes each of the model's packets alone" (seed: u64) {
   var rng = random.new(seed)
-  drawn = model.random_schema(edit rng)
+  (drawn, report) = model.random_case(edit rng, sends_change: each(false, true))
   lines = lines_of(drawn.compile().listing(), "unpack")
   expect lines.all(line => line.name != "end" or line.number(0) == drawn.packet_bytes())
 
-  report = model.random_report(edit rng, drawn)
   for at, share in report.shares {
     pieces = [report.context.values] + share.map(number => report.samples[number].values)
     expect unpack_by_hand(lines, report.lines[at])
