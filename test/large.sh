@@ -26,13 +26,8 @@ levels_in() { grep -o '{"index[^}]*}' "$1"; }
 
 levels_in report > sent
 
-for heading in 'packet 340 bytes' 'packet 340 bytes checked'; do
-  { echo "$heading"; cat profile; } > schema
-
-  # This is the largest report that the schema allows, so it takes exactly the worst case.
-  "$PROGRAM" pack schema report > packets
-  worst=$("$PROGRAM" layout schema | awk '/^worst case/ { gsub(",", "", $3); print $3 }')
-  [ "$(wc -l < packets)" -eq "$worst" ]
+# Checks the size of each line in the file packets, and what they decode to with and without loss.
+check_delivery() {
   awk 'length($0) > 2 * 340 { exit 1 }' packets
   "$PROGRAM" trial schema report | tail -n 1 | grep -q 'each packet decodes alone'
 
@@ -47,6 +42,16 @@ for heading in 'packet 340 bytes' 'packet 340 bytes checked'; do
     /"index"/ { if (index($0, sent[at++]) == 0) exit 1; arrived++ }
     END { if (at != samples || arrived < 0.66 * samples || arrived > 0.67 * samples) exit 1 }
   ' sent partial
+}
+
+for heading in 'packet 340 bytes' 'packet 340 bytes checked'; do
+  { echo "$heading"; cat profile; } > schema
+
+  # This is the largest report that the schema allows, so it takes exactly the worst case.
+  "$PROGRAM" pack schema report > packets
+  worst=$("$PROGRAM" layout schema | awk '/^worst case/ { gsub(",", "", $3); print $3 }')
+  [ "$(wc -l < packets)" -eq "$worst" ]
+  check_delivery
 done
 
 # A copy of each checked packet comes first with one bit flipped, and changes nothing.
@@ -61,6 +66,17 @@ code=0
 [ "$code" -eq 1 ]
 cmp whole kept
 [ "$(grep -c 'its check is wrong' skipped)" -eq "$worst" ]
+
+# With changes, most readings are short. Those around a null and a jump in temperature aren't.
+sed -e '/index:/s/$/ change 1..1/' -e '/temperature:/s/$/ change 1..1.001/' profile > changing
+for heading in 'packet 340 bytes' 'packet 340 bytes checked'; do
+  { echo "$heading"; cat changing; } > schema
+  "$PROGRAM" pack schema report > packets
+  count=$(wc -l < packets)
+  [ "$count" -lt $((worst / 4)) ]
+  "$PROGRAM" trial schema report | grep -qx ".*index: $((samples - count)) of $samples sent as changes"
+  check_delivery
+done
 
 # One small packet may speak of billions of samples, and mustn't cost memory for each of them.
 echo 'packet 8 bytes report r { x: repeat 4294967295 of 0..255 }' > vast
