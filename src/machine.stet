@@ -104,7 +104,9 @@ pub fn pack(program: Routine, record: Record) -> List<List<u8>> {
       }
       :cut => {
         bases.end_piece(is_sample: not pieces.is_empty())
+        size = row.in_full.size
         pieces.push(replace(edit row, Sample {}))
+        row.in_full.reserve(size)  // The next sample is likely to be about as long.
         loaded = 0
       }
       :send(frame) => return frame.split(pieces[0].in_full, pieces[1..])
