@@ -80,7 +80,7 @@ fn generate(whole: Schema, frames: [Frame], direction: Direction) -> Routine {
 // Moves one value to or from the bits. It stays in the register, for a `switch` or a `set`.
 fn Generator.transfer(edit self, scale: Scale, name: Str, change: Change? = none) {
   spec start = (old self).place()
-  claim @extends(old self, start.skip(3)) and @code().has_transfer(scale, start.at)
+  claim @extends(old self, start.skip(3)) and @code().has_transfer(scale, change, start.at)
   claim @pending == old @pending
 
   match @direction {

@@ -2,12 +2,12 @@
 import ./bits { Bits }
 import ./changes { Bases, Change, Slot }
 import ./checksum
-import ./packets { Sample }
+import ./packets { Sample, Window }
 import ./routine { Address, Counter, Instruction, Routine }
 import ./scale { Code, Scale, Value }
 import ./schema { Schema }
 import ./scripts { Due, Script, State }
-import ./valid { Report }
+import ./valid { Entry, Report }
 
 part proofs/machine
 
@@ -76,18 +76,17 @@ pub fn pack(program: Routine, record: Record) -> List<List<u8>> {
   spec var due: Due = :anything
   prove registers.counters == scripts.zeros(program.counter_count)
   loop {
-    invariant is_packing(
-      program,
-      record,
-      registers.state(pieces.size, loaded, due),
-      registers.code,
+    invariant is_packing(program, record, registers.state(pieces.size, loaded, due), Packed {
+      code: registers.code,
       pieces,
       row,
-    )
+      bases,
+    })
 
     spec state = registers.state(pieces.size, loaded, due)
+    spec done = Packed { code: registers.code, pieces, row, bases }
     instruction = program.code[registers.at]
-    proof packing_goes_on(program, record, state, registers.code, pieces, row)
+    proof packing_goes_on(program, record, state, done)
     spec due = due_after(instruction)
     registers.at += 1
     match instruction {
@@ -97,25 +96,35 @@ pub fn pack(program: Routine, record: Record) -> List<List<u8>> {
       }
       :encode(scale) =>
         registers.code = scale.encode(registers.value) else panic("the record is valid")
-      :put(width) => row.put(registers.code, width)
+      :put(width) => {
+        row.put(registers.code, width)
+        proof entry_is_packed(program, record, state, done, row, bases)
+      }
       :put_change(scale, change) => {
         put_reading(edit row, scale, change, registers.code, bases.of(change))
         bases.keep(change, scale, registers.code)
+        proof entry_is_packed(program, record, state, done, row, bases)
       }
       :cut => {
         bases.end_piece(is_sample: not pieces.is_empty())
         size = row.in_full.size
         pieces.push(replace(edit row, Sample {}))
         row.in_full.reserve(size)  // The next sample is likely to be about as long.
+        proof piece_is_packed(program, record, state, done, pieces, bases)
         loaded = 0
       }
-      :send(frame) => return frame.split(pieces[0].in_full, pieces[1..])
+      :send(frame) => {
+        proof samples_are_ready(program, record, pieces)
+        return frame.split(pieces[0].in_full, pieces[1..])
+      }
       else => registers.control(instruction)
     }
   }
 }
 
 fn put_reading(edit row: Sample, scale: Scale, change: Change, code: Code, base: Code?) {
+  require code <= scale.last_code()
+
   if change.encode(scale, code, base) is some(sent) {
     row.put_either(0, changes.flag_width, 1, changes.flag_width)
     row.put_either(code, scale.width(), sent, change.width())
@@ -131,7 +140,7 @@ pub spec fn unpacks(program: Routine, script: Script, packet: [u8]) -> Bool {
     and script.is_followed_by(program)
     and script.frame.carries(
       packet,
-      valid.bits_of(script.context),
+      valid.bits_of(script.context, []),
       script.first,
       valid.bits_of_each(script.samples),
     )
@@ -166,7 +175,7 @@ pub fn unpack(program: Routine, packet: [u8]) -> Fragment {
       program,
       packet,
       registers.state(pieces.size, values.size, due),
-      Unpacked { code: registers.code, row: input.row, at: input.at, first, pieces, values },
+      Unpacked { code: registers.code, row: input.row, at: input.at, first, pieces, values, bases },
     )
 
     spec state = registers.state(pieces.size, values.size, due)
@@ -178,6 +187,7 @@ pub fn unpack(program: Routine, packet: [u8]) -> Fragment {
       first,
       pieces,
       values,
+      bases,
     })
 
     spec due = if instruction is :cut and pieces.is_empty() {

@@ -9,6 +9,8 @@ import ./checksum { Seed }
 import ./fill { Mark }
 import ./schema { PacketBytes }
 
+part proofs/packets
+
 // A sample's bits. They're only kept twice if it has a change.
 pub data Sample { in_full: Bits = [], with_changes: Bits? = none }
 
@@ -18,12 +20,17 @@ pub fn Sample.following(self) -> [Bool] {
 }
 
 pub fn Sample.put(edit self, number: Int, width: Int) {
+  require 0 <= width <= 63 and 0 <= number < 1 << width
+
   bits.put(edit @in_full, number, width)
   if edit @with_changes is some(row) { bits.put(edit row, number, width) }
 }
 
 // Adds one number to the sample in full, and another to the sample with its changes.
 pub fn Sample.put_either(edit self, number: Int, width: Int, change: Int, change_width: Int) {
+  require 0 <= width <= 63 and 0 <= number < 1 << width
+  require 0 <= change_width <= 63 and 0 <= change < 1 << change_width
+
   var row = @with_changes.take() else copy @in_full
   bits.put(edit row, change, change_width)
   @with_changes = row
@@ -105,7 +112,7 @@ pub fn plan(sizes: [Size], following: [Size], room: Int) -> List<Window> {
   var windows = List<Window>(), first: Size = 0, used = 0
   for at, size in sizes {
     invariant (first < at or first == 0) and used == bits_used(sizes, following, first, at)
-    invariant 0 <= used <= room
+    invariant 0 <= used <= room and fill.after_each(fill.empty.mark(), sizes[..at], room).used >= 0
     invariant fill.within(
       Mark { packets: windows.size + 1, used },
       fill.after_each(fill.empty.mark(), sizes[..at], room),
@@ -217,11 +224,13 @@ pub fn Frame.split(self, context: [Bool], samples: [Sample]) -> List<List<u8>> {
   claim any windows: List<Window> { @shares_out(result, windows, context, samples) }
   claim result.size <= fill.packet_count(samples.map(sample => sample.in_full.size), @room)
 
-  windows = plan(
-    samples.map(sample => sample.in_full.size),
-    samples.map(sample => sample.following().size),
-    @room,
-  )
+  sizes: List<Size> = samples.map(sample => sample.in_full.size)
+  following: List<Size> = samples.map(sample => sample.following().size)
+  windows = plan(sizes, following, @room)
+  prove every window in windows { @can_hold(samples[window.first..window.end]) } by {
+    window_fits(self, context.size, samples, sizes, following, window)
+  }
+
   packets = windows.map(window => @packet(context, window.first, samples[window.first..window.end]))
   prove @shares_out(packets, windows, context, samples)
   packets

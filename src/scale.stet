@@ -35,7 +35,11 @@ pub fn Scale.last_code(self) -> Code {
 }
 
 // Whether a code stands for a number.
-pub fn Scale.is_real(self, code: Int) -> Bool { 0 <= code <= @step_count() }
+pub fn Scale.is_real(self, code: Int) -> Bool {
+  claim result == (@decode(code) is some(:number(_)))
+
+  0 <= code <= @step_count()
+}
 
 // Returns the fewest bits that hold every code.
 pub fn Scale.width(self) -> Int {

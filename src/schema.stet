@@ -3,7 +3,7 @@ import decimal
 import ./changes { Change }
 import ./checksum { Seed }
 import ./scale { Scale }
-import ./valid { Datum }
+import ./valid { Datum, Entry }
 
 part proofs/schema
 
@@ -67,13 +67,16 @@ pub fn Reading.range_text(self) -> Text {
   if @places == 0 and @scale.step == 1 { range } else { "{range} step {@number_text(@scale.step)}" }
 }
 
+// Whether some entries take a number of bits in this range, whichever of them are sent as changes.
+pub spec fn BitRange.holds(self, row: [Entry]) -> Bool {
+  @least <= valid.least_bit_count(row) and valid.bit_count(row) <= @most
+}
+
 // Whether all that a valid report can say for this shape takes a number of bits in this range.
 pub spec fn BitRange.bounds(self, shape: Shape) -> Bool {
   opaque
   @least >= 0 and @most >= 0 and every datum: Datum {
-    if valid.fits(shape, datum) {
-      @least <= valid.bit_count(valid.entries(shape, datum)) <= @most
-    }
+    if valid.fits(shape, datum) { @holds(valid.entries(shape, datum)) }
   }
 }
 

@@ -1,10 +1,11 @@
 // What it means for a routine to follow a script: to move just the script's values, in order, each
 // by its own scale. Only claims use this. The compiler proves that its routines follow the script
 // of every valid report, and the machine proves what comes out when they do.
+import ./changes { Change }
 import ./fill
 import ./packets { Frame, Window }
 import ./routine { Counter, Direction, Instruction, Routine }
-import ./scale { Value }
+import ./scale { Scale, Value }
 import ./valid { Entry }
 
 // One run of a routine. For packing, `samples` has all of a report's. For unpacking, it has one
@@ -20,6 +21,11 @@ pub spec data Script {
 // The first piece is the context, and the others are samples.
 pub spec fn Script.piece(self, index: Int) -> [Entry] {
   if index == 0 { @context } else if 1 <= index <= @samples.size { @samples[index - 1] } else { [] }
+}
+
+// The sample that a piece's changes are taken from.
+pub spec fn Script.piece_before(self, index: Int) -> [Entry] {
+  valid.row_before(@samples, index - 1)
 }
 
 pub spec fn Script.has_values(self, context: [Value], samples: [List<Value>]) -> Bool {
@@ -39,7 +45,7 @@ pub spec fn Script.is_shared_out(self, sent: [List<u8>], windows: [Window]) -> B
     and every at, window in windows {
       @frame.carries(
         sent[at],
-        valid.bits_of(@context),
+        valid.bits_of(@context, []),
         window.first,
         valid.bits_of_each(@samples[window.first..window.end]),
       )
@@ -121,11 +127,12 @@ spec fn Script.transfer(self, instruction: Instruction, state: State) -> State? 
       due: :encode,
     }
     (:encode, :encode(scale)) if scale == entry.scale => State { ..state, due: :put }
-    (:put, :put(width)) if width == entry.scale.width() => done
-    (:anything, :get(width)) if @direction is :unpack and width == entry.scale.width() => State {
-      ..state,
-      due: :decode,
-    }
+    (:put, _) if puts(instruction, entry.scale, entry.change) => done
+    (:anything, _)
+      if @direction is :unpack and gets(instruction, entry.scale, entry.change) => State {
+        ..state,
+        due: :decode,
+      }
     (:decode, :decode(scale)) if scale == entry.scale => State {
       ..state,
       value: entry.value,
@@ -133,6 +140,22 @@ spec fn Script.transfer(self, instruction: Instruction, state: State) -> State? 
     }
     (:store, :store(_)) => done
     else => none
+  }
+}
+
+pub spec fn puts(instruction: Instruction, scale: Scale, change: Change?) -> Bool {
+  match instruction {
+    :put(width) => change is none and width == scale.width()
+    :put_change(used, allowed) => used == scale and change == allowed
+    else => false
+  }
+}
+
+pub spec fn gets(instruction: Instruction, scale: Scale, change: Change?) -> Bool {
+  match instruction {
+    :get(width) => change is none and width == scale.width()
+    :get_change(used, allowed) => used == scale and change == allowed
+    else => false
   }
 }
 

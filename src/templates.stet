@@ -1,9 +1,11 @@
 // Which instructions stand where in a schema's routines. Only proofs use this, as a halfway point:
 // the compiler writes such code, and such code follows the script of every valid report.
+import ./changes { Change }
 import ./packets { Frame }
 import ./routine { Direction, Instruction, Routine }
 import ./scale { Scale }
 import ./schema { Case, Field, Schema, Shape }
+import ./scripts
 import ./valid
 
 part proofs/templates
@@ -83,15 +85,15 @@ pub spec data Code { direction: Direction, instructions: List<Instruction> }
 
 pub spec fn Code.get(self, at: Int) -> Instruction? { @instructions.get(at) }
 
-pub spec fn Code.has_transfer(self, scale: Scale, at: Int) -> Bool {
+pub spec fn Code.has_transfer(self, scale: Scale, change: Change?, at: Int) -> Bool {
   match @direction {
     :pack => @get(at) is some(:load(_))
       and @get(at + 1) is some(:encode(used))
       and used == scale
-      and @get(at + 2) is some(:put(width))
-      and width == scale.width()
-    :unpack => @get(at) is some(:get(width))
-      and width == scale.width()
+      and @get(at + 2) is some(put)
+      and scripts.puts(put, scale, change)
+    :unpack => @get(at) is some(get)
+      and scripts.gets(get, scale, change)
       and @get(at + 1) is some(:decode(used))
       and used == scale
       and @get(at + 2) is some(:store(_))
@@ -118,12 +120,12 @@ pub spec fn Code.has_loop(self, counter: Int, top: Int, end: Int) -> Bool {
 pub spec fn Code.has_shape(self, shape: Shape, start: Place) -> Bool {
   end = start.after_shape(shape).at
   match shape {
-    :reading(reading) => @has_transfer(reading.scale, start.at)
+    :reading(reading) => @has_transfer(reading.scale, reading.change, start.at)
     :group(fields) => @has_fields(fields, fields.size, start)
-    :choice(cases) => @has_transfer(valid.tag_scale(cases), start.at)
+    :choice(cases) => @has_transfer(valid.tag_scale(cases), none, start.at)
       and @has_cases(cases, cases.size, start.skip(4))
       and every index in 0..cases.size { @links_case(cases, index, start.skip(4), end) }
-    :repeat(repeat) => @has_transfer(repeat.count, start.at)
+    :repeat(repeat) => @has_transfer(repeat.count, none, start.at)
       and @get(start.at + 3) is some(:set(counter))
       and counter == start.counter
       and (repeat.kind != :list
@@ -140,7 +142,7 @@ pub spec fn Code.has_fields(self, fields: [Field], count: Int, start: Place) -> 
 
 pub spec fn Code.has_field(self, field: Field, start: Place) -> Bool {
   if not field.is_optional { return @has_shape(field.shape, start) }
-  @has_transfer(schema.presence, start.at)
+  @has_transfer(schema.presence, none, start.at)
     and @has_branch(start.at + 3, 0, start.after_field(field).at)
     and @has_branch(start.at + 3, 1, start.at + 4)
     and @has_shape(field.shape, start.skip(4))
@@ -272,7 +274,7 @@ pub spec fn is_routine_for(
   code = Code { direction, instructions: routine.code }
   tag = tag_address(direction, whole)
   (tag == 0 or code.get(0) is some(:verify(seed)) and whole.seed == seed)
-    and code.has_transfer(valid.tag_scale(whole.reports), tag)
+    and code.has_transfer(valid.tag_scale(whole.reports), none, tag)
     and (every kind in 0..whole.reports.size {
       code.has_branch(tag + 3, kind, after_reports(direction, whole, kind).at)
     })

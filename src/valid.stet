@@ -1,7 +1,8 @@
 // What a valid report is, and which values and bits it has. Only claims use this, so it shares no
 // walk of a schema with the code that they judge.
 import ./bits { Bits }
-import ./scale { Scale, Value, max_scaled }
+import ./changes { Change, Slot }
+import ./scale { Code, Scale, Value, max_scaled }
 import ./schema { Case, Field, Schema, Shape }
 
 // A whole report, of the schema's kind that has this position.
@@ -70,15 +71,16 @@ pub spec fn fits_field(field: Field, datum: Datum) -> Bool {
   if datum is :absent { field.is_optional } else { fits(field.shape, datum) }
 }
 
-// A reading, a tag, a flag or a count, with the scale that it's sent by.
-pub spec data Entry { scale: Scale, value: Value }
+// A reading, a tag, a flag or a count, with the scale that it's sent by, and any `change`.
+pub spec data Entry { scale: Scale, value: Value, change: Change? = none }
+  where changes.saves_bits(change, scale)
 
 // The entries that a shape has where it stands. Of a series, that's only its count.
 pub spec fn entries(shape: Shape, datum: Datum) -> [Entry] {
   match shape {
     :reading(reading) => {
       :reading(value) = datum else return []
-      [Entry { scale: reading.scale, value }]
+      [Entry { scale: reading.scale, value, change: reading.change }]
     }
     :group(fields) => group_entries(fields, datum, fields.size)
     :choice(cases) => {
@@ -167,20 +169,69 @@ pub spec fn are_sample_shapes(items: [Shape]) -> Bool {
   every item in items { item.is_well_formed(true) }
 }
 
-pub spec fn Entry.code(self) -> Int { @scale.encode(@value) else 0 }
+pub spec fn Entry.code(self) -> Code { @scale.encode(@value) else 0 }
 
-pub spec fn bits_of(row: [Entry]) -> [Bool] {
-  claim result.size == bit_count(row)
+// The code of a sample's reading that has this slot, if the sample has it and it's real.
+pub spec fn base_in(row: [Entry], slot: Slot) -> Code? {
+  last = row.last() else return none
+  if last.change is some(change) and change.slot == slot and last.scale.is_real(last.code()) {
+    return last.code()
+  }
 
-  last = row.last() else return []
-  bits_of(row[..row.size - 1]) + bits.digits(last.code(), last.scale.width())
+  base_in(row[..row.size - 1], slot)
 }
 
-pub spec fn bit_count(row: [Entry]) -> Int { row.sum(entry => entry.scale.width()) }
+// `before` is the sample before this entry's in its packet, or empty if there's none.
+pub spec fn Entry.change_code(self, before: [Entry]) -> Code? {
+  change = try @change
+  change.encode(@scale, @code(), base_in(before, change.slot))
+}
+
+pub spec fn Entry.bits(self, before: [Entry]) -> [Bool] {
+  claim 0 <= @least_width() <= result.size <= @full_width()
+  claim if before.size == 0 { result.size == @full_width() }
+
+  full = bits.digits(@code(), @scale.width())
+  change = @change else return full
+  if @change_code(before) is some(sent) {
+    bits.digits(1, 1) + bits.digits(sent, change.width())
+  } else {
+    bits.digits(0, 1) + full
+  }
+}
+
+pub spec fn Entry.full_width(self) -> Int {
+  if @change is none { @scale.width() } else { 1 + @scale.width() }
+}
+
+pub spec fn Entry.least_width(self) -> Int {
+  if @change is some(change) { 1 + change.width() } else { @scale.width() }
+}
+
+pub spec fn bits_of(row: [Entry], before: [Entry]) -> [Bool] {
+  claim least_bit_count(row) <= result.size <= bit_count(row)
+  claim if before.size == 0 { result.size == bit_count(row) }
+
+  last = row.last() else return []
+  bits_of(row[..row.size - 1], before) + last.bits(before)
+}
+
+// With every reading in full.
+pub spec fn bit_count(row: [Entry]) -> Int { row.sum(entry => entry.full_width()) }
+
+// With every reading that has `change` sent as one.
+pub spec fn least_bit_count(row: [Entry]) -> Int { row.sum(entry => entry.least_width()) }
 
 pub spec fn sizes_of(rows: [List<Entry>]) -> [Int] { rows.map(row => bit_count(row)) }
 
-pub spec fn bits_of_each(rows: [List<Entry>]) -> [Bits] { rows.map(row => bits_of(row)) }
+pub spec fn row_before(rows: [List<Entry>], at: Int) -> [Entry] {
+  if 1 <= at <= rows.size { rows[at - 1] } else { [] }
+}
+
+// The first of these samples is in full, and each of the others has its changes.
+pub spec fn bits_of_each(rows: [List<Entry>]) -> [Bits] {
+  range_list(0, rows.size).map(at => bits_of(rows[at], row_before(rows, at)))
+}
 
 pub spec fn following_sizes_of(rows: [List<Entry>]) -> [Int] {
   bits_of_each(rows).map(row => row.size)

@@ -9,7 +9,7 @@ spec fn has_at_most(shape: Shape, sample_count: Int) -> Bool {
 }
 
 spec fn are_within(rows: [List<valid.Entry>], allowed: BitRange) -> Bool {
-  every row in rows { allowed.least <= valid.bit_count(row) <= allowed.most }
+  every row in rows { allowed.holds(row) }
 }
 
 // Each sample belongs to one of the series, so it's within any range that they're all within.

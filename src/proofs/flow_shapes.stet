@@ -49,7 +49,8 @@ proof fn through_shape(
 
   if shape is :reading(reading) and datum is :reading(value) {
     prove job.finishes_from(start.at + 3, progress.skip(1))
-    through_transfer(job, Entry { scale: reading.scale, value }, start.at, progress)
+    entry = Entry { scale: reading.scale, value, change: reading.change }
+    through_transfer(job, entry, start.at, progress)
   }
 
   if shape is :group(fields) {

@@ -40,7 +40,7 @@ spec fn Job.has_next(self, progress: Progress, entries: [Entry]) -> Bool {
 }
 
 spec fn Job.transfers(self, entry: Entry, at: Int, progress: Progress) -> Bool {
-  @code().has_transfer(entry.scale, at)
+  @code().has_transfer(entry.scale, entry.change, at)
     and @has_next(progress, [entry])
     and entry.scale.allows(entry.value)
 }

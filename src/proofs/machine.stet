@@ -11,7 +11,7 @@ spec fn due_after(instruction: Instruction) -> Due {
   match instruction {
     :load(_) => :encode
     :encode(_) => :put
-    :get(_) => :decode
+    :get(_) | :get_change(_, _) => :decode
     :decode(_) => :store
     else => :anything
   }
@@ -29,43 +29,189 @@ spec fn holds_entry(script: Script, state: State, code: Int) -> Bool {
     }
 }
 
-spec fn has_packed(script: Script, state: State, code: Int, pieces: [Sample], row: Sample) -> Bool {
-  holds_entry(script, state, code)
-    and state.due is :anything | :encode | :put
-    and pieces.size == state.piece
-    and (every at, piece in pieces { piece.in_full == valid.bits_of(script.piece(at)) })
-    and row.in_full == valid.bits_of(script.piece(state.piece)[..state.moved])
+// Whether the bases are those of the piece before this one, and of this one's first `count`
+// entries.
+spec fn has_bases(script: Script, piece: Int, count: Int, bases: Bases) -> Bool {
+  require 0 <= count <= script.piece(piece).size
+
+  are_bases_of(bases.before, script.piece_before(piece))
+    and are_bases_of(bases.current, script.piece(piece)[..count])
 }
 
-spec fn is_packing(
+spec fn are_bases_of(codes: Map<Slot, Code>, row: [Entry]) -> Bool {
+  every slot: Slot { codes.get(slot) == valid.base_in(row, slot) }
+}
+
+spec fn has_forms(sample: Sample, row: [Entry], before: [Entry]) -> Bool {
+  sample.in_full == valid.bits_of(row, []) and sample.following() == valid.bits_of(row, before)
+}
+
+spec fn has_pieces(script: Script, pieces: [Sample]) -> Bool {
+  opaque
+  every at, piece in pieces { has_forms(piece, script.piece(at), script.piece_before(at)) }
+}
+
+// What `pack` has written so far.
+spec data Packed { code: Int, pieces: List<Sample>, row: Sample, bases: Bases }
+
+spec fn has_packed(script: Script, state: State, done: Packed) -> Bool {
+  holds_entry(script, state, done.code)
+    and state.due is :anything | :encode | :put
+    and done.pieces.size == state.piece
+    and has_pieces(script, done.pieces)
+    and has_row(script, state.piece, state.moved, done.row, done.bases)
+}
+
+// Whether the row and the bases are those of a piece's first `count` entries.
+spec fn has_row(script: Script, piece: Int, count: Int, row: Sample, bases: Bases) -> Bool {
+  opaque
+  0 <= count <= script.piece(piece).size
+    and has_forms(row, script.piece(piece)[..count], script.piece_before(piece))
+    and has_bases(script, piece, count, bases)
+}
+
+// Whether a `put` has added `code` to the row, and to the bases if it has a change.
+spec fn is_put(instruction: Instruction, done: Packed, row: Sample, bases: Bases) -> Bool {
+  match instruction {
+    :put(width) => {
+      plain = bits.digits(done.code, width)
+      identical(bases, done.bases) and has_added(done.row, plain, plain, row)
+    }
+    :put_change(scale, change) => {
+      code = Code.of(done.code) else return false
+      full = bits.digits(0, 1) + bits.digits(code, scale.width())
+      following = if change.encode(scale, code, done.bases.of(change)) is some(sent) {
+        bits.digits(1, 1) + bits.digits(sent, change.width())
+      } else {
+        full
+      }
+
+      is_kept(done.bases, change, scale, code, bases) and has_added(done.row, full, following, row)
+    }
+    else => false
+  }
+}
+
+spec fn has_added(earlier: Sample, full: [Bool], following: [Bool], row: Sample) -> Bool {
+  row.in_full == earlier.in_full + full and row.following() == earlier.following() + following
+}
+
+spec fn is_kept(earlier: Bases, change: Change, scale: Scale, code: Code, bases: Bases) -> Bool {
+  identical(bases.before, earlier.before) and every slot: Slot {
+    bases.current.get(slot)
+      == if slot == change.slot and scale.is_real(code) {
+        some(code)
+      } else {
+        earlier.current.get(slot)
+      }
+  }
+}
+
+proof fn entry_is_packed(
   program: Routine,
   record: Record,
   state: State,
-  code: Int,
-  pieces: [Sample],
+  done: Packed,
   row: Sample,
-) -> Bool {
-  opaque
-  every script: Script {
+  bases: Bases,
+) {
+  require is_packing(program, record, state, done) and 0 <= state.at < program.code.size
+  require is_put(program.code[state.at], done, row, bases)
+  claim every script: Script {
+    if packs(program, script, record) { has_row(script, state.piece, state.moved + 1, row, bases) }
+  } by {
+    packing_goes_on(program, record, state, done)
+    piece = script.piece(state.piece)
+    prove state.due is :put and state.moved < piece.size
+    entry = piece[state.moved]
+    prove scripts.puts(program.code[state.at], entry.scale, entry.change)
+      and done.code == entry.code()
+    prove piece[..state.moved + 1][..state.moved] == piece[..state.moved]
+    prove has_bases(script, state.piece, state.moved + 1, bases)
+    prove row.in_full == done.row.in_full + entry.bits([])
+    prove row.following() == done.row.following() + entry.bits(script.piece_before(state.piece))
+  }
+}
+
+proof fn piece_is_packed(
+  program: Routine,
+  record: Record,
+  state: State,
+  done: Packed,
+  pieces: [Sample],
+  bases: Bases,
+) {
+  require is_packing(program, record, state, done) and program.code.get(state.at) is some(:cut)
+  require pieces == done.pieces + [done.row] and bases.current.size == 0
+  require identical(
+    bases.before,
+    if state.piece > 0 { done.bases.current } else { done.bases.before },
+  )
+  claim every script: Script {
     if packs(program, script, record) {
-      script.finishes(program.code, state) and has_packed(script, state, code, pieces, row)
+      has_pieces(script, pieces) and has_row(script, state.piece + 1, 0, Sample {}, bases)
+    }
+  } by {
+    packing_goes_on(program, record, state, done)
+  }
+}
+
+// What `split` needs and gives, in the script's terms.
+proof fn samples_are_ready(program: Routine, record: Record, pieces: [Sample]) {
+  require pieces.size > 0
+
+  spec samples = pieces[1..]
+  claim every script: Script {
+    if packs(program, script, record)
+        and pieces.size == script.samples.size + 1
+        and has_pieces(script, pieces) {
+      pieces[0].in_full == valid.bits_of(script.context, [])
+        and samples.map(sample => sample.in_full.size) == valid.sizes_of(script.samples)
+        and samples.map(sample => sample.following().size)
+          == valid.following_sizes_of(script.samples)
+        and every sent: List<List<u8>>, windows: List<Window> {
+          if script.frame.shares_out(sent, windows, pieces[0].in_full, samples) {
+            script.is_shared_out(sent, windows)
+          }
+        }
+    }
+  } by {
+    prove every end in 0..=samples.size {
+      every first in 0..=end {
+        packets.as_sent(samples[first..end]) == valid.bits_of_each(script.samples[first..end])
+      }
     }
   }
 }
 
-proof fn packing_goes_on(
-  program: Routine,
-  record: Record,
-  state: State,
-  code: Int,
-  pieces: [Sample],
-  row: Sample,
-) {
-  require is_packing(program, record, state, code, pieces, row)
-    and 0 <= state.at < program.code.size
+spec fn is_packing(program: Routine, record: Record, state: State, done: Packed) -> Bool {
+  opaque
+  every script: Script {
+    if packs(program, script, record) {
+      script.finishes(program.code, state) and has_packed(script, state, done)
+    }
+  }
+}
+
+// Whether the registers suit a `put`, or an instruction that isn't just for packing.
+spec fn can_run(instruction: Instruction, state: State, code: Int) -> Bool {
+  match instruction {
+    :load(_) | :encode(_) | :cut | :send(_) => true
+    :put(width) => 0 <= width <= 63 and 0 <= code < 1 << width
+    :put_change(scale, _) => 0 <= code <= scale.last_code()
+    else => scripts.control(instruction, state) is not none
+  }
+}
+
+proof fn packing_goes_on(program: Routine, record: Record, state: State, done: Packed) {
+  require is_packing(program, record, state, done) and 0 <= state.at < program.code.size
+  claim if any script: Script { packs(program, script, record) } {
+    can_run(program.code[state.at], state, done.code)
+  }
+
   claim every script: Script {
     if packs(program, script, record) {
-      has_packed(script, state, code, pieces, row)
+      has_packed(script, state, done)
         and (script.ends_with(program.code[state.at], state)
           or script.step(program.code[state.at], state) is some(next)
             and script.finishes(program.code, next))
@@ -81,6 +227,7 @@ spec data Unpacked {
   first: Int,
   pieces: List<Values>,
   values: Values,
+  bases: Bases,
 }
 
 // Where a piece starts in its packet.
@@ -92,8 +239,17 @@ spec fn start_of(script: Script, piece: Int) -> Int {
     + packets.joined(valid.bits_of_each(script.samples)[..piece - 1]).size
 }
 
+// Where a piece's first `count` entries end in its packet.
+spec fn place_of(script: Script, piece: Int, count: Int) -> Int {
+  require 0 <= count <= script.piece(piece).size
+
+  start_of(script, piece)
+    + valid.bits_of(script.piece(piece)[..count], script.piece_before(piece)).size
+}
+
 spec fn has_unpacked(script: Script, packet: [u8], state: State, done: Unpacked) -> Bool {
   piece = script.piece(state.piece)
+  entries_read = if state.due is :decode | :store { state.moved + 1 } else { state.moved }
   holds_entry(script, state, done.code)
     and state.due is :anything | :decode | :store | :window | :verify
     and done.row
@@ -101,11 +257,11 @@ spec fn has_unpacked(script: Script, packet: [u8], state: State, done: Unpacked)
     and done.pieces.size == state.piece
     and (every at, values in done.pieces { values == valid.values_of(script.piece(at)) })
     and done.values == valid.values_of(piece[..state.moved])
+    and has_bases(script, state.piece, entries_read, done.bases)
     and if state.due is :window {
       state.piece == 1 and state.moved == 0 and done.at == valid.bit_count(script.context)
     } else {
-      entries_read = if state.due is :anything | :verify { state.moved } else { state.moved + 1 }
-      done.at == start_of(script, state.piece) + valid.bit_count(piece[..entries_read])
+      done.at == place_of(script, state.piece, entries_read)
         and (state.piece == 0 or done.first == script.first)
     }
 }
@@ -137,22 +293,44 @@ proof fn has_digits(row: [Bool], at: Int, width: Int, number: Int) {
   claim has_number(row, at, width, number)
 }
 
-proof fn has_entry(row: [Bool], at: Int, piece: [valid.Entry], index: Int) {
-  require has_bits(row, at, valid.bits_of(piece)) and 0 <= index < piece.size
-  claim has_number(
-    row,
-    at + valid.bit_count(piece[..index]),
-    piece[index].scale.width(),
-    piece[index].code(),
-  )
+// Whether a row has an entry's code at this place, or its flag and then its code or its change.
+spec fn has_codes(row: [Bool], at: Int, entry: Entry, before: [Entry]) -> Bool {
+  change = entry.change else return has_number(row, at, entry.scale.width(), entry.code())
+  if entry.change_code(before) is some(sent) {
+    has_number(row, at, 1, 1) and has_number(row, at + 1, change.width(), sent)
+  } else {
+    has_number(row, at, 1, 0) and has_number(row, at + 1, entry.scale.width(), entry.code())
+  }
+}
+
+proof fn codes_read_back(row: [Bool], at: Int, entry: Entry, before: [Entry]) {
+  require has_bits(row, at, entry.bits(before))
+  claim has_codes(row, at, entry, before)
+
+  change = entry.change else return has_digits(row, at, entry.scale.width(), entry.code())
+  (flag, width, code) = if entry.change_code(before) is some(sent) {
+    (1, change.width(), sent)
+  } else {
+    (0, entry.scale.width(), entry.code())
+  }
+
+  has_both(row, at, bits.digits(flag, 1), bits.digits(code, width))
+  has_digits(row, at, 1, flag)
+  has_digits(row, at + 1, width, code)
+}
+
+proof fn has_entry(row: [Bool], at: Int, piece: [Entry], before: [Entry], index: Int) {
+  require has_bits(row, at, valid.bits_of(piece, before)) and 0 <= index < piece.size
+  claim has_codes(row, at + valid.bits_of(piece[..index], before).size, piece[index], before)
   decreases piece.size
 
   front = piece[..piece.size - 1]
   last = piece[piece.size - 1]
+  has_both(row, at, valid.bits_of(front, before), last.bits(before))
   if index < front.size {
-    has_entry(row, at, front, index)
+    has_entry(row, at, front, before, index)
   } else {
-    has_digits(row, at + valid.bit_count(front), last.scale.width(), last.code())
+    codes_read_back(row, at + valid.bits_of(front, before).size, last, before)
   }
 }
 
@@ -177,7 +355,7 @@ spec fn has_framing(row: [Bool], script: Script) -> Bool {
 }
 
 proof fn has_piece(script: Script, packet: [u8], piece: Int) {
-  spec context = valid.bits_of(script.context)
+  spec context = valid.bits_of(script.context, [])
   spec samples = valid.bits_of_each(script.samples)
   spec row = bits.bits_in(script.frame.body_of(packet))
 
@@ -185,7 +363,11 @@ proof fn has_piece(script: Script, packet: [u8], piece: Int) {
 
   claim has_framing(row, script)
   claim if 0 <= piece <= samples.size {
-    has_bits(row, start_of(script, piece), valid.bits_of(script.piece(piece)))
+    has_bits(
+      row,
+      start_of(script, piece),
+      valid.bits_of(script.piece(piece), script.piece_before(piece)),
+    )
   }
 
   first = bits.digits(script.first, script.frame.first_width)
@@ -201,11 +383,11 @@ proof fn has_piece(script: Script, packet: [u8], piece: Int) {
 spec fn has_next_entry(row: [Bool], script: Script, state: State) -> Bool {
   piece = script.piece(state.piece)
   if piece.get(state.moved) is some(entry) {
-    has_number(
+    has_codes(
       row,
-      start_of(script, state.piece) + valid.bit_count(piece[..state.moved]),
-      entry.scale.width(),
-      entry.code(),
+      place_of(script, state.piece, state.moved),
+      entry,
+      script.piece_before(state.piece),
     )
   } else {
     true
@@ -232,6 +414,7 @@ proof fn unpacking_goes_on(program: Routine, packet: [u8], state: State, done: U
         bits.bits_in(script.frame.body_of(packet)),
         start_of(script, state.piece),
         script.piece(state.piece),
+        script.piece_before(state.piece),
         state.moved,
       )
     }

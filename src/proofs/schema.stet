@@ -2,9 +2,7 @@ part of schema
 
 spec fn BitRange.bounds_field(self, field: Field) -> Bool {
   @least >= 0 and @most >= 0 and every datum: Datum {
-    if valid.fits_field(field, datum) {
-      @least <= valid.bit_count(valid.field_entries(field, datum)) <= @most
-    }
+    if valid.fits_field(field, datum) { @holds(valid.field_entries(field, datum)) }
   }
 }
 
@@ -17,7 +15,8 @@ proof fn fields_add_up(fields: [Field], parts: [BitRange], count: Int) {
   claim least >= 0 and most >= 0
   claim every datum: Datum {
     if valid.fits(:group(fields), datum) {
-      least <= valid.bit_count(valid.group_entries(fields, datum, count)) <= most
+      row = valid.group_entries(fields, datum, count)
+      least <= valid.least_bit_count(row) and valid.bit_count(row) <= most
     }
   }
 
@@ -29,7 +28,8 @@ proof fn fields_add_up(fields: [Field], parts: [BitRange], count: Int) {
 proof fn items_add_up(item: Shape, range: BitRange, items: [Datum], low: Int, high: Int) {
   require range.bounds(item) and low <= items.size <= high
   require every each in items { valid.fits(item, each) }
-  claim low * range.least <= valid.bit_count(valid.list_entries(item, items)) <= high * range.most
+  claim low * range.least <= valid.least_bit_count(valid.list_entries(item, items))
+  claim valid.bit_count(valid.list_entries(item, items)) <= high * range.most
   decreases items.size
 
   if items.size > 0 {
@@ -41,9 +41,9 @@ proof fn list_is_bounded(repeat: Repeat, item: BitRange) {
   require item.bounds(repeat.item)
   claim every datum: Datum {
     if valid.fits(:repeat(repeat), datum) {
-      repeat.count.low * item.least
-        <= valid.bit_count(valid.list_entries(repeat.item, datum.parts()))
-        <= repeat.count.high * item.most
+      row = valid.list_entries(repeat.item, datum.parts())
+      repeat.count.low * item.least <= valid.least_bit_count(row)
+        and valid.bit_count(row) <= repeat.count.high * item.most
     }
   } by {
     items_add_up(repeat.item, item, datum.parts(), repeat.count.low, repeat.count.high)
@@ -57,9 +57,9 @@ proof fn cases_are_bounded(cases: [Case], parts: [BitRange], least: Int, most: I
   claim every part in parts { part.least >= 0 and part.most >= 0 }
   claim every datum: Datum {
     if valid.fits(:choice(cases), datum) {
-      least
-        <= valid.bit_count(valid.entries(:choice(cases), datum)) - valid.tag_scale(cases).width()
-        <= most
+      row = valid.entries(:choice(cases), datum)
+      least <= valid.least_bit_count(row) - valid.tag_scale(cases).width()
+        and valid.bit_count(row) - valid.tag_scale(cases).width() <= most
     }
   }
 }

@@ -77,7 +77,7 @@ proof fn packet_is_delivered(
   require scripts.is_window(window.first, window.end - window.first, record.samples.size)
   require whole.frame.carries(
     packet,
-    valid.bits_of(whole.context),
+    valid.bits_of(whole.context, []),
     window.first,
     valid.bits_of_each(whole.samples[window.first..window.end]),
   )
