@@ -179,8 +179,7 @@ pub fn unpack(program: Routine, packet: [u8]) -> Fragment {
     )
 
     spec state = registers.state(pieces.size, values.size, due)
-    instruction = program.code[registers.at]
-    proof unpacking_goes_on(program, packet, state, Unpacked {
+    spec done = Unpacked {
       code: registers.code,
       row: input.row,
       at: input.at,
@@ -188,8 +187,10 @@ pub fn unpack(program: Routine, packet: [u8]) -> Fragment {
       pieces,
       values,
       bases,
-    })
+    }
 
+    instruction = program.code[registers.at]
+    proof unpacking_goes_on(program, packet, state, done)
     spec due = if instruction is :cut and pieces.is_empty() {
       :window
     } else {
@@ -204,8 +205,12 @@ pub fn unpack(program: Routine, packet: [u8]) -> Fragment {
         proof bits.start_has_its_bits(packet, packet.size - checksum.check_bytes)
         input.row.truncate(8 * (packet.size - checksum.check_bytes))
       }
-      :get(width) => registers.code = input.get(width)
+      :get(width) => {
+        registers.code = input.get(width)
+        proof code_is_unpacked(program, packet, state, done, width)
+      }
       :get_change(scale, change) => {
+        proof reading_is_there(program, packet, state, done, scale, change)
         is_change = input.get(changes.flag_width) == 1
         registers.code = if is_change {
           input.get_change(scale, change, bases.of(change))
@@ -215,12 +220,14 @@ pub fn unpack(program: Routine, packet: [u8]) -> Fragment {
 
         bases.keep(change, scale, registers.code)
         flags.push(Flag { slot: change.slot, is_change })
+        proof reading_is_unpacked(program, packet, state, done, registers.code, input.at, bases)
       }
       :decode(scale) => registers.value = scale.decode(registers.code) else fail Damage.unused_code
       :store(_) => values.push(registers.value)
       :cut => {
         bases.end_piece(is_sample: not pieces.is_empty())
         pieces.push(replace(edit values, []))
+        proof piece_is_unpacked(program, packet, state, done, bases)
       }
       :window(first_width, count_width, series) => {
         first = input.get(first_width)
@@ -302,6 +309,18 @@ fn Input.get(edit self, width: Int) -> Int {
 
 // Reads the change that follows a flag of 1, and returns the reading's own code.
 fn Input.get_change(edit self, scale: Scale, change: Change, base: Code?) -> Code {
+  spec end = old @at + change.width()
+  claim @row == old @row
+  claim succeeds
+    == (end <= @row.size
+      and base is some(known)
+      and change.decode(scale, bits.value_of(@row[old @at..end]), known) is not none)
+  claim if succeeds {
+    @at == end
+      and base is some(known)
+      and result == known + change.low + bits.value_of(@row[old @at..end])
+  }
+
   earlier = base else fail Damage.no_base
   sent = @get(change.width())
   if sent > change.high - change.low { fail Damage.unused_code }

@@ -32,9 +32,9 @@ spec fn holds_entry(script: Script, state: State, code: Int) -> Bool {
 // Whether the bases are those of the piece before this one, and of this one's first `count`
 // entries.
 spec fn has_bases(script: Script, piece: Int, count: Int, bases: Bases) -> Bool {
-  require 0 <= count <= script.piece(piece).size
-
-  are_bases_of(bases.before, script.piece_before(piece))
+  opaque
+  0 <= count <= script.piece(piece).size
+    and are_bases_of(bases.before, script.piece_before(piece))
     and are_bases_of(bases.current, script.piece(piece)[..count])
 }
 
@@ -96,15 +96,20 @@ spec fn has_added(earlier: Sample, full: [Bool], following: [Bool], row: Sample)
   row.in_full == earlier.in_full + full and row.following() == earlier.following() + following
 }
 
-spec fn is_kept(earlier: Bases, change: Change, scale: Scale, code: Code, bases: Bases) -> Bool {
+spec fn is_kept(earlier: Bases, change: Change, scale: Scale, code: Int, bases: Bases) -> Bool {
   identical(bases.before, earlier.before) and every slot: Slot {
-    bases.current.get(slot)
-      == if slot == change.slot and scale.is_real(code) {
-        some(code)
-      } else {
-        earlier.current.get(slot)
-      }
+    if slot == change.slot and Code.of(code) is some(kept) and scale.is_real(kept) {
+      bases.current.get(slot) == kept
+    } else {
+      bases.current.get(slot) == earlier.current.get(slot)
+    }
   }
+}
+
+// Whether a `cut` has ended this piece for the bases.
+spec fn has_ended(earlier: Bases, piece: Int, bases: Bases) -> Bool {
+  bases.current.size == 0
+    and identical(bases.before, if piece > 0 { earlier.current } else { earlier.before })
 }
 
 proof fn entry_is_packed(
@@ -142,11 +147,7 @@ proof fn piece_is_packed(
   bases: Bases,
 ) {
   require is_packing(program, record, state, done) and program.code.get(state.at) is some(:cut)
-  require pieces == done.pieces + [done.row] and bases.current.size == 0
-  require identical(
-    bases.before,
-    if state.piece > 0 { done.bases.current } else { done.bases.before },
-  )
+  require pieces == done.pieces + [done.row] and has_ended(done.bases, state.piece, bases)
   claim every script: Script {
     if packs(program, script, record) {
       has_pieces(script, pieces) and has_row(script, state.piece + 1, 0, Sample {}, bases)
@@ -417,6 +418,124 @@ proof fn unpacking_goes_on(program: Routine, packet: [u8], state: State, done: U
         script.piece_before(state.piece),
         state.moved,
       )
+    }
+  }
+}
+
+proof fn code_is_unpacked(
+  program: Routine,
+  packet: [u8],
+  state: State,
+  done: Unpacked,
+  width: Int,
+) {
+  require is_unpacking(program, packet, state, done)
+  require program.code.get(state.at) == Instruction.get(width)
+  claim every script: Script {
+    if unpacks(program, script, packet) {
+      has_bases(script, state.piece, state.moved + 1, done.bases)
+        and done.at + width == place_of(script, state.piece, state.moved + 1)
+    }
+  }
+
+  unpacking_goes_on(program, packet, state, done)
+}
+
+proof fn piece_is_unpacked(
+  program: Routine,
+  packet: [u8],
+  state: State,
+  done: Unpacked,
+  bases: Bases,
+) {
+  require is_unpacking(program, packet, state, done) and program.code.get(state.at) is some(:cut)
+  require has_ended(done.bases, state.piece, bases)
+  claim every script: Script {
+    if unpacks(program, script, packet) {
+      has_bases(script, state.piece + 1, 0, bases)
+        and done.at
+          == if state.piece == 0 {
+            valid.bit_count(script.context)
+          } else {
+            place_of(script, state.piece + 1, 0)
+          }
+    }
+  }
+
+  unpacking_goes_on(program, packet, state, done)
+}
+
+// Whether a flag comes next, and then a code or a change that isn't damaged.
+spec fn can_get(scale: Scale, change: Change, done: Unpacked) -> Bool {
+  start = done.at + 1
+  if has_number(done.row, done.at, 1, 1) {
+    start + change.width() <= done.row.size
+      and done.bases.of(change) is some(base)
+      and change.decode(scale, bits.value_of(done.row[start..start + change.width()]), base)
+        is not none
+  } else {
+    start + scale.width() <= done.row.size
+  }
+}
+
+proof fn reading_is_there(
+  program: Routine,
+  packet: [u8],
+  state: State,
+  done: Unpacked,
+  scale: Scale,
+  change: Change,
+) {
+  require is_unpacking(program, packet, state, done)
+  require program.code.get(state.at) == Instruction.get_change(scale, change)
+  claim every script: Script {
+    if unpacks(program, script, packet) { can_get(scale, change, done) }
+  }
+
+  unpacking_goes_on(program, packet, state, done)
+}
+
+// Whether a `get` has read a flag and then a change or a code, up to bit `end`, and found `code`.
+spec fn is_got(scale: Scale, change: Change, done: Unpacked, code: Int, end: Int) -> Bool {
+  if has_number(done.row, done.at, 1, 1) {
+    end == done.at + 1 + change.width()
+      and end <= done.row.size
+      and done.bases.of(change) is some(base)
+      and code == base + change.low + bits.value_of(done.row[done.at + 1..end])
+  } else {
+    end == done.at + 1 + scale.width() and has_number(done.row, done.at + 1, scale.width(), code)
+  }
+}
+
+proof fn reading_is_unpacked(
+  program: Routine,
+  packet: [u8],
+  state: State,
+  done: Unpacked,
+  code: Int,
+  end: Int,
+  bases: Bases,
+) {
+  require is_unpacking(program, packet, state, done)
+  require program.code.get(state.at) is some(:get_change(scale, change))
+    and is_got(scale, change, done, code, end)
+    and is_kept(done.bases, change, scale, code, bases)
+  claim is_unpacking(
+    program,
+    packet,
+    State { ..state, at: state.at + 1, due: :decode },
+    Unpacked { ..done, code, at: end, bases },
+  )
+
+  unpacking_goes_on(program, packet, state, done)
+  prove every script: Script {
+    if unpacks(program, script, packet) {
+      piece = script.piece(state.piece)
+      state.due is :anything
+        and state.moved < piece.size
+        and code == piece[state.moved].code()
+        and end == place_of(script, state.piece, state.moved + 1)
+        and has_bases(script, state.piece, state.moved + 1, bases)
     }
   }
 }
