@@ -315,7 +315,7 @@ proof fn codes_read_back(row: [Bool], at: Int, entry: Entry, before: [Entry]) {
     (0, entry.scale.width(), entry.code())
   }
 
-  has_both(row, at, bits.digits(flag, 1), bits.digits(code, width))
+  // The flag reads back, and so does the code after it.
   has_digits(row, at, 1, flag)
   has_digits(row, at + 1, width, code)
 }
@@ -327,7 +327,6 @@ proof fn has_entry(row: [Bool], at: Int, piece: [Entry], before: [Entry], index:
 
   front = piece[..piece.size - 1]
   last = piece[piece.size - 1]
-  has_both(row, at, valid.bits_of(front, before), last.bits(before))
   if index < front.size {
     has_entry(row, at, front, before, index)
   } else {

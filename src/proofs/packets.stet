@@ -32,5 +32,4 @@ proof fn size_as_sent(samples: [Sample], sizes: [Int], following: [Int], first: 
 
   if first == end { return }
   size_as_sent(samples, sizes, following, first, end - 1)
-  prove as_sent(samples[first..end])[..end - first - 1] == as_sent(samples[first..end - 1])
 }
