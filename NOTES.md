@@ -31,7 +31,7 @@ They all hold with or without `change`. All but the seventh hold with or without
 - A schema is refused, at that place and with a message that mentions `change`, if a `change` is in the context, under `once` or in a list, if an end isn't a whole number of the reading's steps, if its low end is above its high end, or if it takes no fewer bits than the reading. The reading's bits include its code for missing. `change` is still allowed as a name.
 - The ends of a `change` are scaled integers at the reading's precision, so they have at most 18 digits there. Their decimal places don't alter how readings are printed. A change that no two readings could differ by is allowed, and is never sent.
 - A reading with `change` counts as its flag and full code in the largest sample, and as its flag and change in the smallest.
-- `trial` counts the changes of each reading that's in at least one of that report's samples, even as `null`. So it never prints "0 of 0".
+- `trial` counts the changes of each reading that's in at least one of that report's samples, even as `null`. So it never prints "0 of 0". Those counts have no commas.
 - A schema's lines end with LF or CR LF. A CR alone doesn't end a line, or a comment.
 - Only a reading can be `null`. An optional field that's absent has to be left out.
 - A scaled integer has at most 18 digits and 18 decimal places, a packet size or a count is at most 4,294,967,295, and shapes nest at most 64 deep. A file of reports is at most 1 GiB.

@@ -44,6 +44,7 @@ A schema has a packet size and one or more reports. `#` starts a comment, and a 
 |-|-|-|
 | `-2..30 step 0.01 "unit"` | A reading. The unit is optional, and so is a step of 1 between whole numbers | `4.4` |
 | `0..255 or missing` | A reading that may have failed | a number or `null` |
+| `0..255 change -2..5` | A reading in a repeat's samples that's sent as a [change](#changes) when it can be | a number |
 | `optional X` | A field that may be absent | left out if it's absent |
 | `{ a: X, b: Y }` | A group of fields | `{"a": …, "b": …}` |
 | `choice { a, b: X }` | One of some alternatives | `"a"` or `{"b": …}` |
@@ -59,6 +60,27 @@ Nothing else in a packet tells two reports apart. So after a cycle number wraps,
     report tag | context | first sample's number | sample count | whole samples | zeros to fill the byte
 
 Bits go highest first. A reading is scaled to an integer by its decimal places, and its code is the number of steps above its low end. Missing is the code after the highest. A repeat's count is coded like a reading. Samples are numbered from 0 through all of a report's repeats, in the schema's order, and each packet takes as many as there's room for.
+
+### Changes
+
+Neighbouring samples often differ little. End a reading with `change LOW..HIGH`, after any unit and `or missing`, to send just the difference. This is from examples/changes.schema:
+
+    levels: repeat 0..10 of {
+      depth: 0..2000 step 10 "m" change -100..-100
+      temperature: -2..30 step 0.01 "deg C" or missing change -0.04..0.10
+    }
+
+A level then takes as few as 6 bits, where it took 20. LOW and HIGH are in the reading's units, and each is a whole number of its steps. They may be equal, and needn't include zero, but a change has to take fewer bits than the reading. It's allowed anywhere in the samples of a `repeat` except in a list, and not in the context or under `once`.
+
+Such a reading always starts with a flag bit. After 0 comes its usual code. After 1 comes the number of steps that its change is above LOW, where the change is this reading minus its *base*. The base is the same reading in the sample just before, in the same repeat and the same packet. There's none if that sample has it missing or absent, or took another case. So each packet starts in full, and losing one costs only its own samples.
+
+`pack` sends a change whenever the reading is real, has a base and differs from it by LOW to HIGH. Otherwise it sends the reading in full, so a sharp thermocline is never refused or clipped. A sample joins the current packet if it fits there with its changes, and otherwise starts the next.
+
+The worst case counts every such reading as its flag and full code, so a range that's seldom met costs more than none. `trial` shows how well each one does:
+
+    $ tmp/main trial examples/changes.schema examples/changes.json | grep changes
+    dive.levels.depth: 6 of 10 sent as changes
+    dive.levels.temperature: 4 of 10 sent as changes
 
 ### Checked packets
 
@@ -102,7 +124,7 @@ The machine has the registers `value` and `code`, a counter for each repeat, whi
 
 ## How far it's checked
 
-**Proved,** for every schema and report that the tool accepts, with or without `checked`. The claims on `pack` in src/sender.stet state the first five, of the generated routines as the machine runs them.
+**Proved,** for every schema and report that the tool accepts, with or without `checked` and `change`. The claims on `pack` in src/sender.stet state the first five, of the generated routines as the machine runs them.
 - Packing never panics. The context and every sample fit, and so do each packet's first sample's number and count.
 - No packet is over the size limit, with any check included, and no report takes more packets than the worst case that was worked out for its kind.
 - No packet that was packed is refused when it's decoded alone, and what it decodes to is exactly the report's context and some whole samples, with their right numbers.
@@ -110,6 +132,8 @@ The machine has the registers `value` and `code`, a counter for each repeat, whi
 - With `checked`, a packet is never decoded if one of its bits is flipped, or any one of its bytes is changed. That includes the check's bytes.
 - The JSON reader passes on only valid reports, as src/valid.stet defines them.
 - Every valid scaled integer has a code that decodes to exactly that integer, and no other number has one. A reading's width is the fewest bits that hold its codes.
+- The function that encodes a change gives one just when the reading is real, has a base and differs from it by LOW to HIGH. The one that decodes it never gives a reading that's missing or out of range.
+- The function that shares out samples starts a packet only for a sample that doesn't fit in the one before, with its changes.
 - The code for a missing reading is never the code of a real one. The function that reads one reading from JSON never takes `null` for a number, or a number for missing.
 - Receiving a decoded packet puts each of its samples in its own place, and changes no other. Its report is kept even if it has no samples. If it disagrees with an earlier one, it changes nothing.
 - Receiving a line that's refused changes none of the reports gathered so far, and one whose packet fails its check is never accepted.
@@ -117,14 +141,15 @@ The machine has the registers `value` and `code`, a counter for each repeat, whi
 **Where the proofs stop.** They go from a parsed schema and a report's scaled integers to the bytes of its packets, and back to scaled integers. These are only tested:
 - The text at either end: that a schema and a report's JSON are read as their author meant, that lines of hex are written and then read and gathered, and that the decoded JSON and its `$lost` marks are right.
 - That a schema's words are listed as described, and that the CRC is the standard one. So catching a wrong schema is only tested, and so is refusing a packet that's cut short or padded.
-- That the printed layout, worst case and routines say what the compiler worked out.
+- That a base is never taken from another reading or another repeat, and that `unpack` skips a packet with a bad change.
+- That the printed layout, worst case and routines say what the compiler worked out, and that `trial` counts changes correctly.
 - That a schema which fits, and a report that's valid, are accepted, and that some report really reaches the worst case.
 - That packing and decoding come to an end, and that nothing else panics. That includes decoding, of a sound packet or a damaged one.
 
-**The tests** draw schemas and reports at random. Half of the schemas are checked, and half have a report that fits its packet to the bit. A plain model works out its own widths, room and checks, and the program has to match it:
+**The tests** draw schemas and reports at random. Half of the schemas are checked, half get changes where they can have them, and half have a report that fits its packet to the bit. A plain model works out its own widths, room and checks, and the program has to match it:
 - in every bit of every packet, in refusing a schema that's one bit too large, and in the packet size that a refusal asks for;
 - in the JSON from each single packet, and from the packets of several reports that were mixed, lost and repeated;
-- in every line of the printed layout;
+- in every line of the printed layout, and in a trial's counts of changes;
 - when the printed routines are run from their text, by a second machine that follows the table above.
 
 **Checked at run time:** `trial` decodes each packet alone, and compares it with the report.
