@@ -76,7 +76,7 @@ Such a reading always starts with a flag bit. After 0 comes its usual code. Afte
 
 `pack` sends a change whenever the reading is real, has a base and differs from it by LOW to HIGH. Otherwise it sends the reading in full, so a sharp thermocline is never refused or clipped. A sample joins the current packet if it fits there with its changes, and otherwise starts the next.
 
-The worst case counts every such reading as its flag and full code, so a range that's seldom met costs more than none. `trial` shows how well each one does:
+The worst case counts every such reading as its flag and full code. Since the flag is always sent, a range that few changes fall in wastes bits. `trial` shows how well each range does:
 
     $ tmp/main trial examples/changes.schema examples/changes.json | grep changes
     dive.levels.depth: 6 of 10 sent as changes
