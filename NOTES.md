@@ -1,10 +1,10 @@
 # Notes
 
 ## Open questions about the spec
-None.
+- Is it right to refuse a fill that could be a real reading? The ticket for `--fill` doesn't say, but with `--fill 0` and `-2..30 or missing`, a real 0 would look missing, against rules 1 and 2. So that's taken to be a fill that can't be used, even for a file that has no 0 in it.
 
 ## Rules that must always hold
-They all hold with or without `change`. All but the seventh hold with or without `checked`, and a packet's size includes its check.
+They all hold with or without `change` and `--fill`. All but the seventh hold with or without `checked`, and a packet's size includes its check.
 1. Every valid reading comes back exactly as I sent it.
 2. A missing reading never looks like a real one, and a real one never looks missing.
 3. No packet is larger than the size limit.
@@ -31,9 +31,13 @@ They all hold with or without `change`. All but the seventh hold with or without
 - A schema is refused, at that place and with a message that mentions `change`, if a `change` is in the context, under `once` or in a list, if an end isn't a whole number of the reading's steps, if its low end is above its high end, or if it takes no fewer bits than the reading. The reading's bits include its code for missing. `change` is still allowed as a name.
 - The ends of a `change` are scaled integers at the reading's precision, so they have at most 18 digits there. Their decimal places don't alter how readings are printed. A change that no two readings could differ by is allowed, and is never sent.
 - A reading with `change` counts as its flag and full code in the largest sample, and as its flag and change in the smallest.
-- `trial` counts the changes of each reading that's in at least one of that report's samples, even as `null`. So it never prints "0 of 0". Those counts have no commas.
+- `trial` counts the changes of each reading that's in at least one of that report's samples, even as missing. So it never prints "0 of 0". Those counts have no commas.
 - A schema's lines end with LF or CR LF. A CR alone doesn't end a line, or a comment.
 - Only a reading can be `null`. An optional field that's absent has to be left out.
+- With `--fill NUMBER`, `unpack` writes NUMBER as it was typed in place of `null`. `pack` and `trial` take `null`, or any number of exactly NUMBER's value, as missing in a reading that has `or missing`. The packets don't record the fill.
+- A fill is a JSON number with no exponent and at most 18 digits. Every digit that's typed counts, so 0.50 has three. -0 has the value 0.
+- A fill can't be used if it's a real value of a reading that has `or missing`, anywhere in the schema, whatever the file holds. The message names the first such reading. It may lie between two steps, or be a real value of a reading without `or missing`, where it's an ordinary number.
+- A fill that can't be used is a wrong command line: nothing goes to standard output, the message mentions `fill`, and the exit code is 2.
 - A scaled integer has at most 18 digits and 18 decimal places, a packet size or a count is at most 4,294,967,295, and shapes nest at most 64 deep. A file of reports is at most 1 GiB.
 - `pack` and `trial` print nothing if any report is bad. An unknown field is bad, and so is a second report with the same context in one file.
 - `unpack` takes packets in any order, ignores repeats and blank lines, and lists reports in the order that they were first heard from. A lost packet isn't an error. A report that lost all of its packets doesn't appear.
