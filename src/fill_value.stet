@@ -1,6 +1,8 @@
 // A number that stands for a missing reading in JSON, in place of null. Packets know nothing of it.
 import decimal
 import json
+import ./scale { Scaled }
+import ./schema { Reading, Schema, Shape }
 
 const max_digits = 18
 
@@ -30,4 +32,54 @@ fn exact_value(number: Str) -> Exact {
   written = decimal.split(number) else panic("it's a JSON number")
   (digits, exponent) = written.significant()
   Exact { is_negative: written.is_negative and not digits.is_empty(), digits, exponent }
+}
+
+// Whether the fill is a real value of no reading that can be missing.
+pub spec fn FillValue.suits(self, whole: Schema) -> Bool { @suits_shape(:choice(whole.reports)) }
+
+spec fn FillValue.suits_shape(self, shape: Shape) -> Bool {
+  match shape {
+    :reading(reading) => every real: Scaled {
+      if reading.scale.allows(:missing) and reading.scale.allows(:number(real)) {
+        decimal.read(@typed, reading.places) != real
+      }
+    }
+    :group(fields) => every field in fields { @suits_shape(field.shape) }
+    :choice(cases) => every case in cases { @suits_shape(case.shape) }
+    :repeat(repeat) => @suits_shape(repeat.item)
+  }
+}
+
+// Returns the path of the first reading in which the fill could be either real or missing.
+pub fn FillValue.find_clash(self, whole: Schema) -> Text? {
+  claim (result is none) == @suits(whole)
+
+  for report in whole.reports {
+    if @find_clash_in(report.shape, report.name) is some(found) { return found }
+  }
+
+  none
+}
+
+fn FillValue.find_clash_in(self, shape: Shape, path: Str) -> Text? {
+  claim (result is none) == @suits_shape(shape)
+
+  match shape {
+    :reading(reading) => if reading.scale.can_be_missing and @is_real_in(reading) { return path }
+    :group(fields) => for field in fields {
+      if @find_clash_in(field.shape, "{path}.{field.name}") is some(found) { return found }
+    }
+    :choice(cases) => for case in cases {
+      if @find_clash_in(case.shape, "{path}.{case.name}") is some(found) { return found }
+    }
+    :repeat(repeat) => return @find_clash_in(repeat.item, path)
+  }
+
+  none
+}
+
+fn FillValue.is_real_in(self, reading: Reading) -> Bool {
+  decimal.read(@typed, reading.places) is some(units)
+    and Scaled.of(units) is some(scaled)
+    and reading.scale.encode(:number(scaled)) is not none
 }
