@@ -34,25 +34,28 @@ fn exact_value(number: Str) -> Exact {
   Exact { is_negative: written.is_negative and not digits.is_empty(), digits, exponent }
 }
 
-// Whether the fill is a real value of no reading that can be missing.
-pub spec fn FillValue.suits(self, whole: Schema) -> Bool { @suits_shape(:choice(whole.reports)) }
+// A fill mustn't be a real value of a reading that can be missing, or the two would look alike.
+pub spec fn is_usable(fill: FillValue?, whole: Schema) -> Bool {
+  given = fill else return true
+  every report in whole.reports { given.suits(report.shape) }
+}
 
-spec fn FillValue.suits_shape(self, shape: Shape) -> Bool {
+spec fn FillValue.suits(self, shape: Shape) -> Bool {
   match shape {
     :reading(reading) => every real: Scaled {
       if reading.scale.allows(:missing) and reading.scale.allows(:number(real)) {
         decimal.read(@typed, reading.places) != real
       }
     }
-    :group(fields) => every field in fields { @suits_shape(field.shape) }
-    :choice(cases) => every case in cases { @suits_shape(case.shape) }
-    :repeat(repeat) => @suits_shape(repeat.item)
+    :group(fields) => every field in fields { @suits(field.shape) }
+    :choice(cases) => every case in cases { @suits(case.shape) }
+    :repeat(repeat) => @suits(repeat.item)
   }
 }
 
 // Returns the path of the first reading in which the fill could be either real or missing.
 pub fn FillValue.find_clash(self, whole: Schema) -> Text? {
-  claim (result is none) == @suits(whole)
+  claim (result is none) == is_usable(self, whole)
 
   for report in whole.reports {
     if @find_clash_in(report.shape, report.name) is some(found) { return found }
@@ -62,7 +65,7 @@ pub fn FillValue.find_clash(self, whole: Schema) -> Text? {
 }
 
 fn FillValue.find_clash_in(self, shape: Shape, path: Str) -> Text? {
-  claim (result is none) == @suits_shape(shape)
+  claim (result is none) == @suits(shape)
 
   match shape {
     :reading(reading) => if reading.scale.can_be_missing and @is_real_in(reading) { return path }

@@ -6,6 +6,7 @@ import scan
 import system
 import ./budget
 import ./compiler { Program }
+import ./fill_value { FillValue }
 import ./layout
 import ./machine { Record }
 import ./parser
@@ -26,13 +27,15 @@ type Command =
   | trial(schema: cli.File, reports: cli.File?)
 
 data UnpackOptions {
-  each: Bool,  // print every packet as a report by itself
+  each: Bool,        // print every packet as a report by itself
+  fill: FillValue?,  // write NUMBER in place of null
 }
 
 Command is cli.Cli
-UnpackOptions is cli.Cli
+UnpackOptions is cli.Cli { fill as "--fill NUMBER" }
 
 const invalid_input: u8 = 1
+const wrong_command_line: u8 = 2
 const unreadable_input: u8 = 2
 const lost_output: u8 = 3
 
@@ -54,6 +57,17 @@ fn compile(file: cli.File) -> Program {
       budget.DoesNotFit(e) => "{file.text()}: {e}"
       budget.NothingToSend(e) => "{file.text()}: {e}"
     })
+  }
+}
+
+fn check_fill(program: Program, fill: FillValue?) {
+  claim succeeds == fill_value.is_usable(fill, program.schema)
+
+  if fill is some(given) and given.find_clash(program.schema) is some(path) {
+    fail Failure {
+      exit_code: wrong_command_line,
+      message: "--fill {given} can't mark a missing reading, since it's a real value of {path}",
+    }
   }
 }
 
@@ -80,7 +94,9 @@ fn pack(program: Program, file: cli.File?) {
 }
 
 fn unpack(program: Program, file: cli.File?, options: UnpackOptions) -> u8 {
-  reception = receiver.receive(program, read_file(file?.path()), keeps_apart: options.each)
+  check_fill(program, options.fill)
+  lines = read_file(file?.path())
+  reception = receiver.receive(program, lines, keeps_apart: options.each, fill: options.fill)
   print(reception.json)
   var exit_code: u8 = 0
   for refusal in reception.refusals {

@@ -478,3 +478,94 @@ test "layout shows each change's range and bits" with scenarios {
     expect run_command("layout changes") == CommandResult { stdout: changes_layout }
   })
 }
+
+// These were given with the definition of `--fill`. Only the first temperature is real.
+const filled_packets = ["2a50b2067d932040", "2a528cb2042b2040", "2a54403204"]
+
+const filled_without_second = `
+  [
+    {"dive": {
+      "cycle": 42,
+      "levels": [
+        {"depth": 2000, "temperature": 2.15},
+        {"depth": 1000, "temperature": FILL},
+        {"$lost": 2},
+        {"depth": 0, "temperature": FILL}
+      ]
+    }}
+  ]
+
+  `
+
+test "unpack writes the fill as it was typed, and leaves a gap's mark alone" with scenarios {
+  // 1000 is a real depth, but a depth can't be missing.
+  fill = each("99999.0", "-999.900", "2.155", "1000")
+  with_tool(() => {
+    lines = "{filled_packets[2]}\n{filled_packets[0]}\n"
+    expect run_command("unpack --fill {fill} tiny", input: lines)
+      == CommandResult { stdout: filled_without_second.replace("FILL", fill) }
+  })
+}
+
+const everywhere_schema = `
+  packet 7 bytes checked
+  report a {
+    battery: 8..16 step 0.5 or missing
+    air: once 900..1100 or missing
+    levels: repeat 0..3 of {
+      oxygen: optional 0..500 or missing change -1..2
+      burst: repeat 2 of 0..14 or missing
+    }
+  }
+  `
+
+const everywhere_packets = "8c5937d4fc44cf\n8d2fe06286\n"
+
+const everywhere_apart = `
+  [
+    {"a": {
+      "battery": -999,
+      "air": -999,
+      "levels": [
+        {"oxygen": -999, "burst": [3, -999]},
+        {"$lost": 1}
+      ]
+    }},
+    {"a": {
+      "battery": -999,
+      "air": {"$lost": 1},
+      "levels": [
+        {"$lost": 1},
+        {"burst": [-999, 14]}
+      ]
+    }}
+  ]
+
+  `
+
+test "--each writes the fill in the context, a once, a sample and a list" with scenarios {
+  with_tool(() => {
+    write_file("everywhere", everywhere_schema)
+    expect run_command("unpack --each --fill -999 everywhere", input: everywhere_packets)
+      == CommandResult { stdout: everywhere_apart }
+  })
+}
+
+test "a fill that isn't a plain JSON number is a wrong command line" with scenarios {
+  fill = each("NaN", "007", "1e5", "-Infinity", "1234567890123456789")
+  with_tool(() => {
+    result = run_command("unpack --fill {fill} tiny", input: filled_packets[0])
+    expect result.exit_code == 2 and result.stdout == "" and result.stderr.contains("--fill")
+  })
+}
+
+test "a fill that could be a real reading is a wrong command line" with scenarios {
+  fill = each("2.15", "-2", "30.000", "-0")
+  with_tool(() => {
+    expect run_command("unpack --fill {fill} tiny", input: filled_packets[0]) == CommandResult {
+      exit_code: 2,
+      stderr: "floatpack: --fill {fill} can't mark a missing reading, "
+        + "since it's a real value of dive.levels.temperature\n",
+    }
+  })
+}

@@ -2,6 +2,7 @@
 import codec
 import ./checksum
 import ./compiler { Program }
+import ./fill_value { FillValue }
 import ./inbox { Inbox }
 import ./machine
 import ./report_writer
@@ -10,7 +11,14 @@ pub data Refusal { line: Int, reason: Text }
 pub data Reception { json: Text, refusals: List<Refusal> }
 
 // With `keeps_apart`, each packet is written as if it were the only one to arrive.
-pub fn receive(program: Program, lines: [u8], keeps_apart: Bool = false) -> Reception {
+pub fn receive(
+  program: Program,
+  lines: [u8],
+  keeps_apart: Bool = false,
+  fill: FillValue? = none,
+) -> Reception {
+  proved require fill_value.is_usable(fill, program.schema)
+
   var received = Inbox.new(), written = List<Text>(), refusals = List<Refusal>()
   unmarked = lines.strip_prefix("\u{FEFF}") else lines
   for index, line in unmarked.split('\n').list() {
@@ -18,11 +26,13 @@ pub fn receive(program: Program, lines: [u8], keeps_apart: Bool = false) -> Rece
     if accept(program, line.trim(), edit received) is some(reason) {
       refusals.push(Refusal { line: index + 1, reason })
     } else if keeps_apart {
-      written.append(report_writer.reports(program.schema, replace(edit received, Inbox.new())))
+      written.append(
+        report_writer.reports(program.schema, replace(edit received, Inbox.new()), fill)
+      )
     }
   }
 
-  written.append(report_writer.reports(program.schema, received))
+  written.append(report_writer.reports(program.schema, received, fill))
   Reception { json: report_writer.document(written), refusals }
 }
 

@@ -1,16 +1,20 @@
 // Writes what has arrived of each report as JSON, in the form that report_reader reads. A run of
 // samples that never arrived is written in its place as {"$lost": count}.
 import json
+import ./fill_value { FillValue }
 import ./inbox { Arrived, Inbox }
 import ./scale { Value }
 import ./schema { Case, Field, Schema, Shape }
 
 // Returns one JSON value for each report.
-pub fn reports(whole: Schema, received: Inbox) -> List<Text> {
+pub fn reports(whole: Schema, received: Inbox, fill: FillValue?) -> List<Text> {
+  proved require fill_value.is_usable(fill, whole)
+
+  missing: Str = if fill is some(given) { given.typed } else { "null" }
   received.reports.map((context, arrived) => {
     var values = Cursor { values: context }
     var samples = Samples { arrived, waiting: arrived.keys().sorted().reversed() }
-    write_choice(whole.reports, edit values, edit samples, :lines)
+    write_choice(whole.reports, edit values, edit samples, :lines, missing)
   })
 }
 
@@ -25,22 +29,31 @@ data Cursor { values: [Value], at: Size = 0 }
 // `next` is the number that the next series starts at.
 data Samples { arrived: read Arrived, waiting: List<Int>, next: Int = 0 }
 
-fn write_shape(shape: Shape, edit values: Cursor, edit samples: Samples, style: Style) -> Text {
+fn write_shape(
+  shape: Shape,
+  edit values: Cursor,
+  edit samples: Samples,
+  style: Style,
+  missing: Str,
+) -> Text {
   match shape {
     :reading(reading) => match values.next() {
       :number(scaled) => reading.number_text(scaled)
-      :missing => "null"
+      :missing => missing
     }
-    :group(fields) => write_group(fields, edit values, edit samples, style)
-    :choice(cases) => write_choice(cases, edit values, edit samples, style)
+    :group(fields) => write_group(fields, edit values, edit samples, style, missing)
+    :choice(cases) => write_choice(cases, edit values, edit samples, style, missing)
     :repeat(repeat) => {
       count = values.next().whole_number()
       match repeat.kind {
-        :series => enclose("[", write_samples(repeat.item, count, edit samples), "]", style)
-        :once => write_samples(repeat.item, count, edit samples)[0]
+        :series =>
+          enclose("[", write_samples(repeat.item, count, edit samples, missing), "]", style)
+        :once => write_samples(repeat.item, count, edit samples, missing)[0]
         :list => {
-          items =
-            List.filled_by(count, _ => write_shape(repeat.item, edit values, edit samples, style))
+          items = List.filled_by(
+            count,
+            _ => write_shape(repeat.item, edit values, edit samples, style, missing),
+          )
           enclose("[", items, "]", style)
         }
       }
@@ -48,33 +61,45 @@ fn write_shape(shape: Shape, edit values: Cursor, edit samples: Samples, style: 
   }
 }
 
-fn write_group(fields: [Field], edit values: Cursor, edit samples: Samples, style: Style) -> Text {
+fn write_group(
+  fields: [Field],
+  edit values: Cursor,
+  edit samples: Samples,
+  style: Style,
+  missing: Str,
+) -> Text {
   var members = List<Text>()
   for field in fields {
     if field.is_optional and values.next().whole_number() == 0 { continue }
     members.push(
-      "{json.quote(field.name)}: {write_shape(field.shape, edit values, edit samples, style)}"
+      "{json.quote(field.name)}: {write_shape(field.shape, edit values, edit samples, style, missing)}"
     )
   }
 
   enclose("\{", members, "}", style)
 }
 
-fn write_choice(cases: [Case], edit values: Cursor, edit samples: Samples, style: Style) -> Text {
+fn write_choice(
+  cases: [Case],
+  edit values: Cursor,
+  edit samples: Samples,
+  style: Style,
+  missing: Str,
+) -> Text {
   case = cases[values.next().whole_number()]
   name = json.quote(case.name)
   if not case.has_contents() { return name }
-  "\{{name}: {write_shape(case.shape, edit values, edit samples, style)}}"
+  "\{{name}: {write_shape(case.shape, edit values, edit samples, style, missing)}}"
 }
 
-fn write_samples(item: Shape, count: Int, edit samples: Samples) -> List<Text> {
+fn write_samples(item: Shape, count: Int, edit samples: Samples, missing: Str) -> List<Text> {
   end = samples.next + count
   var written = List<Text>()
   while samples.waiting.last() is some(number) and number < end {
     _ = samples.waiting.pop()
     if number > samples.next { written.push(lost(number - samples.next)) }
     var values = Cursor { values: samples.arrived.get(number) else panic("it's one of the keys") }
-    written.push(write_shape(item, edit values, edit samples, :one_line))
+    written.push(write_shape(item, edit values, edit samples, :one_line, missing))
     samples.next = number + 1
   }
 
