@@ -16,15 +16,20 @@ import ./sender
 import ./trial
 
 // Packs ocean float reports into small packets that can each be decoded alone.
+// Give pack, unpack or trial `--fill NUMBER` if your JSON has NUMBER in place of null.
 type Command =
   | layout(schema: cli.File)    // print each report's bits and worst-case packet count
   | routines(schema: cli.File)  // print the packing and unpacking routines
   // turn JSON reports into packets, one line of hex each
-  | pack(schema: cli.File, reports: cli.File?)
+  | pack(schema: cli.File, reports: cli.File?, PackOptions)
   // turn whichever packets arrived into JSON
   | unpack(schema: cli.File, packets: cli.File?, UnpackOptions)
   // pack reports, and check that each packet decodes alone
-  | trial(schema: cli.File, reports: cli.File?)
+  | trial(schema: cli.File, reports: cli.File?, PackOptions)
+
+data PackOptions {
+  fill: FillValue?,  // take NUMBER for null, in a reading that has `or missing`
+}
 
 data UnpackOptions {
   each: Bool,        // print every packet as a report by itself
@@ -32,6 +37,7 @@ data UnpackOptions {
 }
 
 Command is cli.Cli
+PackOptions is cli.Cli { fill as "--fill NUMBER" }
 UnpackOptions is cli.Cli { fill as "--fill NUMBER" }
 
 const invalid_input: u8 = 1
@@ -75,18 +81,19 @@ fn name_of(file: cli.File?) -> Str {
   if file is some(named) { named.text() } else { "standard input" }
 }
 
-fn read_reports(program: Program, file: cli.File?) -> List<Record> {
+fn read_reports(program: Program, file: cli.File?, fill: FillValue?) -> List<Record> {
   claim if succeeds {
     every record in result { record.is_valid_for(program.schema) }
   }
 
+  check_fill(program, fill)
   source = read_file(file?.path())
-  report_reader.parse(program.schema, source) catch e { fail invalid("{name_of(file)}: {e}") }
+  report_reader.parse(program.schema, source, fill) catch e { fail invalid("{name_of(file)}: {e}") }
 }
 
-fn pack(program: Program, file: cli.File?) {
+fn pack(program: Program, file: cli.File?, fill: FillValue?) {
   var lines = ""
-  for record in read_reports(program, file) {
+  for record in read_reports(program, file, fill) {
     for packet in sender.pack(program, record) { lines += "{codec.hex(packet)}\n" }
   }
 
@@ -107,8 +114,8 @@ fn unpack(program: Program, file: cli.File?, options: UnpackOptions) -> u8 {
   exit_code
 }
 
-fn run_trials(program: Program, file: cli.File?) {
-  print(read_reports(program, file).map(record => trial.run(program, record)).join("\n"))
+fn run_trials(program: Program, file: cli.File?, fill: FillValue?) {
+  print(read_reports(program, file, fill).map(record => trial.run(program, record)).join("\n"))
 }
 
 fn print(text: Str) {
@@ -121,9 +128,9 @@ fn run(command: Command) -> u8 {
   match command {
     :layout(schema) => print(layout.describe(compile(schema)))
     :routines(schema) => print(compile(schema).listing())
-    :pack(schema, reports) => pack(compile(schema), reports)
+    :pack(schema, reports, options) => pack(compile(schema), reports, options.fill)
     :unpack(schema, packets, options) => return unpack(compile(schema), packets, options)
-    :trial(schema, reports) => run_trials(compile(schema), reports)
+    :trial(schema, reports, options) => run_trials(compile(schema), reports, options.fill)
   }
 
   0

@@ -551,21 +551,116 @@ test "--each writes the fill in the context, a once, a sample and a list" with s
   })
 }
 
+fn input_for(command: Str) -> Str {
+  if command == "unpack" { filled_packets[0] } else { tiny_report }
+}
+
 test "a fill that isn't a plain JSON number is a wrong command line" with scenarios {
+  command = each("pack", "trial", "unpack")
   fill = each("NaN", "007", "1e5", "-Infinity", "1234567890123456789")
   with_tool(() => {
-    result = run_command("unpack --fill {fill} tiny", input: filled_packets[0])
+    result = run_command("{command} --fill {fill} tiny", input: input_for(command))
     expect result.exit_code == 2 and result.stdout == "" and result.stderr.contains("--fill")
   })
 }
 
 test "a fill that could be a real reading is a wrong command line" with scenarios {
+  command = each("pack", "trial", "unpack")
   fill = each("2.15", "-2", "30.000", "-0")
   with_tool(() => {
-    expect run_command("unpack --fill {fill} tiny", input: filled_packets[0]) == CommandResult {
+    expect run_command("{command} --fill {fill} tiny", input: input_for(command)) == CommandResult {
       exit_code: 2,
       stderr: "floatpack: --fill {fill} can't mark a missing reading, "
         + "since it's a real value of dive.levels.temperature\n",
     }
+  })
+}
+
+const filled_report = `
+  {"dive": {"cycle": 42, "levels": [
+    {"depth": 2000, "temperature": 2.15},
+    {"depth": 1000, "temperature": 99999},
+    {"depth": 500, "temperature": 99999.00},
+    {"depth": 100, "temperature": 9.9999e4},
+    {"depth": 0, "temperature": null}
+  ]}}
+  `
+
+test "pack takes the fill for null however it's spelled, and null too" with scenarios {
+  with_tool(() => {
+    expect run_command("pack --fill 99999 tiny", input: filled_report)
+      == CommandResult { stdout: filled_packets.join("\n") + "\n" }
+  })
+}
+
+const filled_trial = `
+  dive: 5 samples in 3 packets (worst case 5), 21 bytes
+  packet  bytes  samples  hex
+       1      8  0..1     2a50b2067d932040
+       2      8  2..3     2a528c91582991c0
+       3      5  4..4     2a54403204
+  each packet decodes alone, to exactly what was packed
+
+  `
+
+test "trial takes a negative fill" with scenarios {
+  with_tool(() => {
+    input =
+      tiny_report.replace("4.40", "-999.90").replace("null", "9.10").replace("18.92", "-999.90")
+    expect run_command("trial --fill -999.9 tiny", input: input)
+      == CommandResult { stdout: filled_trial }
+  })
+}
+
+const everywhere_report = `
+  {"a": {"battery": -99.999, "air": -99.999, "levels": [
+    {"oxygen": -99.999, "burst": [3, -99.999]},
+    {"burst": [-99.999, 14]}
+  ]}}
+  `
+
+test "pack takes a finer fill in the context, a once, a sample and a list" with scenarios {
+  with_tool(() => {
+    write_file("everywhere", everywhere_schema)
+    expect run_command("pack --fill -99.999 everywhere", input: everywhere_report)
+      == CommandResult { stdout: everywhere_packets }
+  })
+}
+
+test "a number that's only near the fill is refused" with scenarios {
+  with_tool(() => {
+    input = `{"dive": {"cycle": 42, "levels": [{"depth": 2000, "temperature": 99999}, `
+      + `{"depth": 1000, "temperature": 99999.001}]}}`
+    expect run_command("pack --fill 99999 tiny", input: input) == refusal(
+      "standard input: dive.levels[1].temperature: 99999.001 isn't one of -2.00..30.00 step 0.01"
+    )
+  })
+}
+
+test "a reading that can't be missing takes the fill as an ordinary number" with scenarios {
+  with_tool(() => {
+    input = `{"dive": {"cycle": 42, "levels": [{"depth": 99999, "temperature": 2.15}]}}`
+    expect run_command("pack --fill 99999 tiny", input: input)
+      == refusal("standard input: dive.levels[0].depth: 99999 isn't one of 0..2000 step 10")
+    expect run_command("pack --fill 1000 tiny", input: tiny_report)
+      == CommandResult { stdout: tiny_packets.join("\n") + "\n" }
+  })
+}
+
+test "a fill and a null don't tell two contexts apart" with scenarios {
+  with_tool(() => {
+    write_file("everywhere", everywhere_schema)
+    input = "[{everywhere_report}, {everywhere_report.replace("-99.999", "null")}]"
+    expect run_command("pack --fill -99.999 everywhere", input: input) == refusal(
+      "standard input: [1]: has the same context as an earlier report, so their packets would be mixed up"
+    )
+  })
+}
+
+test "the help shows --fill" with scenarios {
+  command = each("--help", "pack --help", "trial --help", "unpack --help")
+  with_tool(() => {
+    result = run_command(command)
+    expect result.exit_code == 0 and result.stdout.contains("--fill NUMBER")
   })
 }

@@ -1,5 +1,6 @@
 // Checks reports in JSON against a schema, and turns them into records for the pack routine.
 import json { Node }
+import ./fill_value { FillValue }
 import ./machine { Record, Values }
 import ./scale { Value }
 import ./schema { Case, Field, Reading, Repeat, Schema, Shape }
@@ -17,18 +18,18 @@ Invalid is Shown {
 }
 
 // Reads one report, or a list of them.
-pub fn parse(whole: Schema, source: [u8]) -> List<Record> {
-  proved require whole.is_well_formed()
+pub fn parse(whole: Schema, source: [u8], fill: FillValue? = none) -> List<Record> {
+  proved require whole.is_well_formed() and fill_value.is_usable(fill, whole)
   claim if succeeds {
     every record in result { record.is_valid_for(whole) }
   }
 
-  parse_reports(whole, source) catch json.Error(e) {
+  parse_reports(whole, source, fill) catch json.Error(e) {
     fail Invalid { path: e.path, reason: "{e.reason}" }
   }
 }
 
-fn parse_reports(whole: Schema, source: [u8]) -> List<Record> {
+fn parse_reports(whole: Schema, source: [u8], fill: FillValue?) -> List<Record> {
   proved require whole.is_well_formed()
   claim if succeeds {
     every record in result { record.is_valid_for(whole) }
@@ -41,7 +42,7 @@ fn parse_reports(whole: Schema, source: [u8]) -> List<Record> {
   var records = List<Record>(), contexts = Set<Values>()
   for node in nodes {
     var context: Values = [], samples = List<Values>()
-    read_choice(whole.reports, node, edit context, edit samples)
+    read_choice(whole.reports, node, fill, edit context, edit samples)
 
     // The context is all that tells a receiver which report a packet belongs to.
     if contexts.has(context) {
@@ -59,7 +60,13 @@ fn parse_reports(whole: Schema, source: [u8]) -> List<Record> {
   records
 }
 
-fn read_shape(shape: Shape, node: Node, edit values: Values, edit samples: List<Values>) {
+fn read_shape(
+  shape: Shape,
+  node: Node,
+  fill: FillValue?,
+  edit values: Values,
+  edit samples: List<Values>,
+) {
   spec start = Read { values: old values, samples: old samples }
   claim if succeeds { Read { values, samples }.adds_shape(start, shape) }
 
@@ -73,21 +80,24 @@ fn read_shape(shape: Shape, node: Node, edit values: Values, edit samples: List<
 
   match shape {
     :reading(reading) => {
-      value = read_value(reading, node)
+      value = read_value(reading, node, fill)
       values.push(value)
       prove Read { values, samples }.adds_datum(start, shape, :reading(value))
     }
-    :group(fields) => read_group(fields, node, edit values, edit samples)
-    :choice(cases) => read_choice(cases, node, edit values, edit samples)
-    :repeat(repeat) => read_repeat(repeat, node, edit values, edit samples)
+    :group(fields) => read_group(fields, node, fill, edit values, edit samples)
+    :choice(cases) => read_choice(cases, node, fill, edit values, edit samples)
+    :repeat(repeat) => read_repeat(repeat, node, fill, edit values, edit samples)
   }
 }
 
-fn read_value(reading: Reading, node: Node) -> Value {
+fn read_value(reading: Reading, node: Node, fill: FillValue?) -> Value {
   claim if succeeds { reading.scale.allows(result) }
 
-  // A null is never read as a real reading, and nothing else is read as a missing one.
-  claim if succeeds { (result is :missing) == (node.value() is :null) }
+  // A null or a fill is never read as a real reading, and nothing else is read as a missing one.
+  claim if succeeds {
+    (result is :missing)
+      == (node.value() is :null or node.value() is :number(text) and is_fill(reading, text, fill))
+  }
 
   match node.value() {
     :null => {
@@ -97,6 +107,7 @@ fn read_value(reading: Reading, node: Node) -> Value {
 
       :missing
     }
+    :number(text) if is_fill(reading, text, fill) => :missing
     :number(text) => {
       scaled = node.decimal(reading.scale.low, reading.scale.high, reading.places) catch _ {
         fail not_on_scale(reading, text, node)
@@ -109,11 +120,21 @@ fn read_value(reading: Reading, node: Node) -> Value {
   }
 }
 
+fn is_fill(reading: Reading, number: Str, fill: FillValue?) -> Bool {
+  fill is some(given) and reading.scale.can_be_missing and given.matches(number)
+}
+
 fn not_on_scale(reading: Reading, number: Str, node: Node) -> Invalid {
   invalid(node, "{number} isn't one of {reading.range_text()}")
 }
 
-fn read_group(fields: [Field], node: Node, edit values: Values, edit samples: List<Values>) {
+fn read_group(
+  fields: [Field],
+  node: Node,
+  fill: FillValue?,
+  edit values: Values,
+  edit samples: List<Values>,
+) {
   spec start = Read { values: old values, samples: old samples }
   claim if succeeds { Read { values, samples }.adds_shape(start, :group(fields)) }
 
@@ -126,12 +147,18 @@ fn read_group(fields: [Field], node: Node, edit values: Values, edit samples: Li
     }
 
     spec before = Read { values, samples }
-    read_field(field, node, edit values, edit samples)
+    read_field(field, node, fill, edit values, edit samples)
     proof one_more_field(start, before, Read { values, samples }, fields, done)
   }
 }
 
-fn read_field(field: Field, group: Node, edit values: Values, edit samples: List<Values>) {
+fn read_field(
+  field: Field,
+  group: Node,
+  fill: FillValue?,
+  edit values: Values,
+  edit samples: List<Values>,
+) {
   spec start = Read { values: old values, samples: old samples }
   claim if succeeds {
     any datum: Datum { Read { values, samples }.adds_field(start, field, datum) }
@@ -143,7 +170,7 @@ fn read_field(field: Field, group: Node, edit values: Values, edit samples: List
   }
 
   if member is some(present) {
-    read_shape(field.shape, present, edit values, edit samples)
+    read_shape(field.shape, present, fill, edit values, edit samples)
   } else {
     if not field.is_optional { fail invalid(group.at(field.name), "is needed") }
     prove Read { values, samples }.adds_field(start, field, :absent)
@@ -151,7 +178,13 @@ fn read_field(field: Field, group: Node, edit values: Values, edit samples: List
 }
 
 // A case is written as {"name": contents}, or just as "name" if it has no contents.
-fn read_choice(cases: [Case], node: Node, edit values: Values, edit samples: List<Values>) {
+fn read_choice(
+  cases: [Case],
+  node: Node,
+  fill: FillValue?,
+  edit values: Values,
+  edit samples: List<Values>,
+) {
   spec start = Read { values: old values, samples: old samples }
   claim if succeeds { Read { values, samples }.adds_shape(start, :choice(cases)) }
 
@@ -164,7 +197,7 @@ fn read_choice(cases: [Case], node: Node, edit values: Values, edit samples: Lis
     index = find_case(cases, member.name, node)
     values.push(:number(index))
     spec tagged = Read { values, samples }
-    read_shape(cases[index].shape, member.value, edit values, edit samples)
+    read_shape(cases[index].shape, member.value, fill, edit values, edit samples)
     proof case_is_read(start, tagged, Read { values, samples }, cases, index)
   } else {
     fail not_a_case(cases, node)
@@ -179,7 +212,13 @@ fn not_a_case(cases: [Case], node: Node) -> Invalid {
   invalid(node, "must name just one of {cases.map(case => case.name).join(", ")}")
 }
 
-fn read_repeat(repeat: Repeat, node: Node, edit values: Values, edit samples: List<Values>) {
+fn read_repeat(
+  repeat: Repeat,
+  node: Node,
+  fill: FillValue?,
+  edit values: Values,
+  edit samples: List<Values>,
+) {
   spec start = Read { values: old values, samples: old samples }
   claim if succeeds { Read { values, samples }.adds_shape(start, :repeat(repeat)) }
 
@@ -202,11 +241,11 @@ fn read_repeat(repeat: Repeat, node: Node, edit values: Values, edit samples: Li
 
     spec before = Read { values, samples }
     if repeat.kind == :list {
-      read_shape(repeat.item, item, edit values, edit samples)
+      read_shape(repeat.item, item, fill, edit values, edit samples)
       proof one_more_item(counted, before, Read { values, samples }, repeat, done)
     } else {
       var sample: Values = []
-      read_shape(repeat.item, item, edit sample, edit samples)
+      read_shape(repeat.item, item, fill, edit sample, edit samples)
       proof one_more_sample(counted, before, Read { values: sample, samples }, repeat, done)
       samples.push(sample)
     }
