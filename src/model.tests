@@ -6,6 +6,7 @@ import decimal
 import random { Rng }
 import ./budget { DoesNotFit, NothingToSend }
 import ./compiler { Program }
+import ./fill_value { FillValue }
 import ./parser
 import ./receiver
 import ./report_reader
@@ -622,6 +623,44 @@ test "a trial counts the changes in the model's packets" (seed: u64) {
 
   lines = trial.run(program, records[0]).lines().map(line => "{line}")
   expect lines[2 + report.lines.size..lines.size - 1] == expected
+}
+
+fn ranges_of(part: Part) -> List<Range> {
+  match part {
+    :range(range) => [range]
+    :optional(inner) | :repeat(_, _, inner) | :once(inner) => ranges_of(inner)
+    :group(parts) | :choice(parts) => parts.flat_map(ranges_of)
+  }
+}
+
+// Compares in ten-thousandths, since no range is drawn with more than four places.
+fn Range.has(self, units: Int, places: Int) -> Bool {
+  unit = i128(Int(10).pow(4 - @places))
+  above_low = i128(units) * Int(10).pow(4 - places) - unit * @low
+  above_low % (unit * @step) == 0 and 0 <= above_low / (unit * @step) <= @steps
+}
+
+test "a fill just stands in for null, unless it could be a real reading" (seed: u64) {
+  var rng = random.new(seed)
+  (schema, report) = random_case(edit rng, sends_change: each(false, true))
+  program = schema.compile()
+  ranges = schema.reports.flat_map(ranges_of)
+
+  // Fills gather around the ends of one range, on its steps and between them.
+  near = ranges[rng.below(ranges.size)]
+  for steps in [-1, 0, near.steps, near.steps + 1] {
+    units = near.low + steps * near.step + rng.below(2)
+    fill = FillValue.read(decimal.text(units, near.places)) else panic("it has at most 18 digits")
+    clashes = ranges.any(range => range.or_missing and range.has(units, near.places))
+    expect (fill.find_clash(program.schema) is not none) == clashes
+    if clashes { continue }
+
+    filled = report.json().replace("null", fill.typed)
+    record = report_reader.parse(program.schema, filled, fill)[0]
+    expect sender.pack(program, record).map(packet => codec.hex(packet)) == report.lines
+    expect plain_json(receiver.receive(program, report.lines.join("\n"), fill: fill).json)
+      == "[{filled}]"
+  }
 }
 
 // A receiver can only tell reports apart by their contexts.

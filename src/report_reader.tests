@@ -54,6 +54,22 @@ test "any scaled integer is read exactly, and nothing finer is rounded to it" (
   expect read_fields(field, member + finer) fails Invalid { path: "r.a", .. }
 }
 
+test "any fill is read as missing, and nothing finer is rounded to it" (scaled: Scaled, seed: u64) {
+  var rng = random.new(seed)
+  places = rng.below(18)
+  fill = FillValue.read(decimal.text(scaled, places)) else panic("it has at most 18 digits")
+
+  // The range is on the other side of zero, so that the fill isn't in it.
+  (range, sign) = if scaled < 0 { ("1..9", "-") } else { ("-9..-1", "") }
+  whole = parser.parse("packet 9 bytes report r \{ a: {range} or missing }")
+  exact = random_spelling(edit rng, "{scaled.abs()}", -places)
+  expect parse(whole, "\{\"r\": \{\"a\": {sign}{exact}}}", fill)[0].context[1] == :missing
+
+  extra = 1 + rng.below(25)
+  finer = random_spelling(edit rng, "{scaled.abs()}" + "1".pad_start(extra, '0'), -places - extra)
+  expect parse(whole, "\{\"r\": \{\"a\": {sign}{finer}}}", fill) fails Invalid { path: "r.a", .. }
+}
+
 test "absent, missing and zero are three different things" {
   fields = "a: optional 0..1 or missing"
   expect read_fields(fields, "")[0].context[1..] == [:number(0)]

@@ -78,6 +78,13 @@ for heading in 'packet 340 bytes' 'packet 340 bytes checked'; do
   check_delivery
 done
 
+# A fill in place of each null gives the same packets, which can be unpacked with another fill.
+sed 's/null/-999.90/' report > filled
+"$PROGRAM" pack --fill -999.9 schema filled | cmp - packets
+"$PROGRAM" trial --fill -999.9 schema filled | tail -n 1 | grep -q 'each packet decodes alone'
+"$PROGRAM" unpack --fill 99999 schema packets > refilled
+sed 's/null/99999/' whole | cmp - refilled
+
 # One small packet may speak of billions of samples, and mustn't cost memory for each of them.
 echo 'packet 8 bytes report r { x: repeat 4294967295 of 0..255 }' > vast
 "$PROGRAM" layout vast | grep -q 'worst case: 1,431,655,765 packets'
