@@ -23,13 +23,15 @@ pub FillValue is FromText {
 }
 
 // Whether a JSON number has exactly the fill's value, however it's spelled.
-pub fn FillValue.matches(self, number: Str) -> Bool { exact_value(number) == exact_value(@typed) }
+pub fn FillValue.matches(self, number: Str) -> Bool {
+  exact_value(number) is some(value) and exact_value(@typed) == value
+}
 
 data Exact { is_negative: Bool, digits: Text, exponent: Int }
 
 // decimal.read and json.Number.compare won't do, since they give up on a long exponent.
-fn exact_value(number: Str) -> Exact {
-  written = decimal.split(number) else panic("it's a JSON number")
+fn exact_value(number: Str) -> Exact? {
+  written = try decimal.split(number)
   (digits, exponent) = written.significant()
   Exact { is_negative: written.is_negative and not digits.is_empty(), digits, exponent }
 }

@@ -79,6 +79,10 @@ test "a fill matches no other value, however near" {
   )
 }
 
+test "a fill doesn't match what isn't a number" {
+  expect not fill_of("0").matches(each("", "null"))
+}
+
 test "zero has no sign, and nothing tiny is rounded to it" {
   fill = fill_of(each("0", "-0.0"))
   expect fill.matches(each("0", "-0", "0.00", "0e99999999999999999999"))
