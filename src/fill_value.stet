@@ -88,3 +88,11 @@ fn FillValue.is_real_in(self, reading: Reading) -> Bool {
     and Scaled.of(units) is some(scaled)
     and reading.scale.encode(:number(scaled)) is not none
 }
+
+// Where a reading can be missing, no real value of it is written as the fill.
+pub proof fn real_is_not_written_as_fill(fill: FillValue, reading: Reading, real: Scaled) {
+  require fill.suits(:reading(reading))
+  require reading.scale.can_be_missing and reading.scale.allows(:number(real))
+
+  claim reading.number_text(real) != fill.typed
+}
