@@ -55,6 +55,19 @@ Everything outside `repeat` and `once` is the *context*, along with each repeat'
 
 Nothing else in a packet tells two reports apart. So after a cycle number wraps, one report's gap can be filled from another with no warning, with or without `checked`. To avoid that, give the context something that won't repeat in the float's life, such as a wider cycle number or a date. For a float that's already at sea, unpack the packets from before and after each wrap separately, or use `unpack --each`.
 
+### Fill values
+
+If your files mark a failed reading with a number, give it to `pack`, `trial` or `unpack` as `--fill NUMBER`. The packets don't record it, so you can pack with one fill, and unpack with another or with none:
+
+    $ sed 's/null/-999.90/' examples/tiny.json > bench.json
+    $ tmp/main pack --fill -999.9 examples/tiny.schema bench.json > packets.hex
+    $ tmp/main unpack --fill 99999 examples/tiny.schema packets.hex | grep 500
+          {"depth": 500, "temperature": 99999},
+
+`unpack` writes NUMBER as you typed it, in place of `null`. `pack` and `trial` take any number of exactly that value as missing, and `null` too, but only in a reading that has `or missing`. In any other reading, it's an ordinary number.
+
+NUMBER is a JSON number with no exponent and at most 18 digits. It can't be a real value of any of the schema's readings that have `or missing`, since real and missing would then look alike. So with the schema above, `--fill 0` is a wrong command line, and the message names dive.levels.temperature.
+
 ## Packets
 
     report tag | context | first sample's number | sample count | whole samples | zeros to fill the byte
@@ -134,12 +147,14 @@ The machine has the registers `value` and `code`, a counter for each repeat, whi
 - Every valid scaled integer has a code that decodes to exactly that integer, and no other number has one. A reading's width is the fewest bits that hold its codes.
 - The function that encodes a change gives one just when the reading is real, has a base and differs from it by LOW to HIGH. The one that decodes it never gives a reading that's missing or out of range.
 - The function that shares out samples starts a packet only for a sample that doesn't fit in the one before, with its changes.
-- The code for a missing reading is never the code of a real one. The function that reads one reading from JSON never takes `null` for a number, or a number for missing.
+- The code for a missing reading is never the code of a real one. The function that reads one reading from JSON never takes `null` for a number. It takes a number for missing only if the reading has `or missing` and the number was found to match the fill.
+- The check of a fill against a schema refuses it just when it's a real value of a reading that has `or missing`. No report is read or written with such a fill.
 - Receiving a decoded packet puts each of its samples in its own place, and changes no other. Its report is kept even if it has no samples. If it disagrees with an earlier one, it changes nothing.
 - Receiving a line that's refused changes none of the reports gathered so far, and one whose packet fails its check is never accepted.
 
 **Where the proofs stop.** They go from a parsed schema and a report's scaled integers to the bytes of its packets, and back to scaled integers. These are only tested:
 - The text at either end: that a schema and a report's JSON are read as their author meant, that lines of hex are written and then read and gathered, and that the decoded JSON and its `$lost` marks are right.
+- That `--fill` takes just the numbers described, that a number matches the fill just when their values are equal, and that the fill is written as it was typed.
 - That a schema's words are listed as described, and that the CRC is the standard one. So catching a wrong schema is only tested, and so is refusing a packet that's cut short or padded.
 - That a base is never taken from another reading or another repeat, and that `unpack` skips a packet with a bad change.
 - That the printed layout, worst case and routines say what the compiler worked out, and that `trial` counts changes correctly.
@@ -149,6 +164,7 @@ The machine has the registers `value` and `code`, a counter for each repeat, whi
 **The tests** draw schemas and reports at random. Half of the schemas are checked, half get changes where they can have them, and half have a report that fits its packet to the bit. A plain model works out its own widths, room and checks, and the program has to match it:
 - in every bit of every packet, in refusing a schema that's one bit too large, and in the packet size that a refusal asks for;
 - in the JSON from each single packet, and from the packets of several reports that were mixed, lost and repeated;
+- in which fills it refuses, and in the packets and JSON with any other;
 - in every line of the printed layout, and in a trial's counts of changes;
 - when the printed routines are run from their text, by a second machine that follows the table above.
 
