@@ -137,29 +137,35 @@ The machine has the registers `value` and `code`, a counter for each repeat, whi
 
 ## How far it's checked
 
-**Proved,** for every schema and report that the tool accepts, with or without `checked` and `change`. The claims on `pack` in src/sender.stet state the first five, of the generated routines as the machine runs them.
-- Packing never panics. The context and every sample fit, and so do each packet's first sample's number and count.
-- No packet is over the size limit, with any check included, and no report takes more packets than the worst case that was worked out for its kind.
-- No packet that was packed is refused when it's decoded alone, and what it decodes to is exactly the report's context and some whole samples, with their right numbers.
+**Proved,** for every schema and report that the tool accepts, with or without `checked` and `change`. The proofs go from a report that has been read to the bytes of its packets, and back to its values by the same schema.
+
+*Of the generated routines,* by the claims in src/sender.stet:
+- Packing never crashes, given enough memory. The context and every sample fit.
+- No packet is over the size limit, with any check included, and no report takes more packets than the worst case for its kind.
+- No sound packet is refused when it's decoded alone. It gives exactly the report's context and some whole samples, with their right numbers.
 - Each sample is in exactly one packet.
 - With `checked`, a packet is never decoded if one of its bits is flipped, or any one of its bytes is changed. That includes the check's bytes.
-- The JSON reader passes on only valid reports, as src/valid.stet defines them.
-- Every valid scaled integer has a code that decodes to exactly that integer, and no other number has one. A reading's width is the fewest bits that hold its codes.
-- The function that encodes a change gives one just when the reading is real, has a base and differs from it by LOW to HIGH. The one that decodes it never gives a reading that's missing or out of range.
-- The function that shares out samples starts a packet only for a sample that doesn't fit in the one before, with its changes.
-- The code for a missing reading is never the code of a real one. The function that reads one reading from JSON never takes `null` for a number. It takes a number for missing only if the reading has `or missing` and the number was found to match the fill.
-- The check of a fill against a schema refuses it just when it's a real value of a reading that has `or missing`. No report is read or written with such a fill.
-- Receiving a decoded packet puts each of its samples in its own place, and changes no other. Its report is kept even if it has no samples. If it disagrees with an earlier one, it changes nothing.
-- Receiving a line that's refused changes none of the reports gathered so far, and one whose packet fails its check is never accepted.
 
-**Where the proofs stop.** They go from a parsed schema and a report's scaled integers to the bytes of its packets, and back to scaled integers. These are only tested:
+*Of single steps along the way:*
+- A report is packed only if the values that were read from it fit the schema.
+- Every value that a reading allows has a code that decodes to exactly that value, and no other number has one. A reading takes the fewest bits that hold its codes.
+- The code for a missing reading is never the code of a real one. A `null` is never read as a number, and only a reading with `or missing` can be read as missing.
+- A reading is sent as a change just when it's real, has a base and differs from it by LOW to HIGH. A change never decodes to a reading that's missing or out of range.
+- The step that shares out samples starts a packet only for one that doesn't fit in the packet before, with its changes.
+- A schema rules out a fill just when it's a real value of a reading that has `or missing`. No report is read or written with such a fill. In any other reading, a real value can still look like the fill.
+- The step that gathers a decoded packet puts each of its samples in its own place, in the report that has its context, and changes no other sample. It keeps a report that has no samples, and changes nothing if the packet disagrees with an earlier one.
+- A packet that fails its check is always skipped, and a line that's skipped changes no report.
+
+**Where the proofs stop.** These are only tested:
 - The text at either end: that a schema and a report's JSON are read as their author meant, that lines of hex are written and then read and gathered, and that the decoded JSON and its `$lost` marks are right.
-- That `--fill` takes just the numbers described, that a number matches the fill just when their values are equal, and that the fill is written as it was typed.
+- That a number in JSON is read as missing just when it equals the fill, in a reading that has `or missing`. So "a real reading never looks missing" is proved of the packets, and only tested of the JSON, with or without `--fill`.
+- That `--fill` takes just the numbers described, and that the fill is written as it was typed.
 - That a schema's words are listed as described, and that the CRC is the standard one. So catching a wrong schema is only tested, and so is refusing a packet that's cut short or padded.
 - That a base is never taken from another reading or another repeat, and that `unpack` skips a packet with a bad change.
 - That the printed layout, worst case and routines say what the compiler worked out, and that `trial` counts changes correctly.
 - That a schema which fits, and a report that's valid, are accepted, and that some report really reaches the worst case.
-- That packing and decoding come to an end, and that nothing else panics. That includes decoding, of a sound packet or a damaged one.
+- That a file is refused if two of its reports have the same context.
+- That packing and decoding come to an end, and that nothing else crashes. That includes decoding, of a sound packet or a damaged one.
 
 **The tests** draw schemas and reports at random. Half of the schemas are checked, half get changes where they can have them, and half have a report that fits its packet to the bit. A plain model works out its own widths, room and checks, and the program has to match it:
 - in every bit of every packet, in refusing a schema that's one bit too large, and in the packet size that a refusal asks for;
