@@ -23,3 +23,23 @@ I tried each, and it does what README.md or NOTES.md says. All but the last can 
 - **A wrong schema passes the check.** examples/checked.schema with `-2.35..32.64` for `-2..30` has the same seed. Each temperature is then 0.35 too low, and the missing one is 29.66.
 - **Units, commas and line ends aren't checked.** Packets in `"deg C"` pass as `"deg F"`, and `{"a": 1}` from `choice { a: 0..1 or missing }` decodes as `"or"` with `choice { a: 0..1, or, missing }`.
 - **The link pads packets.** With those of examples/tiny.json filled to 8 bytes, the last is named and skipped.
+
+## 2027-01-08, at 8d2752b
+
+**I found no bug.** The code is as it was for the review above, whose three questions are still open. I looked where that one didn't.
+
+### What I tried
+- **The printed routines,** run from their text by a machine in Python that follows README.md's table, for 10,000 drawn schemas. It agreed with `pack` on 64,000 packets, and decoded each alone. It refused the same packets as `unpack --each`, of 410,000 with a flipped bit and, where there's a check, a correct one.
+- **The other printed numbers,** for those schemas: `trial`'s sample ranges, bytes and counts of changes, and that no report exceeds `layout`'s header size or worst case. For 2,000 of them I took the packet size that a refusal asked for. It was enough, and a byte less wasn't.
+- **A schema's spelling.** The seed was right with tabs, CR LF, comments between words, no spaces, and units such as `"# no"` and `"or missing"`. None of 30,000 stray edits to a schema caused a panic.
+- **The command line:** options repeated or out of place, empty and odd paths, swapped files, closed streams, slow non-blocking pipes, and a schema replaced during a run. If `--fill` is given twice, the last one counts.
+- **Files in the wrong form:** UTF-16, Latin-1, terminal escapes, files joined end to end, hex wrapped at 60 columns, and `$lost` marks given back to `pack`. Each was refused or named, or for escapes printed harmlessly.
+- **Sizes and times:** 1,000 readings in a sample, 5,000 cases, 2,000 repeats, two million packets and a million bad lines each took about 3 s or less. 4.6 GB of JSON from one `unpack` had all of its samples. The largest packet size and counts didn't overflow.
+
+### For the owner to decide
+1. **Should `unpack` keep the later report when a cycle number wraps?** With `packet 6 bytes checked report r { cycle: 0..255, t: repeat 2 of 0..65535 }`, pack `[10, 11]` and then `[20, 21]`, both as cycle 1, and unpack all four packets. Only `[10, 11]` comes out. The last two packets are sound, but they're named and skipped, with exit code 1. NOTES.md allows that, though rule 5 says that each packet that arrives still decodes. `--each` gives all four.
+
+### Noticed, and not bugs
+- **A stray line of digits can pass as a plain packet.** With examples/tiny.schema, the line `100000` gives a dive with cycle 16 and no levels, with exit code 0. It was the only one of 10,365 dates and numbers that did, and none passed with examples/checked.schema. README.md warns that a plain packet has no check.
+- **`trial` is slow for a huge schema with `change`.** With 500 kinds of report, each with 20 such readings, 100,000 reports of one sample took 26 s. They took 0.4 s without `change`, and 0.6 s with 10 kinds.
+- **The message for `NaN` in a report** says "send null or a string", but a reading can't be a string.
