@@ -664,3 +664,90 @@ test "the help shows --fill" with scenarios {
     expect result.exit_code == 0 and result.stdout.contains("--fill NUMBER")
   })
 }
+
+const pressure_schema = `
+  packet 9 bytes
+
+  report dive {
+    cycle: 0..255
+    levels: repeat 0..3 of {
+      pressure: 0..2100 step 0.1 "dbar"
+      salinity: 2..42 step 0.001 "PSU" or missing
+    }
+  }
+  `
+
+// The first has 1100.0 and a missing salinity, and the second has 999.9 and 34.621.
+const pressure_packets = ["2a8aaf89c410", "2a9a70f7f6d0"]
+
+fn arrived_as_fill(fill: Str, path: Str) -> CommandResult {
+  CommandResult {
+    exit_code: 2,
+    stderr: "floatpack: --fill {fill} can't mark a missing reading, "
+      + "since a real reading of {path} arrived with that value\n",
+  }
+}
+
+test "unpack refuses a fill if a real reading arrived with its value" with scenarios {
+  command = each("unpack", "unpack --each")
+  fill = each("999.9", "999.90")
+  with_tool(() => {
+    write_file("pressure", pressure_schema)
+    expect run_command("{command} --fill {fill} pressure", input: pressure_packets.join("\n"))
+      == arrived_as_fill(fill, "dive.levels.pressure")
+  })
+}
+
+test "a real reading in a context rules out a fill, even if a packet was skipped" with scenarios {
+  with_tool(() => {
+    write_file("pressure", pressure_schema)
+    lines = "zz\n{pressure_packets.join("\n")}\n004aaf89c410\n"
+    expect run_command("unpack --each --fill -0.0 pressure", input: lines)
+      == arrived_as_fill("-0.0", "dive.cycle")
+  })
+}
+
+test "a reading in a skipped packet doesn't rule out a fill" with scenarios {
+  with_tool(() => {
+    write_file("pressure", pressure_schema)
+    lines = "{pressure_packets[0]}\n2a9a70e7f6d0\n{pressure_packets[1]}\n"
+    result = run_command("unpack --fill 999.9 pressure", input: lines)
+    expect result.exit_code == 1 and result.stderr == skipped(3, BadPacket.conflicting.reason)
+    expect compact(result.stdout)
+      == `[{"dive":{"cycle":42,"levels":[{"pressure":1100.0,"salinity":999.9},`
+        + `{"pressure":999.8,"salinity":34.621}]}}]`
+  })
+}
+
+test "a count of lost samples doesn't rule out a fill" with scenarios {
+  with_tool(() => {
+    write_file("pressure", pressure_schema)
+    result = run_command("unpack --fill 1 pressure", input: pressure_packets[0])
+    expect result.exit_code == 0
+    expect compact(result.stdout)
+      == `[{"dive":{"cycle":42,"levels":[{"pressure":1100.0,"salinity":1},{"$lost":1}]}}]`
+  })
+}
+
+test "pack takes one fill as missing where it can be, and as real elsewhere" with scenarios {
+  with_tool(() => {
+    write_file("pressure", pressure_schema)
+    input = `{"dive": {"cycle": 42, "levels": [{"pressure": 1100.0, "salinity": 999.9}, `
+      + `{"pressure": 999.9, "salinity": 34.621}]}}`
+    expect run_command("pack --fill 999.9 pressure", input: input)
+      == CommandResult { stdout: pressure_packets.join("\n") + "\n" }
+  })
+}
+
+test "99999 is a fill beside a float's id, until that float reports" with scenarios {
+  with_tool(() => {
+    packets = run_command("pack argo", input: argo_reports).stdout
+    expect compact(run_command("unpack --fill 99999 argo", input: packets).stdout)
+      == compact(argo_reports.replace("null", "99999"))
+
+    drift = `{"drift": {"float": 99999, "cycle": 1, "temperatures": [4]}}`
+    more = packets + run_command("pack argo", input: drift).stdout
+    expect run_command("unpack --fill 99999 argo", input: more)
+      == arrived_as_fill("99999", "drift.float")
+  })
+}
