@@ -1,5 +1,8 @@
 // These tests run the real main on a simulated machine.
+import random
 import server/scenarios { CommandResult, run_command, start_command, write_file }
+import ./fill_value { FillValue }
+import ./model
 
 const tiny_schema: Str = embed "../examples/tiny.schema"
 const tiny_report: Str = embed "../examples/tiny.json"
@@ -749,5 +752,39 @@ test "99999 is a fill beside a float's id, until that float reports" with scenar
     more = packets + run_command("pack argo", input: drift).stdout
     expect run_command("unpack --fill 99999 argo", input: more)
       == arrived_as_fill("99999", "drift.float")
+  })
+}
+
+test "a fill replaces null, unless a real reading would be written with its value" (seed: u64)
+    with scenarios {
+  var rng = random.new(seed)
+  drawn = model.random_schema(edit rng)
+  whole = drawn.compile().schema
+  sent = model.random_reports(edit rng, drawn).flat_map(report => report.lines)
+  kept = sent.filter(_ => rng.chance(0.5))
+  arrived = (kept + kept.map(line => model.damaged(edit rng, line))).join("\n")
+  command = each("unpack drawn", "unpack --each drawn")
+  with_tool(() => {
+    write_file("drawn", drawn.source())
+    unfilled = run_command(command, input: arrived)
+    written = model.reals_in(unfilled.stdout)
+
+    // The small fills are often a count or a tag. The others were sent, and may have been lost.
+    var reals = model.reals_in(run_command(command, input: sent.join("\n")).stdout)
+    rng.shuffle(edit reals)
+    fills =
+      reals.first_items(4).map(real => real.number + if real.number.has('.') { "0" } else { "" })
+    for typed in fills + ["{rng.below(2)}", "{rng.below(9)}"] {
+      fill = FillValue.read(typed) else continue  // It may have over 18 digits.
+      result = run_command("{command} --fill {fill}", input: arrived)
+      if fill.find_clash(whole) is not none {
+        expect result.exit_code == 2 and result.stdout == ""
+      } else if written.first_where(real => real.has_value_of(typed)) is some(first) {
+        expect result == arrived_as_fill(typed, first.path)
+      } else {
+        expect result
+          == CommandResult { ..unfilled, stdout: unfilled.stdout.replace("null", typed) }
+      }
+    }
   })
 }

@@ -3,6 +3,7 @@
 import codec
 import crc
 import decimal
+import json
 import random { Rng }
 import ./budget { DoesNotFit, NothingToSend }
 import ./compiler { Program }
@@ -471,7 +472,7 @@ fn Schema.widen(edit self, kind: Int, bits: Int) {
   @reports[kind] = :group(fields + [:range(filler)])
 }
 
-fn Schema.source(self) -> Text {
+pub fn Schema.source(self) -> Text {
   var source = "packet {@packet_bytes()} bytes" + if @is_checked { " checked\n" } else { "\n" }
   for at, report in @reports { source += "report n{at} {source_of(report)}\n" }
   source
@@ -640,6 +641,27 @@ fn Range.has(self, units: Int, places: Int) -> Bool {
   above_low % (unit * @step) == 0 and 0 <= above_low / (unit * @step) <= @steps
 }
 
+// A number in some reports' JSON, and its reading's path in the schema.
+pub data Real { path: Text, number: Text }
+
+// Returns the real readings in some reports' JSON, in the order that they're written.
+pub fn reals_in(written: Str) -> List<Real> { reals_under(json.parse(written).root(), "") }
+
+fn reals_under(node: json.Node, path: Str) -> List<Real> {
+  match node.value() {
+    :number(number) if not path.ends_with("$lost") => [Real { path: path[1..], number }]
+    :list(items) => items.list().flat_map(item => reals_under(item, path))
+    :object(members) =>
+      members.list().flat_map(member => reals_under(member.value, "{path}.{member.name}"))
+    else => []
+  }
+}
+
+// Neither number has an exponent or is -0, so only the zeros that end a fraction can differ.
+pub fn Real.has_value_of(self, fill: Str) -> Bool {
+  @number.without_trailing_zeros() == fill.without_trailing_zeros()
+}
+
 test "a fill just stands in for null, unless it could be a real reading" (seed: u64) {
   var rng = random.new(seed)
   (schema, report) = random_case(edit rng, sends_change: each(false, true))
@@ -664,7 +686,7 @@ test "a fill just stands in for null, unless it could be a real reading" (seed: 
 }
 
 // A receiver can only tell reports apart by their contexts.
-fn random_reports(edit rng: Rng, schema: Schema) -> List<Report> {
+pub fn random_reports(edit rng: Rng, schema: Schema) -> List<Report> {
   var reports = List<Report>()
   for _ in 0..6 {
     report = random_report(edit rng, schema)
@@ -697,7 +719,7 @@ test "packets of several reports may be mixed, lost and repeated" (seed: u64) {
     == "[{heard.map((index, packets) => reports[index].json_after(packets)).join(",")}]"
 }
 
-fn damaged(edit rng: Rng, line: Str) -> Text {
+pub fn damaged(edit rng: Rng, line: Str) -> Text {
   var packet = bytes_of(line)
   if rng.chance(0.2) {
     packet.push(u8(rng.below(256)))

@@ -1,20 +1,20 @@
 // Writes what has arrived of each report as JSON, in the form that report_reader reads. A run of
 // samples that never arrived is written in its place as {"$lost": count}.
+import decimal
 import json
 import ./fill_value { FillValue }
 import ./inbox { Arrived, Inbox }
 import ./scale { Value }
-import ./schema { Case, Field, Schema, Shape }
+import ./schema { Case, Field, Reading, Schema, Shape }
 
 // Returns one JSON value for each report.
 pub fn reports(whole: Schema, received: Inbox, fill: FillValue?) -> List<Text> {
   proved require fill_value.is_usable(fill, whole)
 
-  missing: Str = if fill is some(given) { given.typed } else { "null" }
   received.reports.map((context, arrived) => {
     var values = Cursor { values: context }
     var samples = Samples { arrived, waiting: arrived.keys().sorted().reversed() }
-    write_choice(whole.reports, edit values, edit samples, :lines, missing)
+    write_choice(whole.reports, edit values, edit samples, :lines, fill)
   })
 }
 
@@ -34,25 +34,21 @@ fn write_shape(
   edit values: Cursor,
   edit samples: Samples,
   style: Style,
-  missing: Str,
+  fill: FillValue?,
 ) -> Text {
   match shape {
-    :reading(reading) => match values.next() {
-      :number(scaled) => reading.number_text(scaled)
-      :missing => missing
-    }
-    :group(fields) => write_group(fields, edit values, edit samples, style, missing)
-    :choice(cases) => write_choice(cases, edit values, edit samples, style, missing)
+    :reading(reading) => write_reading(reading, values.next(), fill)
+    :group(fields) => write_group(fields, edit values, edit samples, style, fill)
+    :choice(cases) => write_choice(cases, edit values, edit samples, style, fill)
     :repeat(repeat) => {
       count = values.next().whole_number()
       match repeat.kind {
-        :series =>
-          enclose("[", write_samples(repeat.item, count, edit samples, missing), "]", style)
-        :once => write_samples(repeat.item, count, edit samples, missing)[0]
+        :series => enclose("[", write_samples(repeat.item, count, edit samples, fill), "]", style)
+        :once => write_samples(repeat.item, count, edit samples, fill)[0]
         :list => {
           items = List.filled_by(
             count,
-            _ => write_shape(repeat.item, edit values, edit samples, style, missing),
+            _ => write_shape(repeat.item, edit values, edit samples, style, fill),
           )
           enclose("[", items, "]", style)
         }
@@ -61,18 +57,31 @@ fn write_shape(
   }
 }
 
+fn write_reading(reading: Reading, value: Value, fill: FillValue?) -> Text {
+  // What's written has the fill's value just when the reading is missing.
+  claim if succeeds and fill is some(given) {
+    (decimal.read(result, reading.places) == decimal.read(given.typed, reading.places))
+      == (value is :missing)
+  }
+
+  match value {
+    :number(scaled) => reading.number_text(scaled)
+    :missing => if fill is some(given) { given.typed } else { "null" }
+  }
+}
+
 fn write_group(
   fields: [Field],
   edit values: Cursor,
   edit samples: Samples,
   style: Style,
-  missing: Str,
+  fill: FillValue?,
 ) -> Text {
   var members = List<Text>()
   for field in fields {
     if field.is_optional and values.next().whole_number() == 0 { continue }
     members.push(
-      "{json.quote(field.name)}: {write_shape(field.shape, edit values, edit samples, style, missing)}"
+      "{json.quote(field.name)}: {write_shape(field.shape, edit values, edit samples, style, fill)}"
     )
   }
 
@@ -84,22 +93,22 @@ fn write_choice(
   edit values: Cursor,
   edit samples: Samples,
   style: Style,
-  missing: Str,
+  fill: FillValue?,
 ) -> Text {
   case = cases[values.next().whole_number()]
   name = json.quote(case.name)
   if not case.has_contents() { return name }
-  "\{{name}: {write_shape(case.shape, edit values, edit samples, style, missing)}}"
+  "\{{name}: {write_shape(case.shape, edit values, edit samples, style, fill)}}"
 }
 
-fn write_samples(item: Shape, count: Int, edit samples: Samples, missing: Str) -> List<Text> {
+fn write_samples(item: Shape, count: Int, edit samples: Samples, fill: FillValue?) -> List<Text> {
   end = samples.next + count
   var written = List<Text>()
   while samples.waiting.last() is some(number) and number < end {
     _ = samples.waiting.pop()
     if number > samples.next { written.push(lost(number - samples.next)) }
     var values = Cursor { values: samples.arrived.get(number) else panic("it's one of the keys") }
-    written.push(write_shape(item, edit values, edit samples, :one_line, missing))
+    written.push(write_shape(item, edit values, edit samples, :one_line, fill))
     samples.next = number + 1
   }
 
