@@ -1,12 +1,12 @@
 # Notes
 
 ## Open questions about the spec
-- Is it right to refuse a fill that could be a real reading? The ticket for `--fill` doesn't say, but with `--fill 0` and `-2..30 or missing`, a real 0 would look missing, against rules 1 and 2. So that's taken to be a fill that can't be used, even for a file that has no 0 in it.
+None.
 
 ## Rules that must always hold
 They all hold with or without `change` and `--fill`. All but the seventh hold with or without `checked`, and a packet's size includes its check.
 1. Every valid reading comes back exactly as I sent it.
-2. A missing reading never looks like a real one, and a real one never looks missing.
+2. A missing reading never looks like a real one, and a real one never looks missing. So `unpack` never writes a real reading with the fill's value, wherever it is in the schema.
 3. No packet is larger than the size limit.
 4. Each sample travels whole, in exactly one packet.
 5. Whichever packets are lost, each one that arrives still decodes, and its samples land in their right places.
@@ -36,8 +36,9 @@ They all hold with or without `change` and `--fill`. All but the seventh hold wi
 - Only a reading can be `null`. An optional field that's absent has to be left out.
 - With `--fill NUMBER`, `unpack` writes NUMBER as it was typed in place of `null`. `pack` and `trial` take `null`, or any number of exactly NUMBER's value, as missing in a reading that has `or missing`. The packets don't record the fill.
 - A fill is a JSON number with no exponent and at most 18 digits. Every digit that's typed counts, so 0.50 has three. -0 has the value 0.
-- A fill can't be used if it's a real value of a reading that has `or missing`, anywhere in the schema, whatever the file holds. The message names the first such reading. It may lie between two steps, or be a real value of a reading without `or missing`, where it's an ordinary number.
-- A fill that can't be used is a wrong command line: nothing goes to standard output, the message mentions `fill`, and the exit code is 2.
+- A fill can't be used if it's a real value of a reading that has `or missing`, anywhere in the schema, whatever the file holds. The message names the first such reading. It may lie between two steps, or be a real value of a reading without `or missing`, where `pack` and `trial` take it as an ordinary number.
+- Nor can `unpack` use a fill if it would write any real reading with exactly that value, with or without `--each`. The message names the first that it would write. Readings in skipped packets don't count, and nor do `$lost` counts, repeats' lengths or choices.
+- A fill that can't be used is a wrong command line: nothing goes to standard output, the message mentions `fill`, and the exit code is 2. That's so even if packets were skipped, and they aren't named then.
 - A scaled integer has at most 18 digits and 18 decimal places, a packet size or a count is at most 4,294,967,295, and shapes nest at most 64 deep. A file of reports is at most 1 GiB.
 - `pack` and `trial` print nothing if any report is bad. An unknown field is bad, and so is a second report with the same context in one file.
 - `unpack` takes packets in any order, ignores repeats and blank lines, and lists reports in the order that they were first heard from. A lost packet isn't an error. A report that lost all of its packets doesn't appear.

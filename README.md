@@ -68,6 +68,8 @@ If your files mark a failed reading with a number, give it to `pack`, `trial` or
 
 NUMBER is a JSON number with no exponent and at most 18 digits. It can't be a real value of any of the schema's readings that have `or missing`, since real and missing would then look alike. So with the schema above, `--fill 0` is a wrong command line, and the message names dive.levels.temperature.
 
+It may be a value of another reading, as 99999 is of `float: 0..9999999`, so long as no such reading arrives. If `unpack` would write any real reading with exactly the fill's value, it prints no JSON, names that reading and exits with 2. So `--fill 1000` is refused for the packets above, which have a depth of 1000. Unpack them with another fill, or with none.
+
 ## Packets
 
     report tag | context | first sample's number | sample count | whole samples | zeros to fill the byte
@@ -152,13 +154,15 @@ The machine has the registers `value` and `code`, a counter for each repeat, whi
 - The code for a missing reading is never the code of a real one. A `null` is never read as a number, and only a reading with `or missing` can be read as missing.
 - A reading is sent as a change just when it's real, has a base and differs from it by LOW to HIGH. A change never decodes to a reading that's missing or out of range.
 - The step that shares out samples starts a packet only for one that doesn't fit in the packet before, with its changes.
-- A schema rules out a fill just when it's a real value of a reading that has `or missing`. No report is read or written with such a fill. In any other reading, a real value can still look like the fill.
+- A schema rules out a fill just when it's a real value of a reading that has `or missing`. No report is read or written with such a fill.
+- The step that writes a reading gives it the fill's value just when it's missing. It refuses a real reading that has that value, and no other.
 - The step that gathers a decoded packet puts each of its samples in its own place, in the report that has its context, and changes no other sample. It keeps a report that has no samples, and changes nothing if the packet disagrees with an earlier one.
 - A packet that fails its check is always skipped, and a line that's skipped changes no report.
 
 **Where the proofs stop.** These are only tested:
 - The text at either end: that a schema and a report's JSON are read as their author meant, that lines of hex are written and then read and gathered, and that the decoded JSON and its `$lost` marks are right.
-- That a number in JSON is read as missing just when it equals the fill, in a reading that has `or missing`. So "a real reading never looks missing" is proved of the packets, and only tested of the JSON, with or without `--fill`.
+- That a number in JSON is read as missing just when it equals the fill, in a reading that has `or missing`. So "a real reading never looks missing" is proved of the packets, and only tested of the JSON that's read.
+- That `unpack` prints no JSON and names the right reading when one is refused for having the fill's value, and that a skipped packet never causes that.
 - That `--fill` takes just the numbers described, and that the fill is written as it was typed.
 - That a schema's words are listed as described, and that the CRC is the standard one. So catching a wrong schema is only tested, and so is refusing a packet that's cut short or padded.
 - That a base is never taken from another reading or another repeat, and that `unpack` skips a packet with a bad change.

@@ -5,8 +5,12 @@ import ./scale { Scaled }
 import ./schema { Reading, Schema, Shape }
 
 const max_digits = 18
+const max_places = 18
 
-pub type FillValue { pub readonly typed: Text }
+// `scaled` has its value at each number of decimal places, since every reading is compared with it.
+pub type FillValue { pub readonly typed: Text, scaled: List<Int?> }
+  claim @scaled.size == max_places + 1
+  claim every places, scaled in @scaled { scaled == decimal.read(@typed, places) }
 
 pub FillValue is Shown {
   fn text(self) -> Text { @typed }
@@ -18,13 +22,23 @@ pub FillValue is FromText {
   fn read(typed: Str) -> FillValue? {
     if json.Number.of(typed) is none or typed.has('e') or typed.has('E') { return none }
     if typed.bytes.count(byte => byte.is_digit()) > max_digits { return none }
-    FillValue { typed }
+    FillValue {
+      typed,
+      scaled: List.filled_by(max_places + 1, places => decimal.read(typed, places)),
+    }
   }
 }
 
 // Whether a JSON number has exactly the fill's value, however it's spelled.
 pub fn FillValue.matches(self, number: Str) -> Bool {
   exact_value(number) is some(value) and exact_value(@typed) == value
+}
+
+// Whether a real reading has exactly the fill's value.
+pub fn FillValue.equals(self, real: Scaled, places: decimal.Places) -> Bool {
+  claim result == (decimal.read(@typed, places) == real)
+
+  @scaled[places] == real
 }
 
 data Exact { is_negative: Bool, digits: Text, exponent: Int }

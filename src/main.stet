@@ -70,10 +70,14 @@ fn check_fill(program: Program, fill: FillValue?) {
   claim succeeds == fill_value.is_usable(fill, program.schema)
 
   if fill is some(given) and given.find_clash(program.schema) is some(path) {
-    fail Failure {
-      exit_code: wrong_command_line,
-      message: "--fill {given} can't mark a missing reading, since it's a real value of {path}",
-    }
+    fail unusable_fill(given, "it's a real value of {path}")
+  }
+}
+
+fn unusable_fill(fill: FillValue, reason: Str) -> Failure {
+  Failure {
+    exit_code: wrong_command_line,
+    message: "--fill {fill} can't mark a missing reading, since {reason}",
   }
 }
 
@@ -103,7 +107,18 @@ fn pack(program: Program, file: cli.File?, fill: FillValue?) {
 fn unpack(program: Program, file: cli.File?, options: UnpackOptions) -> u8 {
   check_fill(program, options.fill)
   lines = read_file(file?.path())
-  reception = receiver.receive(program, lines, keeps_apart: options.each, fill: options.fill)
+  reception = receiver.receive(
+    program,
+    lines,
+    keeps_apart: options.each,
+    fill: options.fill,
+  ) catch clash {
+    fail unusable_fill(
+      clash.fill,
+      "a real reading of {clash.path.join(".")} arrived with that value",
+    )
+  }
+
   print(reception.json)
   var exit_code: u8 = 0
   for refusal in reception.refusals {

@@ -501,12 +501,14 @@ const filled_without_second = `
   `
 
 test "unpack writes the fill as it was typed, and leaves a gap's mark alone" with scenarios {
-  // 1000 is a real depth, but a depth can't be missing.
-  fill = each("99999.0", "-999.900", "2.155", "1000")
+  // 500 is a real depth, but a depth can't be missing, and that one's packet was lost.
+  fill = each("99999.0", "-999.900", "2.155", "500")
   with_tool(() => {
     lines = "{filled_packets[2]}\n{filled_packets[0]}\n"
     expect run_command("unpack --fill {fill} tiny", input: lines)
       == CommandResult { stdout: filled_without_second.replace("FILL", fill) }
+    expect run_command("unpack --fill 1000 tiny", input: lines)
+      == arrived_as_fill("1000", "dive.levels.depth")
   })
 }
 

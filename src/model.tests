@@ -11,6 +11,7 @@ import ./fill_value { FillValue }
 import ./parser
 import ./receiver
 import ./report_reader
+import ./report_writer { FillClash }
 import ./sender
 import ./trial
 
@@ -680,8 +681,12 @@ test "a fill just stands in for null, unless it could be a real reading" (seed: 
     filled = report.json().replace("null", fill.typed)
     record = report_reader.parse(program.schema, filled, fill)[0]
     expect sender.pack(program, record).map(packet => codec.hex(packet)) == report.lines
-    expect plain_json(receiver.receive(program, report.lines.join("\n"), fill: fill).json)
-      == "[{filled}]"
+    lines = report.lines.join("\n")
+    if reals_in(report.json()).any(real => real.has_value_of(fill.typed)) {
+      expect receiver.receive(program, lines, fill: fill) fails FillClash { .. }
+    } else {
+      expect plain_json(receiver.receive(program, lines, fill: fill).json) == "[{filled}]"
+    }
   }
 }
 

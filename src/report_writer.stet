@@ -7,6 +7,14 @@ import ./inbox { Arrived, Inbox }
 import ./scale { Value }
 import ./schema { Case, Field, Reading, Schema, Shape }
 
+// A real reading has the fill's value, so it would look missing. `path` is its place in the schema.
+pub data FillClash { fill: FillValue, path: List<Text> = [] }
+
+fn FillClash.under(take self, name: Str) -> FillClash {
+  @path.insert(0, name)
+  self
+}
+
 // Returns one JSON value for each report.
 pub fn reports(whole: Schema, received: Inbox, fill: FillValue?) -> List<Text> {
   proved require fill_value.is_usable(fill, whole)
@@ -64,8 +72,17 @@ fn write_reading(reading: Reading, value: Value, fill: FillValue?) -> Text {
       == (value is :missing)
   }
 
+  // No other reading is refused.
+  claim fails
+    == (value is :number(real)
+      and fill is some(given)
+      and decimal.read(given.typed, reading.places) == real)
+
   match value {
-    :number(scaled) => reading.number_text(scaled)
+    :number(real) if fill is some(given) and given.equals(real, reading.places) => fail FillClash {
+      fill: given,
+    }
+    :number(real) => reading.number_text(real)
     :missing => if fill is some(given) { given.typed } else { "null" }
   }
 }
@@ -80,9 +97,12 @@ fn write_group(
   var members = List<Text>()
   for field in fields {
     if field.is_optional and values.next().whole_number() == 0 { continue }
-    members.push(
-      "{json.quote(field.name)}: {write_shape(field.shape, edit values, edit samples, style, fill)}"
-    )
+    name = json.quote(field.name)
+    contents = write_shape(field.shape, edit values, edit samples, style, fill) catch clash {
+      fail clash.under(field.name)
+    }
+
+    members.push("{name}: {contents}")
   }
 
   enclose("\{", members, "}", style)
@@ -98,7 +118,11 @@ fn write_choice(
   case = cases[values.next().whole_number()]
   name = json.quote(case.name)
   if not case.has_contents() { return name }
-  "\{{name}: {write_shape(case.shape, edit values, edit samples, style, fill)}}"
+  contents = write_shape(case.shape, edit values, edit samples, style, fill) catch clash {
+    fail clash.under(case.name)
+  }
+
+  "\{{name}: {contents}}"
 }
 
 fn write_samples(item: Shape, count: Int, edit samples: Samples, fill: FillValue?) -> List<Text> {

@@ -60,7 +60,11 @@ pub fn tag(cases: [Case]) -> Scale { Scale { low: 0, high: cases.size - 1 } }
 
 pub fn Case.has_contents(self) -> Bool { @shape != :group([]) }
 
-pub fn Reading.number_text(self, scaled: Int) -> Text { decimal.text(scaled, @places) }
+pub fn Reading.number_text(self, scaled: Int) -> Text {
+  claim decimal.read(result, @places) == scaled
+
+  decimal.text(scaled, @places)
+}
 
 pub fn Reading.range_text(self) -> Text {
   range = "{@number_text(@scale.low)}..{@number_text(@scale.high)}"
