@@ -790,3 +790,23 @@ test "a fill replaces null, unless a real reading would be written with its valu
     }
   })
 }
+
+test "a field that a CR hides in a comment isn't left out silently" with scenarios {
+  with_tool(() => {
+    write_file("hidden", "packet 8 bytes\nreport r \{\n  a: 0..1 # note\r  b: 0..1\n}\n")
+    expect run_command("layout hidden") == refusal(
+      "hidden:3:17: a carriage return alone doesn't end a comment, so it would hide what follows"
+    )
+  })
+}
+
+test "a CR in a comment is allowed if it hides nothing" with scenarios {
+  with_tool(() => {
+    write_file(
+      "blank",
+      "packet 8 bytes\r\nreport r \{\r\n  a: 0..1 # note\r \t\r\n  b: 0..1\r\n} # end\r",
+    )
+    expect run_command("pack blank", input: `{"r": {"a": 1, "b": 1}}`)
+      == CommandResult { stdout: "c0\n" }
+  })
+}
