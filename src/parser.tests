@@ -1,3 +1,5 @@
+import random
+
 fn with_fields(fields: Str) -> Text { "packet 8 bytes report r \{\n{fields}\n}" }
 
 fn fields_of(text: Str) -> List<Field> {
@@ -161,4 +163,43 @@ test "a bad change is reported where it is" {
 
 test "a change is among the words" {
   expect words_of(`t:0..9"m"change-1.00..0`) == `t : 0 .. 9 change -1.00 .. 0`
+}
+
+// A comment may follow any of these. The units have what could be taken for the start of one.
+const commented_lines = [
+  "",
+  "packet 8 bytes checked",
+  `report r {`,
+  `a: 0..1 "#1, °C"`,
+  `b: choice { c`,
+  `d: 0..3 "" or`,
+  `missing }, e: repeat 2`,
+  `of 0..7 "#"`,
+  "}",
+]
+
+const comment_pieces = ["\r", "\r", " ", "\t", "#", `"`, "é", "\u{C}", "z: 0..1"]
+
+test "a schema means what an editor shows, or is refused at the CR that hides something" (
+  seed: u64,
+) {
+  var rng = random.new(seed)
+  comment =
+    "#" + List.filled_by(rng.below(6), _ => comment_pieces[rng.below(comment_pieces.size)]).join("")
+  at = each(0..commented_lines.size)
+  var lines = commented_lines.map(line => "{line}")
+  lines[at] += comment
+  text = ["", "\u{FEFF}"][rng.below(2)] + lines.join(["\n", "\r\n"][rng.below(2)])
+
+  shown = lines[at].split('\r').list()
+  if shown[1..].all(line => line.bytes.all(byte => byte is ' ' | '\t')) {
+    expect parse(text) == parse(text.replace("\r", "\n"))
+  } else {
+    expect problem_in(text).starts_with("{at + 1}:{shown[0].char_count() + 1}: a carriage return")
+  }
+}
+
+test "a CR outside a comment hides nothing, even after a unit that has a #" {
+  expect fields_of("a: 0..1 \"#\",\r b: 0..1").map(field => field.name) == ["a", "b"]
+  expect problem_in(with_fields("a: 0..1 \"#\r b: 0..1")) == "2:11: the unit has no closing quote"
 }
