@@ -40,6 +40,8 @@ Lose the second packet, and the rest still decode:
 
 A schema has a packet size and one or more reports. `#` starts a comment, and a comma or a new line separates fields. A report is written in JSON as `{"dive": {…}}`, and a file holds one, or a list of them.
 
+A schema's lines end with LF or CR LF. It's refused if a comment has text after a carriage return, since an editor may show that text on a line of its own.
+
 | After `name:` | Means | In JSON |
 |-|-|-|
 | `-2..30 step 0.01 "unit"` | A reading. The unit is optional, and so is a step of 1 between whole numbers | `4.4` |

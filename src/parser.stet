@@ -9,6 +9,8 @@ import ./schema { Case, Field, PacketBytes, Reading, Repeat, RepeatKind, Schema,
 const name_characters = ascii_set_where(c => c is 'a'..='z' | 'A'..='Z' | '0'..='9' | '_')
 const digits = ascii_set("0123456789")
 const spaces = ascii_set(" \t")
+const blanks = ascii_set(" \t\r")
+const unit_or_comment = ascii_set("\"#")
 const unit_ends = ascii_set("\"\r\n")
 
 // What surrounds the shape that's being read. A packet's body is all of it but the check.
@@ -20,6 +22,7 @@ data Number { text: Text, places: Int, offset: Size }
 pub fn parse(text: Str) -> Schema {
   claim if succeeds { result.is_well_formed() }
 
+  check_comments(text)
   var input = scanner_for(text)
   Heading { packet_bytes, is_checked } = parse_heading(edit input)
   around = Surroundings { body_bits: 8 * packet_bytes - checksum.width(is_checked) }
@@ -37,6 +40,28 @@ pub fn parse(text: Str) -> Schema {
 
   seed = if is_checked { some(checksum.crc(checksum.initial, words_of(text))) } else { none }
   Schema { packet_bytes, seed, reports }
+}
+
+// A comment runs to the next LF, though an editor may show what follows a CR on a line of its own.
+fn check_comments(text: Str) {
+  var input = scanner_for(text)
+  while not input.is_at_end() {
+    _ = input.eat_until_one_of(unit_or_comment)
+    if input.eat("\"") {
+      _ = input.eat_until_one_of(unit_ends)
+      _ = input.eat("\"")
+      continue
+    }
+
+    start = input.offset()
+    comment = input.eat_until('\n')
+    if comment.find('\r') is some(at) and comment.skip(at, blanks) < comment.size {
+      fail input.error_at(
+        start + at,
+        "a carriage return alone doesn't end a comment, so it would hide what follows",
+      )
+    }
+  }
 }
 
 data Heading { packet_bytes: PacketBytes, is_checked: Bool }
