@@ -37,4 +37,21 @@ echo 'packet 100 bytes report r { id: 0..99999, t: repeat 0..1000 of 0..9 }' > s
 write_reports 25000 '{"r":{"id":%d,"t":' 1000 7
 expect_under 1000 '50 MB of one-digit samples'
 
+# Whatever its samples are, a file of many reports needs under 15 times its size, as README.md says.
+while IFS='|' read -r shape item; do
+  echo "packet 100 bytes checked report r { id: 0..99999, t: repeat 0..1000 of $shape }" > schema
+  write_reports 5000 '{"r":{"id":%d,"t":' 1000 "$item"
+  expect_under $((15 * $(wc -c < reports) / 1000000)) "$shape"
+done <<'END'
+0..9|7
+0..9 change 0..1|7
+0..9 or missing|null
+-2..30 step 0.001|12.345
+{ a: 0..9, b: 0..9 }|{"a":1,"b":2}
+{ a: optional 0..9 }|{}
+choice { a, b: 0..9 }|"a"
+choice { a, b: 0..9 }|{"b":1}
+repeat 0..3 of 0..9|[1,2,3]
+END
+
 exit "$code"

@@ -65,6 +65,17 @@ test "pack prints nothing if any report is bad" with scenarios {
   })
 }
 
+test "pack and trial print nothing, however many sound reports come first" with scenarios {
+  command = each("pack", "trial")
+  last = each("NaN", `{"dive": {}}`, tiny_report)
+  sound = List.filled_by(256, cycle => tiny_report.replace("42", "{cycle}")).join(",")
+  with_tool(() => {
+    expect run_command("{command} tiny", input: "[{sound}]").exit_code == 0
+    result = run_command("{command} tiny", input: "[{sound}, {last}]")
+    expect result.exit_code == 1 and result.stdout == ""
+  })
+}
+
 fn unpacked(packets: [Str]) -> CommandResult {
   run_command("unpack tiny", input: packets.join("\n"))
 }
