@@ -39,7 +39,7 @@ They all hold with or without `change` and `--fill`. All but the seventh hold wi
 - A fill can't be used if it's a real value of a reading that has `or missing`, anywhere in the schema, whatever the file holds. The message names the first such reading. It may lie between two steps, or be a real value of a reading without `or missing`, where `pack` and `trial` take it as an ordinary number.
 - Nor can `unpack` use a fill if it would write any real reading with exactly that value, with or without `--each`. The message names the first that it would write. Readings in skipped packets don't count, and nor do `$lost` counts, repeats' lengths or choices.
 - A fill that can't be used is a wrong command line: nothing goes to standard output, the message mentions `fill`, and the exit code is 2. That's so even if packets were skipped, and they aren't named then.
-- A scaled integer has at most 18 digits and 18 decimal places, a packet size or a count is at most 4,294,967,295, and shapes nest at most 64 deep. A file of reports is at most 1 GiB.
+- A scaled integer has at most 18 digits and 18 decimal places, a packet size or a count is at most 4,294,967,295, and shapes nest at most 64 deep. A file of reports is under 1 GiB.
 - `pack` and `trial` print nothing if any report is bad. An unknown field is bad, and so is a second report with the same context in one file.
 - `unpack` takes packets in any order, ignores repeats and blank lines, and lists reports in the order that they were first heard from. A lost packet isn't an error. A report that lost all of its packets doesn't appear.
 - `unpack` names and skips a packet that's damaged, or that disagrees with an earlier one, decodes the rest, and exits with 1.

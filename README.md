@@ -26,6 +26,8 @@ Lose the second packet, and the rest still decode:
 
 `unpack --each` prints each packet by itself. `pack`, `unpack` and `trial` read standard input if there's no second file. The exit code is 1 for a bad schema, report or packet, 2 for a wrong command line or an unreadable file, and 3 if output was lost. A closed pipe, as with `| head`, ends it quietly with 141.
 
+A file of reports has to be under 1 GiB (1,073,741,824 bytes). `pack` and `trial` print nothing if any report is bad, so they hold the whole file and all of their output in memory. Allow 4 to 15 times the file's size, plus the output's. That's about 0.6 GB for 100 MB of examples/argo.schema's drift reports, or for 50 MB of one-digit samples, and 4 to 15 GB near the limit. One very long report needs about 200 bytes for each of its samples. `unpack` needs about 100 bytes for each sample that arrives, or more if a sample has several readings.
+
 ## Schemas and reports
 
     packet 8 bytes

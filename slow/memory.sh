@@ -54,4 +54,9 @@ choice { a, b: 0..9 }|{"b":1}
 repeat 0..3 of 0..9|[1,2,3]
 END
 
+# The limit is under 1 GiB.
+padded_to() { printf '[]'; head -c $(($1 - 2)) /dev/zero | tr '\0' ' '; }
+padded_to 1073741823 | "$program" pack schema
+padded_to 1073741824 | "$program" pack schema 2>&1 | grep 'is too large'
+
 exit "$code"

@@ -85,21 +85,20 @@ fn name_of(file: cli.File?) -> Str {
   if file is some(named) { named.text() } else { "standard input" }
 }
 
-fn read_reports(program: Program, file: cli.File?, fill: FillValue?) -> List<Record> {
-  claim if succeeds {
-    every record in result { record.is_valid_for(program.schema) }
-  }
-
+// `handle` mustn't print, since nothing is printed if a later report is bad.
+fn each_record(program: Program, file: cli.File?, fill: FillValue?, handle: fn(Record)) {
   check_fill(program, fill)
   source = read_file(file?.path())
-  report_reader.parse(program.schema, source, fill) catch e { fail invalid("{name_of(file)}: {e}") }
+  report_reader.each_record(program.schema, source, fill, handle) catch e {
+    fail invalid("{name_of(file)}: {e}")
+  }
 }
 
 fn pack(program: Program, file: cli.File?, fill: FillValue?) {
   var lines = ""
-  for record in read_reports(program, file, fill) {
+  each_record(program, file, fill, record => {
     for packet in sender.pack(program, record) { lines += "{codec.hex(packet)}\n" }
-  }
+  })
 
   print(lines)
 }
@@ -130,7 +129,13 @@ fn unpack(program: Program, file: cli.File?, options: UnpackOptions) -> u8 {
 }
 
 fn run_trials(program: Program, file: cli.File?, fill: FillValue?) {
-  print(read_reports(program, file, fill).map(record => trial.run(program, record)).join("\n"))
+  var results = ""
+  each_record(program, file, fill, record => {
+    if not results.is_empty() { results += "\n" }
+    results += trial.run(program, record)
+  })
+
+  print(results)
 }
 
 fn print(text: Str) {

@@ -8,10 +8,12 @@ import random { Rng }
 import ./budget { DoesNotFit, NothingToSend }
 import ./compiler { Program }
 import ./fill_value { FillValue }
+import ./machine { Record }
 import ./parser
 import ./receiver
 import ./report_reader
 import ./report_writer { FillClash }
+import ./schema as real_schema
 import ./sender
 import ./trial
 
@@ -584,10 +586,19 @@ fn Report.json_after(self, packets: [Int]) -> Text {
 
 fn Report.json(self) -> Text { @json_after(List.filled_by(@lines.size, at => at)) }
 
+pub fn read_records(
+  whole: real_schema.Schema,
+  source: Str,
+  fill: FillValue? = none,
+) -> List<Record> {
+  var records = List<Record>()
+  report_reader.each_record(whole, source, fill, record => records.push(record))
+  records
+}
+
 // The lines that the program packs some reports into.
 fn sent(program: Program, reports: [Report]) -> List<Text> {
-  records =
-    report_reader.parse(program.schema, "[{reports.map(report => report.json()).join(",")}]")
+  records = read_records(program.schema, "[{reports.map(report => report.json()).join(",")}]")
   records.flat_map(record => sender.pack(program, record)).map(packet => codec.hex(packet))
 }
 
@@ -615,7 +626,7 @@ test "a trial counts the changes in the model's packets" (seed: u64) {
   var rng = random.new(seed)
   (schema, report) = random_case(edit rng, sends_change: each(false, true))
   program = schema.compile()
-  records = report_reader.parse(program.schema, report.json())
+  records = read_records(program.schema, report.json())
 
   // The names n0, n1 and so on sort in the schema's order.
   expected = Set.of(report.flags().map(flag => flag.0)).keys().sorted().map(path => {
@@ -679,7 +690,7 @@ test "a fill just stands in for null, unless it could be a real reading" (seed: 
     if clashes { continue }
 
     filled = report.json().replace("null", fill.typed)
-    record = report_reader.parse(program.schema, filled, fill)[0]
+    record = read_records(program.schema, filled, fill)[0]
     expect sender.pack(program, record).map(packet => codec.hex(packet)) == report.lines
     lines = report.lines.join("\n")
     if reals_in(report.json()).any(real => real.has_value_of(fill.typed)) {

@@ -17,48 +17,43 @@ Invalid is Shown {
   }
 }
 
-// Reads one report, or a list of them.
-pub fn parse(whole: Schema, source: [u8], fill: FillValue? = none) -> List<Record> {
+// Reads one report, or a list of them. A record is many times the size of its JSON, so each goes to
+// `handle` before the next is read. A later one may still be bad.
+pub fn each_record(whole: Schema, source: [u8], fill: FillValue?, handle: fn(Record)) {
   proved require whole.is_well_formed() and fill_value.is_usable(fill, whole)
-  claim if succeeds {
-    every record in result { record.is_valid_for(whole) }
-  }
 
-  parse_reports(whole, source, fill) catch json.Error(e) {
-    fail Invalid { path: e.path, reason: "{e.reason}" }
+  document = json.parse(source) catch e { fail from_json_error(e) }
+  var contexts = Set<Values>()
+  if document.root().as_list() is some(items) {
+    for item in items { handle(read_report(whole, item, fill, edit contexts)) }
+  } else {
+    handle(read_report(whole, document.root(), fill, edit contexts))
   }
 }
 
-fn parse_reports(whole: Schema, source: [u8], fill: FillValue?) -> List<Record> {
+fn read_report(whole: Schema, node: Node, fill: FillValue?, edit contexts: Set<Values>) -> Record {
   proved require whole.is_well_formed()
-  claim if succeeds {
-    every record in result { record.is_valid_for(whole) }
+  claim if succeeds { result.is_valid_for(whole) }
+
+  var context: Values = [], samples = List<Values>()
+  read_choice(whole.reports, node, fill, edit context, edit samples) catch json.Error(e) {
+    fail from_json_error(e)
   }
 
-  document = json.parse(source)
-  root = document.root()
-  nodes: List<Node> = if root.as_list() is some(items) { items.list() } else { [root] }
-
-  var records = List<Record>(), contexts = Set<Values>()
-  for node in nodes {
-    var context: Values = [], samples = List<Values>()
-    read_choice(whole.reports, node, fill, edit context, edit samples)
-
-    // The context is all that tells a receiver which report a packet belongs to.
-    if contexts.has(context) {
-      fail invalid(
-        node,
-        "has the same context as an earlier report, so their packets would be mixed up",
-      )
-    }
-
-    contexts.add(context)
-    proof report_is_read(whole, Record { context, samples })
-    records.push(Record { context, samples })
+  // The context is all that tells a receiver which report a packet belongs to.
+  if contexts.has(context) {
+    fail invalid(
+      node,
+      "has the same context as an earlier report, so their packets would be mixed up",
+    )
   }
 
-  records
+  contexts.add(context)
+  proof report_is_read(whole, Record { context, samples })
+  Record { context, samples }
 }
+
+fn from_json_error(e: json.Error) -> Invalid { Invalid { path: e.path, reason: "{e.reason}" } }
 
 fn read_shape(
   shape: Shape,

@@ -1,16 +1,16 @@
 import decimal
 import random { Rng }
-import ./model { Part }
+import ./model { Part, read_records }
 import ./parser
 import ./scale { Scaled, max_scaled }
 
 fn read_fields(fields: Str, members: Str) -> List<Record> {
   whole = parser.parse("packet 50 bytes report r \{ {fields} }")
-  parse(whole, "\{\"r\": \{{members}}}")
+  read_records(whole, "\{\"r\": \{{members}}}")
 }
 
 fn problem_in(whole: Schema, source: Str) -> Text {
-  _ = parse(whole, source) catch e { return "{e}" }
+  _ = read_records(whole, source) catch e { return "{e}" }
   "none"
 }
 
@@ -63,11 +63,14 @@ test "any fill is read as missing, and nothing finer is rounded to it" (scaled: 
   (range, sign) = if scaled < 0 { ("1..9", "-") } else { ("-9..-1", "") }
   whole = parser.parse("packet 9 bytes report r \{ a: {range} or missing }")
   exact = random_spelling(edit rng, "{scaled.abs()}", -places)
-  expect parse(whole, "\{\"r\": \{\"a\": {sign}{exact}}}", fill)[0].context[1] == :missing
+  expect read_records(whole, "\{\"r\": \{\"a\": {sign}{exact}}}", fill)[0].context[1] == :missing
 
   extra = 1 + rng.below(25)
   finer = random_spelling(edit rng, "{scaled.abs()}" + "1".pad_start(extra, '0'), -places - extra)
-  expect parse(whole, "\{\"r\": \{\"a\": {sign}{finer}}}", fill) fails Invalid { path: "r.a", .. }
+  expect read_records(whole, "\{\"r\": \{\"a\": {sign}{finer}}}", fill) fails Invalid {
+    path: "r.a",
+    ..,
+  }
 }
 
 test "absent, missing and zero are three different things" {
@@ -169,7 +172,7 @@ test "a null anywhere is one missing reading, or is refused as a null" (seed: u6
   for place in report_with_null(seed, drawn.reports[0], "nowhere").1 {
     source = report_with_null(seed, drawn.reports[0], place.path).0
     if place.part is :range(range) and range.or_missing {
-      record = parse(whole, source)[0]
+      record = read_records(whole, source)[0]
       values = record.context + record.samples.join([])
       expect values.count(value => value is :missing) == 1
     } else {
