@@ -82,8 +82,15 @@ done
 sed 's/null/-999.90/' report > filled
 "$PROGRAM" pack --fill -999.9 schema filled | cmp - packets
 "$PROGRAM" trial --fill -999.9 schema filled | tail -n 1 | grep -q 'each packet decodes alone'
-"$PROGRAM" unpack --fill 99999 schema packets > refilled
-sed 's/null/99999/' whole | cmp - refilled
+"$PROGRAM" unpack --fill "$samples" schema packets > refilled
+sed "s/null/$samples/" whole | cmp - refilled
+
+# No level has that index. The very last has the one before, which rules it out as a fill.
+code=0
+"$PROGRAM" unpack --fill $((samples - 1)) schema packets > refilled 2> refused || code=$?
+[ "$code" -eq 2 ]
+[ ! -s refilled ]
+grep -q 'a real reading of profile.levels.index' refused
 
 # One small packet may speak of billions of samples, and mustn't cost memory for each of them.
 echo 'packet 8 bytes report r { x: repeat 4294967295 of 0..255 }' > vast
