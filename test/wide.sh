@@ -40,3 +40,19 @@ write_reports 500 7 | tee base.json > wide.json
 expect_similar_time json trial
 [ "$(grep -c ': 0 of 1 sent as changes$' out)" -eq 2000000 ]
 [ "$(tail -n 2 out | head -n 1)" = 'k499.s.v19: 0 of 1 sent as changes' ]
+
+# No command's work on a report grows with the readings of the other kinds, whatever their shape.
+while IFS='|' read -r shape value; do
+  echo "with fields of $shape"
+  write_schema 1 "$shape" > base
+  write_schema 500 "$shape" > wide
+  write_reports 1 "$value" | tee base.json > wide.json
+  for schema in base wide; do "$PROGRAM" pack "$schema" "$schema.json" > "$schema.hex"; done
+  expect_similar_time json pack --fill -1
+  expect_similar_time hex unpack --fill -1
+  expect_similar_time hex unpack --each --fill -1
+  expect_similar_time json trial --fill -1
+done <<'END'
+repeat 0..1 of 0..255 or missing|[null]
+optional choice { a, b: 0..255 or missing change 0..1 }|{"b":7}
+END
