@@ -1,6 +1,6 @@
 // Generates a schema's two routines. One walk writes both, so that they agree on the order of bits.
 import ./budget { Budget }
-import ./changes { Change }
+import ./changes { Change, Slot }
 import ./packets { Frame }
 import ./routine { Address, Counter, Direction, Instruction, Routine }
 import ./scale { Scale }
@@ -16,6 +16,7 @@ pub type Program {
   pub readonly budgets: List<Budget>,
   pub readonly pack: Routine,
   pub readonly unpack: Routine,
+  pub readonly slot_names: Map<Slot, Text>,
 }
   claim @schema.is_well_formed() and @budgets.size == @schema.reports.size
   claim every kind, report in @schema.reports {
@@ -34,7 +35,8 @@ pub fn compile(take whole: Schema) -> Program {
   frames = budgets.map(each => each.frame)
   pack = generate(whole, frames, :pack)
   unpack = generate(whole, frames, :unpack)
-  Program { schema: whole, budgets, pack, unpack }
+  slot_names = pack.slot_names()
+  Program { schema: whole, budgets, pack, unpack, slot_names }
 }
 
 pub fn Program.listing(self) -> Text { @pack.listing("pack") + "\n" + @unpack.listing("unpack") }

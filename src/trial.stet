@@ -49,12 +49,12 @@ pub fn run(program: Program, record: Record) -> Text {
 // How often one reading with `change` was sent.
 data Tally { as_changes: Int = 0, total: Int = 0 }
 
+// Slots are numbered in the schema's order.
 fn tally_lines(program: Program, tallies: Map<Slot, Tally>) -> Text {
-  if tallies.is_empty() { return "" }
   var lines = ""
-  for slot, name in program.pack.slot_names() {
-    tally = tallies.get(slot) else continue
-    lines += "{name}: {tally.as_changes} of {tally.total} sent as changes\n"
+  for entry in tallies.entry_list().sorted_by(each => each.key) {
+    name = program.slot_names.get(entry.key) else panic("both routines have the same slots")
+    lines += "{name}: {entry.value.as_changes} of {entry.value.total} sent as changes\n"
   }
 
   lines
