@@ -821,3 +821,18 @@ test "a CR in a comment is allowed if it hides nothing" with scenarios {
       == CommandResult { stdout: "c0\n" }
   })
 }
+
+test "the advice on NaN is to write null, and not a string" with scenarios {
+  command = each("pack", "trial")
+  word = each("NaN", "Infinity", "-Infinity")
+  with_tool(() => {
+    write_file("pressure", pressure_schema)
+    input = "\{\"dive\": \{\"cycle\": 42, \"levels\": [\n"
+      + "  \{\"pressure\": 1100.0, \"salinity\": {word}}\n]}}\n"
+    expect run_command("{command} pressure", input: input) == refusal(
+      "standard input: must be JSON, which doesn't allow NaN or Infinity "
+        + "(a failed reading is written as `null`, and needs `or missing` in the schema), "
+        + "but has one at line 2, column 36"
+    )
+  })
+}
