@@ -180,3 +180,25 @@ test "a null anywhere is one missing reading, or is refused as a null" (seed: u6
     }
   }
 }
+
+test "a NaN anywhere is refused at its place, with advice that works" (seed: u64) {
+  var rng = random.new(seed)
+  drawn = model.random_schema(edit rng)
+  whole = drawn.compile().schema
+  word = each("NaN", "Infinity", "-Infinity")
+  for place in report_with_null(seed, drawn.reports[0], "nowhere").1 {
+    advised = report_with_null(seed, drawn.reports[0], place.path).0
+    offset = advised.find_bytes("null") else panic("it has one")
+
+    // A place on the first line is given as a byte.
+    for (before, position) in [("", "byte {offset}"), ("\n\n", "line 3, column {offset + 1}")] {
+      problem = problem_in(whole, before + advised.replace("null", word))
+      expect problem.contains("`null`") and problem.contains("`or missing`")
+      expect not problem.contains("string") and problem.ends_with(" at {position}")
+    }
+
+    if place.part is :range(range) {
+      expect (problem_in(whole, advised) == "none") == range.or_missing
+    }
+  }
+}
