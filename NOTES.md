@@ -34,6 +34,7 @@ They all hold with or without `change` and `--fill`. All but the seventh hold wi
 - `trial` counts the changes of each reading that's in at least one of that report's samples, even as missing. So it never prints "0 of 0". Those counts have no commas.
 - A schema's lines end with LF or CR LF. A CR alone doesn't end a line, or a comment. If a CR in a comment is followed, before the next LF, by anything but spaces, tabs and CRs, the schema is refused at the first such CR, with a message that mentions `carriage return`. That comes before any other mistake in its text, since what's hidden may be the cause.
 - Only a reading can be `null`. An optional field that's absent has to be left out.
+- `NaN`, `Infinity` and `-Infinity` are refused with exit code 1. The message says that a failed reading is written as `null` and needs `or missing`. It gives the line and column, or on the first line the byte.
 - With `--fill NUMBER`, `unpack` writes NUMBER as it was typed in place of `null`. `pack` and `trial` take `null`, or any number of exactly NUMBER's value, as missing in a reading that has `or missing`. The packets don't record the fill.
 - A fill is a JSON number with no exponent and at most 18 digits. Every digit that's typed counts, so 0.50 has three. -0 has the value 0.
 - A fill can't be used if it's a real value of a reading that has `or missing`, anywhere in the schema, whatever the file holds. The message names the first such reading. It may lie between two steps, or be a real value of a reading without `or missing`, where `pack` and `trial` take it as an ordinary number.

@@ -53,7 +53,15 @@ fn read_report(whole: Schema, node: Node, fill: FillValue?, edit contexts: Set<V
   Record { context, samples }
 }
 
-fn from_json_error(e: json.Error) -> Invalid { Invalid { path: e.path, reason: "{e.reason}" } }
+fn from_json_error(e: json.Error) -> Invalid {
+  // The library's advice on NaN and Infinity is wrong here, and only its words tell that case
+  // apart.
+  reason = "{e.reason}".replace(
+    "send null or a string",
+    "a failed reading is written as `null`, and needs `or missing` in the schema",
+  )
+  Invalid { path: e.path, reason }
+}
 
 fn read_shape(
   shape: Shape,
