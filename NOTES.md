@@ -9,7 +9,7 @@ They all hold with or without `change` and `--fill`. All but the seventh hold wi
 2. A missing reading never looks like a real one, and a real one never looks missing. So `unpack` never writes a real reading with the fill's value, wherever it is in the schema.
 3. No packet is larger than the size limit.
 4. Each sample travels whole, in exactly one packet.
-5. Whichever packets are lost, each one that arrives still decodes, and its samples land in their right places.
+5. Whichever packets are lost, each one that arrives still decodes, and its samples land in their right places. The limit is a packet that disagrees with an earlier one of the same context. Without `--each`, it's named and skipped, since nothing says which report it belongs to.
 6. No report takes more packets than the worst case that was printed for it.
 7. With `checked`, a packet with one flipped bit is never decoded, and never changes what the sound packets decode to.
 8. A reading never depends on another packet: losing one costs me only the samples in it.

@@ -57,7 +57,7 @@ A schema's lines end with LF or CR LF. It's refused if a comment has text after 
 
 Everything outside `repeat` and `once` is the *context*, along with each repeat's count. Packets with the same context belong to the same report, so give it something like a float's id and a cycle number.
 
-Nothing else in a packet tells two reports apart. So after a cycle number wraps, one report's gap can be filled from another with no warning, with or without `checked`. To avoid that, give the context something that won't repeat in the float's life, such as a wider cycle number or a date. For a float that's already at sea, unpack the packets from before and after each wrap separately, or use `unpack --each`.
+Nothing else in a packet tells two reports apart. So after a cycle number wraps, one report's gap can be filled from another with no warning, with or without `checked`. A packet that disagrees with an earlier one of the same context is named and skipped, since nothing says which report it belongs to. `unpack --each` recovers such packets after a wrap. To avoid both problems, give the context something that won't repeat in the float's life, such as a wider cycle number or a date. For a float that's already at sea, unpack the packets from before and after each wrap separately, or use `unpack --each`.
 
 ### Fill values
 
@@ -172,7 +172,7 @@ The machine has the registers `value` and `code`, a counter for each repeat, whi
 - That a base is never taken from another reading or another repeat, and that `unpack` skips a packet with a bad change.
 - That the printed layout, worst case and routines say what the compiler worked out, and that `trial` counts changes correctly.
 - That a schema which fits, and a report that's valid, are accepted, and that some report really reaches the worst case.
-- That a file is refused if two of its reports have the same context.
+- That a file is refused if two of its reports have the same context, and that nothing is printed if any is bad.
 - That packing and decoding come to an end, and that nothing else crashes. That includes decoding, of a sound packet or a damaged one.
 
 **The tests** draw schemas and reports at random. Half of the schemas are checked, half get changes where they can have them, and half have a report that fits its packet to the bit. A plain model works out its own widths, room and checks, and the program has to match it:

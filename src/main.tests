@@ -145,6 +145,16 @@ test "--each shows what every packet holds by itself" with scenarios {
   })
 }
 
+test "after a cycle number wraps, --each recovers a packet that disagrees" with scenarios {
+  with_tool(() => {
+    result =
+      run_command("unpack tiny --each", input: "{tiny_packets[0]}\n{BadPacket.conflicting.line}")
+    expect result.exit_code == 0
+    expect model.reals_in(result.stdout).map(real => real.number).join(" ")
+      == "42 2000 2.15 1000 4.40 42 2000 2.15 1000 4.41"
+  })
+}
+
 test "trial shows how each report was split" with scenarios {
   with_tool(() => {
     expect run_command("trial argo", input: argo_reports) == CommandResult { stdout: argo_trial }
