@@ -159,13 +159,13 @@ The machine has the registers `value` and `code`, a counter for each repeat, whi
 - A reading is sent as a change just when it's real, has a base and differs from it by LOW to HIGH. A change never decodes to a reading that's missing or out of range.
 - The step that shares out samples starts a packet only for one that doesn't fit in the packet before, with its changes.
 - A schema rules out a fill just when it's a real value of a reading that has `or missing`. No report is read or written with such a fill.
-- The step that writes a reading gives it the fill's value just when it's missing. It refuses a real reading that has that value, and no other.
+- The step that writes a reading never writes a real one with the fill's value, with or without `or missing`. It refuses such a reading, and no other.
 - The step that gathers a decoded packet puts each of its samples in its own place, in the report that has its context, and changes no other sample. It keeps a report that has no samples, and changes nothing if the packet disagrees with an earlier one.
 - A packet that fails its check is always skipped, and a line that's skipped changes no report.
 
 **Where the proofs stop.** These are only tested:
 - The text at either end: that a schema and a report's JSON are read as their author meant, that lines of hex are written and then read and gathered, and that the decoded JSON and its `$lost` marks are right.
-- That a number in JSON is read as missing just when it equals the fill, in a reading that has `or missing`. So "a real reading never looks missing" is proved of the packets, and only tested of the JSON that's read.
+- That a number in JSON is read as missing just when it equals the fill, in a reading that has `or missing`. So "a real reading never looks missing" is proved of the packets and of writing one reading, and only tested of a whole file of JSON.
 - That `unpack` prints no JSON and names the right reading when one is refused for having the fill's value, and that a skipped packet never causes that.
 - That `--fill` takes just the numbers described, and that the fill is written as it was typed.
 - That a schema's words are listed as described, and that the CRC is the standard one. So catching a wrong schema is only tested, and so is refusing a packet that's cut short or padded.
@@ -173,6 +173,7 @@ The machine has the registers `value` and `code`, a counter for each repeat, whi
 - That the printed layout, worst case and routines say what the compiler worked out, and that `trial` counts changes correctly.
 - That a schema which fits, and a report that's valid, are accepted, and that some report really reaches the worst case.
 - That a file is refused if two of its reports have the same context, and that nothing is printed if any is bad.
+- That a schema is refused if a carriage return hides text in a comment, and what's said of `NaN`.
 - That packing and decoding come to an end, and that nothing else crashes. That includes decoding, of a sound packet or a damaged one.
 
 **The tests** draw schemas and reports at random. Half of the schemas are checked, half get changes where they can have them, and half have a report that fits its packet to the bit. A plain model works out its own widths, room and checks, and the program has to match it:
@@ -181,5 +182,7 @@ The machine has the registers `value` and `code`, a counter for each repeat, whi
 - in which fills it refuses, and in the packets and JSON with any other;
 - in every line of the printed layout, and in a trial's counts of changes;
 - when the printed routines are run from their text, by a second machine that follows the table above.
+
+test/wide.sh times the commands on a very wide schema. slow/memory.sh measures the memory of `pack` and `trial`, and is run by hand.
 
 **Checked at run time:** `trial` decodes each packet alone, and compares it with the report.
