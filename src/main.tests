@@ -16,6 +16,9 @@ const argo_layout: Str = embed "../test/expected/argo.layout"
 const checked_layout: Str = embed "../test/expected/checked.layout"
 const changes_layout: Str = embed "../test/expected/changes.layout"
 const tiny_routines: Str = embed "../test/expected/tiny.routines"
+const mixed_layout: Str = embed "../test/expected/mixed.layout"
+const mixed_trial: Str = embed "../test/expected/mixed.trial"
+const checked_change_routines: Str = embed "../test/expected/checked_change.routines"
 
 fn with_tool(scene: fn()) {
   files = [
@@ -843,6 +846,142 @@ test "the advice on NaN is to write null, and not a string" with scenarios {
       "standard input: must be JSON, which doesn't allow NaN or Infinity "
         + "(a failed reading is written as `null`, and needs `or missing` in the schema), "
         + "but has one at line 2, column 36"
+    )
+  })
+}
+
+// Two kinds of report, with a check, changes, a list and a unit that has a #.
+const mixed_schema = `
+  packet 9 bytes checked
+  report dive {
+    cycle: 0..15
+    health: once { faults: repeat 0..2 of choice { pump, leak: 0..7 } }
+    levels: repeat 0..6 of {
+      depth: 0..630 step 10 "m #1" change -20..-10
+      oxygen: optional 0..254 or missing
+    }
+  }
+  report drift {
+    cycle: 0..15
+    t: repeat 0..4 of -2..10.7 step 0.1 change -0.1..0.2
+  }
+  `
+
+test "layout describes each kind of report, with its changes and its check" with scenarios {
+  with_tool(() => {
+    write_file("mixed", mixed_schema)
+    expect run_command("layout mixed") == CommandResult { stdout: mixed_layout }
+  })
+}
+
+test "routines shows a change's operands and the check's seed" with scenarios {
+  with_tool(() => {
+    write_file(
+      "small",
+      "packet 5 bytes checked\n"
+        + `report r { id: optional 0..3, t: repeat 0..2 of 0..14 or missing change -1..0 }`,
+    )
+    expect run_command("routines small") == CommandResult { stdout: checked_change_routines }
+  })
+}
+
+const mixed_reports = `
+  [{"drift": {"cycle": 3, "t": [4.0, 4.2, 4.5, 4.4]}},
+  {"dive": {"cycle": 3, "health": {"faults": ["pump", {"leak": 5}]}, "levels": [
+    {"depth": 600, "oxygen": 200}, {"depth": 590, "oxygen": null}, {"depth": 570}, {"depth": 540, "oxygen": 0}]}},
+  {"drift": {"cycle": 4, "t": []}}]
+  `
+
+test "trial names the changes of each kind of report, in any order of kinds" with scenarios {
+  with_tool(() => {
+    write_file("mixed", mixed_schema)
+    expect run_command("trial mixed", input: mixed_reports) == CommandResult { stdout: mixed_trial }
+  })
+}
+
+const both_drifts = `
+  [
+    {"drift": {
+      "cycle": 3,
+      "t": [
+        4.0,
+        4.2,
+        4.5,
+        4.4
+      ]
+    }},
+    {"drift": {
+      "cycle": 3,
+      "t": [
+        9.0,
+        8.9,
+        8.9,
+        -2.0
+      ]
+    }}
+  ]
+
+  `
+
+test "--each keeps apart checked packets of changes that have the same context" with scenarios {
+  with_tool(() => {
+    write_file("mixed", mixed_schema)
+    expect run_command("unpack --each mixed", input: "9c21e74180e11f\n9c2374a0009f15\n")
+      == CommandResult { stdout: both_drifts }
+  })
+}
+
+const faults_schema = `
+  packet 4 bytes
+  report r {
+    s: repeat 0..2 of { faults: repeat 0..2 of choice { pump, leak: 0..7 } }
+    cycle: 0..15
+  }
+  `
+
+test "the reading that's named is the first to be written, and not to be sent" with scenarios {
+  with_tool(() => {
+    // The packet has a cycle of 5, and then a leak of 5.
+    write_file("faults", faults_schema)
+    expect run_command("unpack --fill 5.0 faults", input: "54cd\n")
+      == arrived_as_fill("5.0", "r.s.faults.leak")
+  })
+}
+
+test "a fill is ruled out by a kind of report that the file doesn't have" with scenarios {
+  with_tool(() => {
+    write_file("mixed", mixed_schema)
+    input = `{"drift": {"cycle": 3, "t": [4.0, 4.2, 4.5, 4.4]}}`
+    expect run_command("pack --fill -0 mixed", input: input) == CommandResult {
+      exit_code: 2,
+      stderr: "floatpack: --fill -0 can't mark a missing reading, "
+        + "since it's a real value of dive.levels.oxygen\n",
+    }
+  })
+}
+
+test "a fill with a long exponent is the same context as a null" with scenarios {
+  with_tool(() => {
+    write_file(
+      "battery",
+      `packet 4 bytes report r { battery: 8..16 step 0.5 or missing, t: repeat 1 of 0..9 }`,
+    )
+    input = `[{"r": {"battery": 9.9999e000000000000000000004, "t": [1]}}, `
+      + `{"r": {"battery": null, "t": [2]}}]`
+    expect run_command("pack --fill 99999 battery", input: input) == refusal(
+      "standard input: [1]: has the same context as an earlier report, so their packets would be mixed up"
+    )
+  })
+}
+
+test "a CR that hides something is named ahead of an earlier mistake" with scenarios {
+  with_tool(() => {
+    write_file(
+      "hidden",
+      "packet 8 bytes\nreport r \{\n  a: 5..1\n  b: 0..1 \"m #1\" # \"note\r  c: 0..1\n}\n",
+    )
+    expect run_command("layout hidden") == refusal(
+      "hidden:4:25: a carriage return alone doesn't end a comment, so it would hide what follows"
     )
   })
 }
