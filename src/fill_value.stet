@@ -1,11 +1,8 @@
 // A number that stands for a missing reading in JSON, in place of null. Packets know nothing of it.
 import decimal
 import json
-import ./scale { Scaled }
+import ./scale { Scaled, max_digits, max_places, read_scaled }
 import ./schema { Reading, Schema, Shape }
-
-const max_digits = 18
-const max_places = 18
 
 // `scaled` has its value at each number of decimal places, since every reading is compared with it.
 pub type FillValue { pub readonly typed: Text, scaled: List<Int?> }
@@ -98,8 +95,7 @@ fn FillValue.find_clash_in(self, shape: Shape, path: Str) -> Text? {
 }
 
 fn FillValue.is_real_in(self, reading: Reading) -> Bool {
-  decimal.read(@typed, reading.places) is some(units)
-    and Scaled.of(units) is some(scaled)
+  read_scaled(@typed, reading.places) is some(scaled)
     and reading.scale.encode(:number(scaled)) is not none
 }
 

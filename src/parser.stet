@@ -3,7 +3,7 @@ import decimal
 import scan { Scanner }
 import ./changes { Change, Slot }
 import ./checksum
-import ./scale { Scale, Scaled }
+import ./scale { Scale, Scaled, max_digits, max_places, read_scaled }
 import ./schema { Case, Field, PacketBytes, Reading, Repeat, RepeatKind, Schema, Shape }
 
 const name_characters = ascii_set_where(c => c is 'a'..='z' | 'A'..='Z' | '0'..='9' | '_')
@@ -261,7 +261,7 @@ fn parse_reading(edit input: Scanner, edit next_slot: Slot, around: Surroundings
   if can_be_missing { expect_keyword(edit input, "missing") }
 
   places = decimal.Places.of(max(step.places, max(low.places, high.places)))
-    else fail input.error_at(low.offset, "a reading can have at most 18 decimal places")
+    else fail input.error_at(low.offset, "a reading can have at most {max_places} decimal places")
   reading = Reading {
     scale: Scale { ..to_scale(input, low, high, step, places), can_be_missing },
     places,
@@ -309,20 +309,24 @@ fn parse_change(edit input: Scanner, reading: Reading, slot: Slot) -> Change {
 // Returns one end of a `change` as a number of the reading's steps.
 fn to_steps(input: Scanner, end: Number, reading: Reading) -> Scaled {
   step = reading.scale.step
-  if decimal.read(end.text, reading.places) is some(units)
-      and Scaled.of(units) is some(scaled)
-      and scaled % step == 0 {
+  if read_scaled(end.text, reading.places) is some(scaled) and scaled % step == 0 {
     return scaled / step
   }
 
   fail input.error_at(
     end.offset,
     "an end of a `change` has to be a whole number of steps of {reading.number_text(step)}, "
-      + "with at most 18 digits",
+      + "with at most {max_digits} digits",
   )
 }
 
-fn to_scale(input: Scanner, first: Number, last: Number, precision: Number, places: Int) -> Scale {
+fn to_scale(
+  input: Scanner,
+  first: Number,
+  last: Number,
+  precision: Number,
+  places: decimal.Places,
+) -> Scale {
   low = to_scaled(input, first, places)
   high = to_scaled(input, last, places)
   step = to_scaled(input, precision, places)
@@ -344,12 +348,11 @@ fn to_scale(input: Scanner, first: Number, last: Number, precision: Number, plac
   Scale { low, high, step }
 }
 
-fn to_scaled(input: Scanner, number: Number, places: Int) -> Scaled {
-  if decimal.read(number.text, places) is some(units) and Scaled.of(units) is some(scaled) {
-    return scaled
-  }
-
-  fail input.error_at(number.offset, "this has over 18 digits at the reading's precision")
+fn to_scaled(input: Scanner, number: Number, places: decimal.Places) -> Scaled {
+  read_scaled(number.text, places) else fail input.error_at(
+    number.offset,
+    "this has over {max_digits} digits at the reading's precision",
+  )
 }
 
 fn parse_number(edit input: Scanner) -> Number {

@@ -2,13 +2,24 @@
 //
 // Every number here is a scaled integer: with three decimal places, 12.345 is 12345. The lowest
 // value has code 0, and each step up adds 1. A missing reading has the code after the highest.
+import decimal
 
-// Eighteen digits, so that the distance between any two scaled integers fits in an Int.
-pub const max_scaled = 999_999_999_999_999_999
+// With no more digits than this, the distance between any two scaled integers fits in an Int.
+pub const max_digits = 18
+pub const max_scaled = Int(10).pow(max_digits) - 1
+
+// All of the digits may come after the point, and decimal.Places allows no more.
+pub const max_places: decimal.Places = max_digits
 
 pub type Scaled = Int where -max_scaled <= it <= max_scaled
 pub type Step = Int where 1 <= it <= max_scaled
 pub type Code = Int where 0 <= it <= 2 * max_scaled + 1
+
+// Returns none if the number is finer than `places`, or has too many digits there.
+pub fn read_scaled(number: Str, places: decimal.Places) -> Scaled? {
+  units = try decimal.read(number, places)
+  Scaled.of(units)
+}
 
 pub type Value = number(Scaled) | missing
 

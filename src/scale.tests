@@ -27,3 +27,12 @@ test "the widest scale keeps both of its ends" {
   expect widest.width() == 61
   expect widest.encode(value) is some(code) and widest.decode(code) == value
 }
+
+test read_scaled {
+  "-2.5", 3                 => -2500
+  "2.50", 1                 => 25
+  "2.55", 1                 => none
+  "999999999999999999", 0   => 999_999_999_999_999_999
+  "-1000000000000000000", 0 => none
+  "1", 18                   => none
+}
