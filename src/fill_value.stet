@@ -4,10 +4,11 @@ import json
 import ./scale { Scaled, max_digits, max_places, read_scaled }
 import ./schema { Reading, Schema, Shape }
 
-// `scaled` has its value at each number of decimal places, since every reading is compared with it.
-pub type FillValue { pub readonly typed: Text, scaled: List<Int?> }
+// `typed` is what's written for a missing reading. `scaled` is what numbers are compared with: the
+// fill as a scaled integer at each number of decimal places, or none where it can't be one.
+pub type FillValue { pub readonly typed: Text, scaled: List<Scaled?> }
   claim @scaled.size == max_places + 1
-  claim every places, scaled in @scaled { scaled == decimal.read(@typed, places) }
+  claim every places, scaled in @scaled { scaled == read_scaled(@typed, places) }
 
 pub FillValue is Shown {
   fn text(self) -> Text { @typed }
@@ -21,30 +22,36 @@ pub FillValue is FromText {
     if typed.bytes.count(byte => byte.is_digit()) > max_digits { return none }
     FillValue {
       typed,
-      scaled: List.filled_by(max_places + 1, places => decimal.read(typed, places)),
+      scaled: List.filled_by(max_places + 1, places => read_scaled(typed, places)),
     }
   }
 }
 
-// Whether a JSON number has exactly the fill's value, however it's spelled.
-pub fn FillValue.matches(self, number: Str) -> Bool {
-  exact_value(number) is some(value) and exact_value(@typed) == value
-}
-
 // Whether a real reading has exactly the fill's value.
-pub fn FillValue.equals(self, real: Scaled, places: decimal.Places) -> Bool {
+pub fn FillValue.equals_scaled(self, real: Scaled, places: decimal.Places) -> Bool {
   claim result == (decimal.read(@typed, places) == real)
 
   @scaled[places] == real
 }
 
-data Exact { is_negative: Bool, digits: Text, exponent: Int }
+// Whether a number in JSON has exactly the fill's value, however it's spelled.
+pub fn FillValue.equals_json(self, number: Str) -> Bool {
+  at_fewest_places(number) is some((real, places)) and @equals_scaled(real, places)
+}
 
+// Returns a number as a scaled integer, and its decimal places. Every fill can be given so.
 // decimal.read and json.Number.compare won't do, since they give up on a long exponent.
-fn exact_value(number: Str) -> Exact? {
+fn at_fewest_places(number: Str) -> (Scaled, decimal.Places)? {
   written = try decimal.split(number)
   (digits, exponent) = written.significant()
-  Exact { is_negative: written.is_negative and not digits.is_empty(), digits, exponent }
+  places = try decimal.Places.of(max(-exponent, 0))
+  magnitude = if digits.is_empty() { 0 } else { try digits.to_int() }
+  units = try decimal.from_digits(
+    if written.is_negative { -magnitude } else { magnitude },
+    exponent,
+    places,
+  )
+  (try Scaled.of(units), places)
 }
 
 // A fill mustn't be a real value of a reading that can be missing, or the two would look alike.
@@ -95,8 +102,7 @@ fn FillValue.find_clash_in(self, shape: Shape, path: Str) -> Text? {
 }
 
 fn FillValue.is_real_in(self, reading: Reading) -> Bool {
-  read_scaled(@typed, reading.places) is some(scaled)
-    and reading.scale.encode(:number(scaled)) is not none
+  @scaled[reading.places] is some(scaled) and reading.scale.encode(:number(scaled)) is not none
 }
 
 // Where a reading can be missing, no real value of it is written as the fill.

@@ -47,10 +47,10 @@ test "every digit of a fill counts toward its 18" {
   expect FillValue.read(typed) is none
 }
 
-test "a fill matches its exact value, however that's spelled" {
+test "a fill equals its exact value, however that's spelled" {
   fill = fill_of(each("99999", "99999.0000000000000"))
   zeros = "0".repeat(40)
-  expect fill.matches(
+  expect fill.equals_json(
     each(
       "99999",
       "99999.00",
@@ -63,9 +63,9 @@ test "a fill matches its exact value, however that's spelled" {
   )
 }
 
-test "a fill matches no other value, however near" {
+test "a fill equals no other value, however near" {
   zeros = "0".repeat(40)
-  expect not fill_of("99999").matches(
+  expect not fill_of("99999").equals_json(
     each(
       "99999.001",
       "-99999",
@@ -79,14 +79,21 @@ test "a fill matches no other value, however near" {
   )
 }
 
-test "a fill doesn't match what isn't a number" {
-  expect not fill_of("0").matches(each("", "null"))
+test "a fill is told from its neighbours at the limits of a scaled integer" {
+  expect fill_of("-999999999999999999").equals_json("-9.99999999999999999e17")
+  expect not fill_of("999999999999999999").equals_json(each("1e18", "999999999999999999.1"))
+  expect fill_of("0.00000000000000001").equals_json("1e-17")
+  expect not fill_of("0.00000000000000001").equals_json(each("1e-18", "11e-18", "101e-19"))
+}
+
+test "a fill doesn't equal what isn't a number" {
+  expect not fill_of("0").equals_json(each("", "null"))
 }
 
 test "zero has no sign, and nothing tiny is rounded to it" {
   fill = fill_of(each("0", "-0.0"))
-  expect fill.matches(each("0", "-0", "0.00", "0e99999999999999999999"))
-  expect not fill.matches("1e-99999999999999999999")
+  expect fill.equals_json(each("0", "-0", "0.00", "0e99999999999999999999"))
+  expect not fill.equals_json("1e-99999999999999999999")
 }
 
 fn clash_in(typed: Str, reports: Str) -> Text? {

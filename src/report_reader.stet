@@ -124,7 +124,7 @@ fn read_value(reading: Reading, node: Node, fill: FillValue?) -> Value {
 }
 
 fn is_fill(reading: Reading, number: Str, fill: FillValue?) -> Bool {
-  fill is some(given) and reading.scale.can_be_missing and given.matches(number)
+  fill is some(given) and reading.scale.can_be_missing and given.equals_json(number)
 }
 
 fn not_on_scale(reading: Reading, number: Str, node: Node) -> Invalid {

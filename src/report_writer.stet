@@ -79,9 +79,10 @@ fn write_reading(reading: Reading, value: Value, fill: FillValue?) -> Text {
       and decimal.read(given.typed, reading.places) == real)
 
   match value {
-    :number(real) if fill is some(given) and given.equals(real, reading.places) => fail FillClash {
-      fill: given,
-    }
+    :number(real)
+      if fill is some(given) and given.equals_scaled(real, reading.places) => fail FillClash {
+        fill: given,
+      }
     :number(real) => reading.number_text(real)
     :missing => if fill is some(given) { given.typed } else { "null" }
   }
