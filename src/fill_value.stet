@@ -54,8 +54,9 @@ fn at_fewest_places(number: Str) -> (Scaled, decimal.Places)? {
   (try Scaled.of(units), places)
 }
 
-// A fill mustn't be a real value of a reading that can be missing, or the two would look alike.
-pub spec fn is_usable(fill: FillValue?, whole: Schema) -> Bool {
+// A fill suits a schema unless it's a real value of a reading that can be missing, where the two
+// would look alike. `unpack` may still refuse one that suits, as report_writer.ArrivedAsFill says.
+pub spec fn suits_schema(fill: FillValue?, whole: Schema) -> Bool {
   given = fill else return true
   every report in whole.reports { given.suits(report.shape) }
 }
@@ -74,28 +75,28 @@ spec fn FillValue.suits(self, shape: Shape) -> Bool {
 }
 
 // Returns the path of the first reading in which the fill could be either real or missing.
-pub fn FillValue.find_clash(self, whole: Schema) -> Text? {
-  claim (result is none) == is_usable(self, whole)
+pub fn FillValue.find_unsuited_reading(self, whole: Schema) -> Text? {
+  claim (result is none) == suits_schema(self, whole)
 
   for report in whole.reports {
-    if @find_clash_in(report.shape, report.name) is some(found) { return found }
+    if @find_unsuited_in(report.shape, report.name) is some(found) { return found }
   }
 
   none
 }
 
-fn FillValue.find_clash_in(self, shape: Shape, path: Str) -> Text? {
+fn FillValue.find_unsuited_in(self, shape: Shape, path: Str) -> Text? {
   claim (result is none) == @suits(shape)
 
   match shape {
     :reading(reading) => if reading.scale.can_be_missing and @is_real_in(reading) { return path }
     :group(fields) => for field in fields {
-      if @find_clash_in(field.shape, "{path}.{field.name}") is some(found) { return found }
+      if @find_unsuited_in(field.shape, "{path}.{field.name}") is some(found) { return found }
     }
     :choice(cases) => for case in cases {
-      if @find_clash_in(case.shape, "{path}.{case.name}") is some(found) { return found }
+      if @find_unsuited_in(case.shape, "{path}.{case.name}") is some(found) { return found }
     }
-    :repeat(repeat) => return @find_clash_in(repeat.item, path)
+    :repeat(repeat) => return @find_unsuited_in(repeat.item, path)
   }
 
   none
@@ -103,12 +104,4 @@ fn FillValue.find_clash_in(self, shape: Shape, path: Str) -> Text? {
 
 fn FillValue.is_real_in(self, reading: Reading) -> Bool {
   @scaled[reading.places] is some(scaled) and reading.scale.encode(:number(scaled)) is not none
-}
-
-// Where a reading can be missing, no real value of it is written as the fill.
-pub proof fn real_is_not_written_as_fill(fill: FillValue, reading: Reading, real: Scaled) {
-  require fill.suits(:reading(reading))
-  require reading.scale.can_be_missing and reading.scale.allows(:number(real))
-
-  claim reading.number_text(real) != fill.typed
 }

@@ -96,30 +96,30 @@ test "zero has no sign, and nothing tiny is rounded to it" {
   expect not fill.equals_json("1e-99999999999999999999")
 }
 
-fn clash_in(typed: Str, reports: Str) -> Text? {
-  fill_of(typed).find_clash(parser.parse("packet 50 bytes {reports}"))
+fn unsuited_in(typed: Str, reports: Str) -> Text? {
+  fill_of(typed).find_unsuited_reading(parser.parse("packet 50 bytes {reports}"))
 }
 
 const halves = `report r { t: -2..30 step 0.5 or missing }`
 
-test "a fill clashes with a real value of a reading that can be missing" {
-  expect clash_in(each("-2", "-0", "4.5", "4.5000", "30"), halves) == "r.t"
-  expect clash_in("4.5", halves.replace(" or missing", "")) is none
+test "a fill doesn't suit a reading that can be missing, if it's one of its real values" {
+  expect unsuited_in(each("-2", "-0", "4.5", "4.5000", "30"), halves) == "r.t"
+  expect unsuited_in("4.5", halves.replace(" or missing", "")) is none
 }
 
 test "a fill may be out of range, between two steps or finer than the reading" {
-  expect clash_in(each("-2.5", "30.5", "4.4", "4.51", "999999999999999999"), halves) is none
+  expect unsuited_in(each("-2.5", "30.5", "4.4", "4.51", "999999999999999999"), halves) is none
 }
 
-test "a clash is found at the limits of a scaled integer" {
+test "an unsuited reading is found at the limits of a scaled integer" {
   widest = `report r { t: -999999999999999999..0 or missing }`
   finest = `report r { t: 0..0.5 step 0.000000000000000001 or missing }`
-  expect clash_in("-999999999999999999", widest) == "r.t"
-  expect clash_in("0.00000000000000001", finest) == "r.t"
-  expect clash_in("999999999999999999", finest) is none
+  expect unsuited_in("-999999999999999999", widest) == "r.t"
+  expect unsuited_in("0.00000000000000001", finest) == "r.t"
+  expect unsuited_in("999999999999999999", finest) is none
 }
 
-test "the first clash is named, wherever it is in the schema" {
+test "the first unsuited reading is named, wherever it is in the schema" {
   reports = `
     report a { id: 0..9, x: optional 0..1 or missing }
     report b {
@@ -131,8 +131,8 @@ test "the first clash is named, wherever it is in the schema" {
     }
     `
   for value, path in ["a.x", "a.x", "b.air", "b.levels.mode.on", "b.levels.burst"] {
-    expect clash_in("{value}", reports) == path
+    expect unsuited_in("{value}", reports) == path
   }
 
-  expect clash_in("5", reports) is none
+  expect unsuited_in("5", reports) is none
 }

@@ -67,14 +67,14 @@ fn compile(file: cli.File) -> Program {
 }
 
 fn check_fill(program: Program, fill: FillValue?) {
-  claim succeeds == fill_value.is_usable(fill, program.schema)
+  claim succeeds == fill_value.suits_schema(fill, program.schema)
 
-  if fill is some(given) and given.find_clash(program.schema) is some(path) {
-    fail unusable_fill(given, "it's a real value of {path}")
+  if fill is some(given) and given.find_unsuited_reading(program.schema) is some(path) {
+    fail fill_refusal(given, "it's a real value of {path}")
   }
 }
 
-fn unusable_fill(fill: FillValue, reason: Str) -> Failure {
+fn fill_refusal(fill: FillValue, reason: Str) -> Failure {
   Failure {
     exit_code: wrong_command_line,
     message: "--fill {fill} can't mark a missing reading, since {reason}",
@@ -111,11 +111,8 @@ fn unpack(program: Program, file: cli.File?, options: UnpackOptions) -> u8 {
     lines,
     keeps_apart: options.each,
     fill: options.fill,
-  ) catch clash {
-    fail unusable_fill(
-      clash.fill,
-      "a real reading of {clash.path.join(".")} arrived with that value",
-    )
+  ) catch arrived {
+    fail fill_refusal(arrived.fill, "a real reading of {arrived.path} arrived with that value")
   }
 
   print(reception.json)

@@ -803,7 +803,7 @@ test "a fill replaces null, unless a real reading would be written with its valu
     for typed in fills + ["{rng.below(2)}", "{rng.below(9)}"] {
       fill = FillValue.read(typed) else continue  // It may have over 18 digits.
       result = run_command("{command} --fill {fill}", input: arrived)
-      if fill.find_clash(whole) is not none {
+      if fill.find_unsuited_reading(whole) is not none {
         expect result.exit_code == 2 and result.stdout == ""
       } else if written.first_where(real => real.has_value_of(typed)) is some(first) {
         expect result == arrived_as_fill(typed, first.path)

@@ -12,7 +12,7 @@ import ./machine { Record }
 import ./parser
 import ./receiver
 import ./report_reader
-import ./report_writer { FillClash }
+import ./report_writer { ArrivedAsFill }
 import ./schema as real_schema
 import ./sender
 import ./trial
@@ -685,16 +685,16 @@ test "a fill just stands in for null, unless it could be a real reading" (seed: 
   for steps in [-1, 0, near.steps, near.steps + 1] {
     units = near.low + steps * near.step + rng.below(2)
     fill = FillValue.read(decimal.text(units, near.places)) else panic("it has at most 18 digits")
-    clashes = ranges.any(range => range.or_missing and range.has(units, near.places))
-    expect (fill.find_clash(program.schema) is not none) == clashes
-    if clashes { continue }
+    is_ruled_out = ranges.any(range => range.or_missing and range.has(units, near.places))
+    expect (fill.find_unsuited_reading(program.schema) is not none) == is_ruled_out
+    if is_ruled_out { continue }
 
     filled = report.json().replace("null", fill.typed)
     record = read_records(program.schema, filled, fill)[0]
     expect sender.pack(program, record).map(packet => codec.hex(packet)) == report.lines
     lines = report.lines.join("\n")
     if reals_in(report.json()).any(real => real.has_value_of(fill.typed)) {
-      expect receiver.receive(program, lines, fill: fill) fails FillClash { .. }
+      expect receiver.receive(program, lines, fill: fill) fails ArrivedAsFill { .. }
     } else {
       expect plain_json(receiver.receive(program, lines, fill: fill).json) == "[{filled}]"
     }

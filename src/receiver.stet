@@ -17,7 +17,7 @@ pub fn receive(
   keeps_apart: Bool = false,
   fill: FillValue? = none,
 ) -> Reception {
-  proved require fill_value.is_usable(fill, program.schema)
+  proved require fill_value.suits_schema(fill, program.schema)
 
   var received = Inbox.new(), written = List<Text>(), refusals = List<Refusal>()
   unmarked = lines.strip_prefix("\u{FEFF}") else lines

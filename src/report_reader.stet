@@ -20,7 +20,7 @@ Invalid is Shown {
 // Reads one report, or a list of them. A record is many times the size of its JSON, so each goes to
 // `handle` before the next is read. A later one may still be bad.
 pub fn each_record(whole: Schema, source: [u8], fill: FillValue?, handle: fn(Record)) {
-  proved require whole.is_well_formed() and fill_value.is_usable(fill, whole)
+  proved require whole.is_well_formed() and fill_value.suits_schema(fill, whole)
 
   document = json.parse(source) catch e { fail from_json_error(e) }
   var contexts = Set<Values>()

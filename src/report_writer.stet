@@ -7,17 +7,19 @@ import ./inbox { Arrived, Inbox }
 import ./scale { Value }
 import ./schema { Case, Field, Reading, Schema, Shape }
 
-// A real reading has the fill's value, so it would look missing. `path` is its place in the schema.
-pub data FillClash { fill: FillValue, path: List<Text> = [] }
+// A real reading arrived with the fill's value, so it would look missing. `path` is its place in
+// the schema, such as dive.levels.depth.
+pub data ArrivedAsFill { fill: FillValue, path: Text = "" }
 
-fn FillClash.under(take self, name: Str) -> FillClash {
-  @path.insert(0, name)
+// The path is built as the failure passes up, so that writing a sound report doesn't pay for it.
+fn ArrivedAsFill.under(take self, name: Str) -> ArrivedAsFill {
+  @path = if @path.is_empty() { name } else { "{name}.{@path}" }
   self
 }
 
 // Returns one JSON value for each report.
 pub fn reports(whole: Schema, received: Inbox, fill: FillValue?) -> List<Text> {
-  proved require fill_value.is_usable(fill, whole)
+  proved require fill_value.suits_schema(fill, whole)
 
   received.reports.map((context, arrived) => {
     var values = Cursor { values: context }
@@ -79,11 +81,13 @@ fn write_reading(reading: Reading, value: Value, fill: FillValue?) -> Text {
       and decimal.read(given.typed, reading.places) == real)
 
   match value {
-    :number(real)
-      if fill is some(given) and given.equals_scaled(real, reading.places) => fail FillClash {
-        fill: given,
+    :number(real) => {
+      if fill is some(given) and given.equals_scaled(real, reading.places) {
+        fail ArrivedAsFill { fill: given }
       }
-    :number(real) => reading.number_text(real)
+
+      reading.number_text(real)
+    }
     :missing => if fill is some(given) { given.typed } else { "null" }
   }
 }
@@ -99,8 +103,8 @@ fn write_group(
   for field in fields {
     if field.is_optional and values.next().whole_number() == 0 { continue }
     name = json.quote(field.name)
-    contents = write_shape(field.shape, edit values, edit samples, style, fill) catch clash {
-      fail clash.under(field.name)
+    contents = write_shape(field.shape, edit values, edit samples, style, fill) catch e {
+      fail e.under(field.name)
     }
 
     members.push("{name}: {contents}")
@@ -119,8 +123,8 @@ fn write_choice(
   case = cases[values.next().whole_number()]
   name = json.quote(case.name)
   if not case.has_contents() { return name }
-  contents = write_shape(case.shape, edit values, edit samples, style, fill) catch clash {
-    fail clash.under(case.name)
+  contents = write_shape(case.shape, edit values, edit samples, style, fill) catch e {
+    fail e.under(case.name)
   }
 
   "\{{name}: {contents}}"
