@@ -1,6 +1,6 @@
 // Shares out the bits of a packet, and works out how many packets a report can take.
 import ./checksum
-import ./fill { Fill, Mark }
+import ./occupancy { Occupancy, Mark }
 import ./packets { Frame }
 import ./schema { BitRange, Case, Field, Repeat, Schema, Shape }
 import ./valid { Datum }
@@ -50,7 +50,7 @@ pub spec fn Budget.has_room_for(self, whole: Schema, report: Case) -> Bool {
 pub spec fn Budget.is_never_exceeded(self, report: Case) -> Bool {
   every datum: Datum {
     if valid.fits(report.shape, datum) {
-      fill.packet_count(valid.sizes_of(valid.samples(report.shape, datum)), @frame.room)
+      occupancy.packet_count(valid.sizes_of(valid.samples(report.shape, datum)), @frame.room)
         <= @most_packets
     }
   }
@@ -88,7 +88,11 @@ pub fn of(whole: Schema, report: Case) -> Budget {
   }
 
   proof frame_has_room(frame, context.most, report.shape, allowed, sample_count)
-  Budget { context, frame, most_packets: worst_fill(report.shape, fill.empty, room).packets }
+  Budget {
+    context,
+    frame,
+    most_packets: worst_occupancy(report.shape, occupancy.empty, room).packets,
+  }
 }
 
 // `fixed_bits` are those of the context, the first sample's number and any check.
@@ -168,19 +172,19 @@ fn width_of_count(spare: Int, smallest_sample: Int, sample_count: Int) -> Int {
 }
 
 // A fuller start never ends up less full, so the worst case of each part gives that of the whole.
-fn worst_fill(shape: Shape, start: Fill, room: Int) -> Fill {
-  claim fill.within(start.mark(), result.mark())
+fn worst_occupancy(shape: Shape, start: Occupancy, room: Int) -> Occupancy {
+  claim occupancy.within(start.mark(), result.mark())
   claim ends_within(shape, start.mark(), result.mark(), room)
 
   var worst = start
   match shape {
     :reading(_) => {}
     :group(fields) => for done, field in fields {
-      // However a report fills in the fields so far, their samples end within `worst`.
+      // Whatever a report has for the fields so far, their samples end within `worst`.
       invariant fields_end_within(fields, done, start.mark(), worst.mark(), room)
 
       spec before = worst
-      worst = worst_fill(field.shape, worst, room)
+      worst = worst_occupancy(field.shape, worst, room)
       proof one_more_field(fields, done, start.mark(), before.mark(), worst.mark(), room)
     }
     :choice(cases) => for done, case in cases {
@@ -188,7 +192,7 @@ fn worst_fill(shape: Shape, start: Fill, room: Int) -> Fill {
         ends_within(cases[at].shape, start.mark(), worst.mark(), room)
       }
 
-      candidate = worst_fill(case.shape, start, room)
+      candidate = worst_occupancy(case.shape, start, room)
       if worst.is_within(candidate) { worst = candidate }
     }
     :repeat(repeat) => {

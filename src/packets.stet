@@ -6,7 +6,7 @@
 // their changes.
 import ./bits { Bits }
 import ./checksum { Seed }
-import ./fill { Mark }
+import ./occupancy { Mark }
 import ./schema { PacketBytes }
 
 part proofs/packets
@@ -106,19 +106,20 @@ pub fn plan(sizes: [Size], following: [Size], room: Int) -> List<Window> {
   }
 
   // Changes never cost a packet.
-  claim result.size <= fill.packet_count(sizes, room)
-  claim if following == sizes { result.size == fill.packet_count(sizes, room) }
+  claim result.size <= occupancy.packet_count(sizes, room)
+  claim if following == sizes { result.size == occupancy.packet_count(sizes, room) }
 
   var windows = List<Window>(), first: Size = 0, used = 0
   for at, size in sizes {
     invariant (first < at or first == 0) and used == bits_used(sizes, following, first, at)
-    invariant 0 <= used <= room and fill.after_each(fill.empty.mark(), sizes[..at], room).used >= 0
-    invariant fill.within(
+    invariant 0 <= used <= room
+      and occupancy.after_each(occupancy.empty.mark(), sizes[..at], room).used >= 0
+    invariant occupancy.within(
       Mark { packets: windows.size + 1, used },
-      fill.after_each(fill.empty.mark(), sizes[..at], room),
+      occupancy.after_each(occupancy.empty.mark(), sizes[..at], room),
     )
     invariant if following == sizes {
-      fill.after_each(fill.empty.mark(), sizes[..at], room)
+      occupancy.after_each(occupancy.empty.mark(), sizes[..at], room)
         == Mark { packets: windows.size + 1, used }
     }
 
@@ -222,7 +223,7 @@ pub fn Frame.split(self, context: [Bool], samples: [Sample]) -> List<List<u8>> {
   claim never panics except ["deep recursion"]
   claim every packet in result { packet.size <= @packet_bytes }
   claim any windows: List<Window> { @shares_out(result, windows, context, samples) }
-  claim result.size <= fill.packet_count(samples.map(sample => sample.in_full.size), @room)
+  claim result.size <= occupancy.packet_count(samples.map(sample => sample.in_full.size), @room)
 
   sizes: List<Size> = samples.map(sample => sample.in_full.size)
   following: List<Size> = samples.map(sample => sample.following().size)

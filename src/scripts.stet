@@ -2,7 +2,7 @@
 // by its own scale. Only claims use this. The compiler proves that its routines follow the script
 // of every valid report, and the machine proves what comes out when they do.
 import ./changes { Change }
-import ./fill
+import ./occupancy
 import ./packets { Frame, Window }
 import ./routine { Counter, Direction, Instruction, Routine }
 import ./scale { Scale, Value }
@@ -34,7 +34,7 @@ pub spec fn Script.has_values(self, context: [Value], samples: [List<Value>]) ->
 
 // Whether these packets each have the script's context, and share out its samples.
 pub spec fn Script.is_sent_as(self, sent: [List<u8>]) -> Bool {
-  sent.size <= fill.packet_count(valid.sizes_of(@samples), @frame.room)
+  sent.size <= occupancy.packet_count(valid.sizes_of(@samples), @frame.room)
     and any windows: List<Window> { @is_shared_out(sent, windows) }
 }
 

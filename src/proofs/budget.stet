@@ -93,22 +93,22 @@ proof fn frame_has_room(
 }
 
 spec fn after_samples(start: Mark, samples: [List<valid.Entry>], room: Int) -> Mark {
-  fill.after_each(start, valid.sizes_of(samples), room)
+  occupancy.after_each(start, valid.sizes_of(samples), room)
 }
 
 // Whether a shape's samples always end within `end`, if they begin within `start`.
 spec fn ends_within(shape: Shape, start: Mark, end: Mark, room: Int) -> Bool {
   every datum: Datum, from: Mark {
-    if valid.fits(shape, datum) and fill.within(from, start) {
-      fill.within(after_samples(from, valid.samples(shape, datum), room), end)
+    if valid.fits(shape, datum) and occupancy.within(from, start) {
+      occupancy.within(after_samples(from, valid.samples(shape, datum), room), end)
     }
   }
 }
 
 spec fn fields_end_within(fields: [Field], count: Int, start: Mark, end: Mark, room: Int) -> Bool {
   every datum: Datum, from: Mark {
-    if valid.fits(:group(fields), datum) and fill.within(from, start) {
-      fill.within(after_samples(from, valid.group_samples(fields, datum, count), room), end)
+    if valid.fits(:group(fields), datum) and occupancy.within(from, start) {
+      occupancy.within(after_samples(from, valid.group_samples(fields, datum, count), room), end)
     }
   }
 }
@@ -122,32 +122,32 @@ proof fn one_more_field(
   room: Int,
 ) {
   require 0 <= done < fields.size and fields_end_within(fields, done, start, middle, room)
-  require fill.within(middle, end) and ends_within(fields[done].shape, middle, end, room)
+  require occupancy.within(middle, end) and ends_within(fields[done].shape, middle, end, room)
   claim fields_end_within(fields, done + 1, start, end, room)
 
   prove every datum: Datum, from: Mark {
-    if valid.fits(:group(fields), datum) and fill.within(from, start) {
-      fill.within(after_samples(from, valid.group_samples(fields, datum, done + 1), room), end)
+    if valid.fits(:group(fields), datum) and occupancy.within(from, start) {
+      occupancy.within(after_samples(from, valid.group_samples(fields, datum, done + 1), room), end)
     }
   } by {
     front = valid.sizes_of(valid.group_samples(fields, datum, done))
     back = valid.sizes_of(valid.samples(fields[done].shape, datum.part(done)))
-    fill.one_run_follows_another(from, front, back, room)
+    occupancy.one_run_follows_another(from, front, back, room)
   }
 }
 
 proof fn series_ends_within(repeat: Repeat, item: BitRange, start: Mark, room: Int) {
   require item.bounds(repeat.item) and start.used >= 0
 
-  spec end = fill.after_copies(start, repeat.count.high, item.most, room)
+  spec end = occupancy.after_copies(start, repeat.count.high, item.most, room)
   claim ends_within(:repeat(repeat), start, end, room)
 
   prove every datum: Datum, from: Mark {
-    if valid.fits(:repeat(repeat), datum) and fill.within(from, start) {
-      fill.within(after_samples(from, valid.samples(:repeat(repeat), datum), room), end)
+    if valid.fits(:repeat(repeat), datum) and occupancy.within(from, start) {
+      occupancy.within(after_samples(from, valid.samples(:repeat(repeat), datum), room), end)
     }
   } by {
     sizes = valid.sizes_of(valid.samples(:repeat(repeat), datum))
-    fill.most_of_the_largest_is_worst(from, sizes, start, repeat.count.high, item.most, room)
+    occupancy.most_of_the_largest_is_worst(from, sizes, start, repeat.count.high, item.most, room)
   }
 }

@@ -1,4 +1,4 @@
-part of fill
+part of occupancy
 
 proof fn copies_use_some_bits(start: Mark, count: Int, size: Int, room: Int) {
   require start.used >= 0 and size >= 0

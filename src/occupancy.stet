@@ -1,22 +1,22 @@
 // Counts the packets that samples take, when each goes into the current packet if it fits there,
 // and starts a new one if it doesn't. `room` is the bits that a packet has for samples.
 
-part proofs/fill
+part proofs/occupancy
 
 // How many packets have been started, and how many bits of the last one are used.
-pub data Fill { packets: Int, used: Int }
+pub data Occupancy { packets: Int, used: Int }
 
 // Even a report with no samples sends one packet, for its context.
-pub const empty = Fill { packets: 1, used: 0 }
+pub const empty = Occupancy { packets: 1, used: 0 }
 
-pub fn Fill.is_within(self, other: Fill) -> Bool {
+pub fn Occupancy.is_within(self, other: Occupancy) -> Bool {
   claim result == within(@mark(), other.mark())
 
   (@packets, @used) <= (other.packets, other.used)
 }
 
 // Adds `count` samples of `size` bits each.
-pub fn Fill.add(self, count: Int, size: Int, room: Int) -> Fill {
+pub fn Occupancy.add(self, count: Int, size: Int, room: Int) -> Occupancy {
   require count >= 0 and 1 <= size <= room and 0 <= @used <= room
   claim result.mark() == after_copies(@mark(), count, size, room) by {
     copies_by_division(@mark(), count, size, room)
@@ -24,21 +24,21 @@ pub fn Fill.add(self, count: Int, size: Int, room: Int) -> Fill {
 
   in_current = (room - @used) / size
   if count <= in_current {
-    return Fill { packets: @packets, used: @used + count * size }
+    return Occupancy { packets: @packets, used: @used + count * size }
   }
 
   before_last = count - in_current - 1
   per_packet = room / size
-  Fill {
+  Occupancy {
     packets: @packets + 1 + before_last / per_packet,
     used: (before_last % per_packet + 1) * size,
   }
 }
 
-// A Fill whose numbers have no limit, for claims.
+// An Occupancy whose numbers have no limit, for claims.
 pub spec data Mark { packets: Int, used: Int }
 
-pub spec fn Fill.mark(self) -> Mark { Mark { packets: @packets, used: @used } }
+pub spec fn Occupancy.mark(self) -> Mark { Mark { packets: @packets, used: @used } }
 
 pub spec fn within(a: Mark, b: Mark) -> Bool {
   a.packets < b.packets or a.packets == b.packets and a.used <= b.used
