@@ -3,15 +3,9 @@ import decimal
 import scan { Scanner }
 import ./changes { Change, Slot }
 import ./checksum
+import ./lexer { digits, name_characters, spaces }
 import ./scale { Scale, Scaled, max_digits, max_places, read_scaled }
 import ./schema { Case, Field, PacketBytes, Reading, Repeat, RepeatKind, Schema, Shape }
-
-const name_characters = ascii_set_where(c => c is 'a'..='z' | 'A'..='Z' | '0'..='9' | '_')
-const digits = ascii_set("0123456789")
-const spaces = ascii_set(" \t")
-const blanks = ascii_set(" \t\r")
-const unit_or_comment = ascii_set("\"#")
-const unit_ends = ascii_set("\"\r\n")
 
 // What surrounds the shape that's being read. A packet's body is all of it but the check.
 data Surroundings { body_bits: Int, is_in_sample: Bool = false, allows_change: Bool = false }
@@ -22,8 +16,17 @@ data Number { text: Text, places: Int, offset: Size }
 pub fn parse(text: Str) -> Schema {
   claim if succeeds { result.is_well_formed() }
 
-  check_comments(text)
-  var input = scanner_for(text)
+  var input = lexer.scanner_for(text)
+  survey = lexer.survey(text)
+
+  // This comes before any other mistake, even an earlier one, since what's hidden may be its cause.
+  if survey.hiding_cr is some(offset) {
+    fail input.error_at(
+      offset,
+      "a carriage return alone doesn't end a comment, so it would hide what follows",
+    )
+  }
+
   Heading { packet_bytes, is_checked } = parse_heading(edit input)
   around = Surroundings { body_bits: 8 * packet_bytes - checksum.width(is_checked) }
   var reports = List<Case>(), names = Set<Text>(), next_slot: Slot = 0
@@ -38,30 +41,8 @@ pub fn parse(text: Str) -> Schema {
     reports.push(Case { name, shape })
   }
 
-  seed = if is_checked { some(checksum.crc(checksum.initial, words_of(text))) } else { none }
+  seed = if is_checked { some(checksum.crc(checksum.initial, survey.words)) } else { none }
   Schema { packet_bytes, seed, reports }
-}
-
-// A comment runs to the next LF, though an editor may show what follows a CR on a line of its own.
-fn check_comments(text: Str) {
-  var input = scanner_for(text)
-  while not input.is_at_end() {
-    _ = input.eat_until_one_of(unit_or_comment)
-    if input.eat("\"") {
-      _ = input.eat_until_one_of(unit_ends)
-      _ = input.eat("\"")
-      continue
-    }
-
-    start = input.offset()
-    comment = input.eat_until('\n')
-    if comment.find('\r') is some(at) and comment.skip(at, blanks) < comment.size {
-      fail input.error_at(
-        start + at,
-        "a carriage return alone doesn't end a comment, so it would hide what follows",
-      )
-    }
-  }
 }
 
 data Heading { packet_bytes: PacketBytes, is_checked: Bool }
@@ -82,41 +63,13 @@ fn parse_heading(edit input: Scanner) -> Heading {
   Heading { packet_bytes, is_checked }
 }
 
-// Returns the keywords, names, numbers and signs of a schema that parses, joined by single spaces.
-// They needn't have had spaces between them, as in `0..9step 3`.
-fn words_of(text: Str) -> Text {
-  var input = scanner_for(text), words = List<Text>()
-  while input.skip_to_token() is some(first) {
-    match first {
-      ',' => _ = input.eat(",")
-      '"' => _ = parse_unit(edit input)
-      '-' | '0'..='9' => words.push(parse_number(edit input).text)
-      '.' => {
-        input.expect_token("..")
-        words.push("..")
-      }
-      '{' | '}' | ':' => {
-        _ = input.next()
-        words.push("{Char(first)}")
-      }
-      else => words.push(parse_name(edit input))
-    }
-  }
-
-  words.join(" ")
-}
-
-fn scanner_for(text: Str) -> Scanner {
-  scan.new(text.trim_prefix("\u{FEFF}"), scan.Comments { line: "#" })
-}
-
 fn parse_shape(edit input: Scanner, edit next_slot: Slot, around: Surroundings) -> Shape {
   max_depth 64  // A report has to stay within the 100 levels that JSON is read to.
   claim if succeeds { result.is_well_formed(around.is_in_sample) }
 
   start = next_offset(edit input)
   if input.eat("\{") { return parse_group(edit input, edit next_slot, around) }
-  if input.peek_byte() is some('-' | '0'..='9') {
+  if input.peek_byte() is some(first) and lexer.starts_number(first) {
     return :reading(parse_reading(edit input, edit next_slot, around))
   }
 
@@ -357,24 +310,18 @@ fn to_scaled(input: Scanner, number: Number, places: decimal.Places) -> Scaled {
 
 fn parse_number(edit input: Scanner) -> Number {
   offset = next_offset(edit input)
-  _ = input.eat("-")
-  if input.eat_while(digits).is_empty() { fail input.error_at(offset, "expected a number") }
-
-  var places = 0
-  if not input.rest.starts_with("..") and input.eat(".") {
-    places = input.eat_while(digits).size
-    if places == 0 { fail input.error("expected a digit after the point") }
-  }
-
-  Number { text: input.text_since(offset), places, offset }
+  text: Text = lexer.eat_number(edit input)
+  (whole, fraction) = text.cut('.')
+  if whole is "" | "-" { fail input.error_at(offset, "expected a number") }
+  if fraction == "" { fail input.error("expected a digit after the point") }
+  places = fraction?.size else 0
+  Number { text, places, offset }
 }
 
 fn parse_unit(edit input: Scanner) -> Text {
   input.skip_while(spaces)
-  if not input.eat("\"") { return "" }
-  unit: Text = input.eat_until_one_of(unit_ends)
-  if not input.eat("\"") { fail input.error("the unit has no closing quote") }
-  unit
+  if input.peek_byte() is not some('"') { return "" }
+  lexer.eat_unit(edit input) else fail input.error("the unit has no closing quote")
 }
 
 fn parse_name(edit input: Scanner) -> Text {

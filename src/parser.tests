@@ -58,6 +58,8 @@ table Mistake    | fields: Str                          | problem: Str {
   no_step        | `a: 0..1.5`                          | "2:10: a range with decimals needs a `step`"
   zero_step      | `a: 0..1 step 0`                     | "2:14: the step has to be above 0"
   uneven         | `a: 0..1 step 0.3`                   | "2:7: steps of 0.3 from 0 don't land on 1"
+  no_number      | `a: 0..x`                            | "2:7: expected a number"
+  bare_sign      | `a: -.5..1`                          | "2:4: expected a number"
   bare_point     | `a: 0..1.`                           | "2:9: expected a digit after the point"
   long_number    | `a: 0..100000000000000000 step 0.1`  | "2:7: this has over 18 digits at the reading's precision"
   too_fine       | `a: 0..0 step 0.0000000000000000001` | "2:4: a reading can have at most 18 decimal places"
@@ -95,20 +97,6 @@ test "a checked packet needs a byte besides its check, and a list has to fit bes
   expect problem_in(`packet 3 bytes checked report checked { checked: 0..255 }`) == "none"
   expect problem_in(`packet 3 bytes checked report r { a: once repeat 9 of 0..1 }`)
     == "1:55: 9 of these don't fit in a packet, and a sample can't be split"
-}
-
-test "a schema's words leave out comments, commas, units, spacing and a byte-order mark" {
-  text = each(
-    `packet 4 bytes report a { t: -2..30 step 0.5 "deg C" or missing }`,
-    `packet 4bytes report a{t:-2..30step 0.5"#2, {°C}: 0..1"or missing,}# "the end`,
-    "\u{FEFF}# \"a\rb\r\npacket\t4  bytes\r\nreport a \{\n t :\n-2 .. 30 step 0.5 or # c\nmissing\n}\n",
-  )
-  expect words_of(text) == `packet 4 bytes report a { t : -2 .. 30 step 0.5 or missing }`
-}
-
-test "numbers and names are words as they're written" {
-  expect words_of(`_a1:repeat 01..2of-0.50..-0 step 0.250, B2:choice{c,d:{}}`)
-    == `_a1 : repeat 01 .. 2 of -0.50 .. -0 step 0.250 B2 : choice { c d : { } }`
 }
 
 fn sample_of(text: Str) -> Shape {
@@ -159,10 +147,6 @@ table BadChange | shape: Str                                   | column: Int    
 test "a bad change is reported where it is" {
   bad = each(BadChange.all)
   expect problem_in(with_fields("a: {bad.shape}")) == "2:{bad.column}: {bad.problem}"
-}
-
-test "a change is among the words" {
-  expect words_of(`t:0..9"m"change-1.00..0`) == `t : 0 .. 9 change -1.00 .. 0`
 }
 
 // A comment may follow any of these. The units have what could be taken for the start of one.
