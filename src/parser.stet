@@ -7,6 +7,9 @@ import ./lexer { digits, name_characters, spaces }
 import ./scale { Scale, Scaled, max_digits, max_places, read_scaled }
 import ./schema { Case, Field, PacketBytes, Reading, Repeat, RepeatKind, Schema, Shape }
 
+// Readings with `change` take their slots in the order that they're written.
+data Parser { input: Scanner, next_slot: Slot = 0 }
+
 // What surrounds the shape that's being read. A packet's body is all of it but the check.
 data Surroundings { body_bits: Int, is_in_sample: Bool = false, allows_change: Bool = false }
 
@@ -28,19 +31,9 @@ pub fn parse(text: Str) -> Schema {
   }
 
   Heading { packet_bytes, is_checked } = parse_heading(edit input)
-  around = Surroundings { body_bits: 8 * packet_bytes - checksum.width(is_checked) }
-  var reports = List<Case>(), names = Set<Text>(), next_slot: Slot = 0
-  while reports.is_empty() or input.skip_to_token() is not none {
-    expect_keyword(edit input, "report")
-    name = parse_new_name(edit input, edit names)
-    input.expect_token("\{")
-    shape = parse_group(edit input, edit next_slot, around) catch TooDeep(_) {
-      fail input.error("this is nested too deeply")
-    }
-
-    reports.push(Case { name, shape })
-  }
-
+  var parser = Parser { input }
+  reports =
+    parser.reports(Surroundings { body_bits: 8 * packet_bytes - checksum.width(is_checked) })
   seed = if is_checked { some(checksum.crc(checksum.initial, survey.words)) } else { none }
   Schema { packet_bytes, seed, reports }
 }
@@ -63,113 +56,126 @@ fn parse_heading(edit input: Scanner) -> Heading {
   Heading { packet_bytes, is_checked }
 }
 
-fn parse_shape(edit input: Scanner, edit next_slot: Slot, around: Surroundings) -> Shape {
+fn Parser.reports(edit self, around: Surroundings) -> List<Case> {
+  claim if succeeds {
+    result.size > 0 and every report in result { report.shape.is_well_formed(around.is_in_sample) }
+  }
+
+  var reports = List<Case>(), names = Set<Text>()
+  while reports.is_empty() or @input.skip_to_token() is not none {
+    expect_keyword(edit @input, "report")
+    name = parse_new_name(edit @input, edit names)
+    @input.expect_token("\{")
+    shape = @group(around) catch TooDeep(_) { fail @input.error("this is nested too deeply") }
+    reports.push(Case { name, shape })
+  }
+
+  reports
+}
+
+fn Parser.shape(edit self, around: Surroundings) -> Shape {
   max_depth 64  // A report has to stay within the 100 levels that JSON is read to.
   claim if succeeds { result.is_well_formed(around.is_in_sample) }
 
-  start = next_offset(edit input)
-  if input.eat("\{") { return parse_group(edit input, edit next_slot, around) }
-  if input.peek_byte() is some(first) and lexer.starts_number(first) {
-    return :reading(parse_reading(edit input, edit next_slot, around))
+  start = next_offset(edit @input)
+  if @input.eat("\{") { return @group(around) }
+  if @input.peek_byte() is some(first) and lexer.starts_number(first) {
+    reading = parse_reading(edit @input)
+    change = @any_change(reading, around)
+    return :reading(Reading { ..reading, change })
   }
 
-  match input.eat_while(name_characters) {
-    "choice" => parse_choice(edit input, edit next_slot, around)
+  match @input.eat_while(name_characters) {
+    "choice" => @choice(around)
     "repeat" => {
-      count = parse_count_range(edit input)
-      expect_keyword(edit input, "of")
-      parse_repeat(
-        edit input,
-        edit next_slot,
-        around,
-        if around.is_in_sample { :list } else { :series },
-        count,
-      )
+      count = parse_count_range(edit @input)
+      expect_keyword(edit @input, "of")
+      @repeat(around, if around.is_in_sample { :list } else { :series }, count)
     }
     "once" => {
       if around.is_in_sample {
-        fail input.error_at(start, "a sample is already sent only once")
+        fail @input.error_at(start, "a sample is already sent only once")
       }
 
-      parse_repeat(edit input, edit next_slot, around, :once, Scale { low: 1, high: 1 })
+      @repeat(around, :once, Scale { low: 1, high: 1 })
     }
-    "optional" => fail input.error_at(start, "`optional` has to come right after a field's name")
-    else => fail input.error_at(start, "expected a range, `\{`, `choice`, `repeat` or `once`")
+    "optional" => fail @input.error_at(start, "`optional` has to come right after a field's name")
+    else => fail @input.error_at(start, "expected a range, `\{`, `choice`, `repeat` or `once`")
   }
 }
 
 // Starts after the opening brace.
-fn parse_group(edit input: Scanner, edit next_slot: Slot, around: Surroundings) -> Shape {
+fn Parser.group(edit self, around: Surroundings) -> Shape {
   claim if succeeds { result.is_well_formed(around.is_in_sample) }
 
   var fields = List<Field>(), names = Set<Text>()
-  while not input.eat_token("}") {
-    name = parse_new_name(edit input, edit names)
-    input.expect_token(":")
-    is_optional = input.eat_keyword("optional", name_characters)
-    fields.push(Field { name, is_optional, shape: parse_shape(edit input, edit next_slot, around) })
-    expect_separator(edit input)
+  while not @input.eat_token("}") {
+    name = parse_new_name(edit @input, edit names)
+    @input.expect_token(":")
+    is_optional = @input.eat_keyword("optional", name_characters)
+    fields.push(Field { name, is_optional, shape: @shape(around) })
+    expect_separator(edit @input)
   }
 
   :group(fields)
 }
 
-fn parse_choice(edit input: Scanner, edit next_slot: Slot, around: Surroundings) -> Shape {
+fn Parser.choice(edit self, around: Surroundings) -> Shape {
   claim if succeeds { result.is_well_formed(around.is_in_sample) }
 
-  input.expect_token("\{")
+  @input.expect_token("\{")
   var cases = List<Case>(), names = Set<Text>()
-  while cases.is_empty() or not input.eat_token("}") {
-    name = parse_new_name(edit input, edit names)
-    shape = if input.eat_token(":") {
-      parse_shape(edit input, edit next_slot, around)
-    } else {
-      Shape.group([])
-    }
+  while cases.is_empty() or not @input.eat_token("}") {
+    name = parse_new_name(edit @input, edit names)
+    shape = if @input.eat_token(":") { @shape(around) } else { Shape.group([]) }
 
     cases.push(Case { name, shape })
-    expect_separator(edit input)
+    expect_separator(edit @input)
   }
 
   :choice(cases)
 }
 
-// Without this, a stray word after a case, such as a unit with no quotes, would be another case.
-fn expect_separator(edit input: Scanner) {
-  if input.eat_token(",") or input.skip_to_token() is none | some('}') { return }
-  before = input.text_since(0).bytes.last_where(byte => not spaces.has(byte))
-  if before is not some('\n') { fail input.error("expected a comma or a new line") }
-}
-
-fn parse_repeat(
-  edit input: Scanner,
-  edit next_slot: Slot,
-  around: Surroundings,
-  kind: RepeatKind,
-  count: Scale,
-) -> Shape {
+fn Parser.repeat(edit self, around: Surroundings, kind: RepeatKind, count: Scale) -> Shape {
   proved require (kind == :list) == around.is_in_sample
   claim if succeeds { result.is_well_formed(around.is_in_sample) }
 
-  start = next_offset(edit input)
+  start = next_offset(edit @input)
   inside = Surroundings { ..around, is_in_sample: true, allows_change: kind == :series }
-  item = parse_shape(edit input, edit next_slot, inside)
+  item = @shape(inside)
   bits = item.bits()
 
   // Otherwise a few bits in a packet could stand for billions of items.
   if bits.least == 0 {
-    fail input.error_at(start, "this never varies, so there's nothing to send")
+    fail @input.error_at(start, "this never varies, so there's nothing to send")
   }
 
   // Testing each list as it's read keeps the size of nested ones from overflowing.
   if kind == :list and count.high > around.body_bits / bits.most {
-    fail input.error_at(
+    fail @input.error_at(
       start,
       "{count.high} of these don't fit in a packet, and a sample can't be split",
     )
   }
 
   :repeat(Repeat { kind, count, item })
+}
+
+// Reads the `change` that may end a reading, if it's allowed here, and gives it the next slot.
+fn Parser.any_change(edit self, reading: Reading, around: Surroundings) -> Change? {
+  @input.skip_while(spaces)
+  start = @input.offset()
+  if not eat_on_this_line(edit @input, "change") { return none }
+  if not around.allows_change {
+    fail @input.error_at(
+      start,
+      "`change` is for the samples of a repeat, and can't be in the context, a `once` or a list",
+    )
+  }
+
+  change = parse_change(edit @input, reading, @next_slot)
+  @next_slot += 1
+  change
 }
 
 fn parse_count_range(edit input: Scanner) -> Scale {
@@ -196,7 +202,8 @@ fn parse_count(edit input: Scanner) -> Int {
   fail input.error_at(start, "expected a whole number of at most {schema.max_count}")
 }
 
-fn parse_reading(edit input: Scanner, edit next_slot: Slot, around: Surroundings) -> Reading {
+// Stops before any `change`.
+fn parse_reading(edit input: Scanner) -> Reading {
   low = parse_number(edit input)
   input.expect_token("..")
   high = parse_number(edit input)
@@ -215,25 +222,11 @@ fn parse_reading(edit input: Scanner, edit next_slot: Slot, around: Surroundings
 
   places = decimal.Places.of(max(step.places, max(low.places, high.places)))
     else fail input.error_at(low.offset, "a reading can have at most {max_places} decimal places")
-  reading = Reading {
+  Reading {
     scale: Scale { ..to_scale(input, low, high, step, places), can_be_missing },
     places,
     unit,
   }
-
-  input.skip_while(spaces)
-  start = input.offset()
-  if not eat_on_this_line(edit input, "change") { return reading }
-  if not around.allows_change {
-    fail input.error_at(
-      start,
-      "`change` is for the samples of a repeat, and can't be in the context, a `once` or a list",
-    )
-  }
-
-  change = parse_change(edit input, reading, next_slot)
-  next_slot += 1
-  Reading { ..reading, change }
 }
 
 // Starts after the keyword.
@@ -340,6 +333,13 @@ fn parse_new_name(edit input: Scanner, edit taken: Set<Text>) -> Text {
 
   taken.add(name)
   name
+}
+
+// Without this, a stray word after a case, such as a unit with no quotes, would be another case.
+fn expect_separator(edit input: Scanner) {
+  if input.eat_token(",") or input.skip_to_token() is none | some('}') { return }
+  before = input.text_since(0).bytes.last_where(byte => not spaces.has(byte))
+  if before is not some('\n') { fail input.error("expected a comma or a new line") }
 }
 
 // A word on a later line is the next field's name, even if it's `step` or `or`.
