@@ -1,6 +1,6 @@
 // Generates a schema's two routines. One walk writes both, so that they agree on the order of bits.
 import ./budget { Budget }
-import ./changes { Change, Slot }
+import ./changes { Change }
 import ./packets { Frame }
 import ./routine { Address, Counter, Direction, Instruction, Routine }
 import ./scale { Scale }
@@ -16,7 +16,6 @@ pub type Program {
   pub readonly budgets: List<Budget>,
   pub readonly pack: Routine,
   pub readonly unpack: Routine,
-  pub readonly slot_names: Map<Slot, Text>,
 }
   claim @schema.is_well_formed() and @budgets.size == @schema.reports.size
   claim every kind, report in @schema.reports {
@@ -35,8 +34,7 @@ pub fn compile(take whole: Schema) -> Program {
   frames = budgets.map(each => each.frame)
   pack = generate(whole, frames, :pack)
   unpack = generate(whole, frames, :unpack)
-  slot_names = pack.slot_names()
-  Program { schema: whole, budgets, pack, unpack, slot_names }
+  Program { schema: whole, budgets, pack, unpack }
 }
 
 pub fn Program.listing(self) -> Text { @pack.listing("pack") + "\n" + @unpack.listing("unpack") }
@@ -85,6 +83,7 @@ fn Generator.transfer(edit self, scale: Scale, name: Str, change: Change? = none
   claim @extends(old self, start.skip(3)) and @code().has_transfer(scale, change, start.at)
   claim @pending == old @pending
 
+  if change is some(allowed) { @routine.slot_names[allowed.slot] = name }
   match @direction {
     :pack => {
       put: Instruction = if change is some(allowed) {

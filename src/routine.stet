@@ -33,7 +33,12 @@ pub type Instruction =
   | window(first_width: Int, count_width: Int, series: List<Counter>)
   | end(PacketBytes)
 
-pub data Routine { code: List<Instruction> = [], counter_count: Size = 0 }
+// `slot_names` has the path of each reading with `change`, for `trial`. The machine doesn't use it.
+pub data Routine {
+  code: List<Instruction> = [],
+  counter_count: Size = 0,
+  slot_names: Map<Slot, Text> = Map(),
+}
 
 pub fn Routine.listing(self, title: Str) -> Text {
   var text = "{title}:\n"
@@ -42,18 +47,6 @@ pub fn Routine.listing(self, title: Str) -> Text {
   }
 
   text
-}
-
-// Returns the name of each reading that a pack routine may send as a change, in the schema's order.
-pub fn Routine.slot_names(self) -> Map<Slot, Text> {
-  var names = Map<Slot, Text>()
-  for address, instruction in @code {
-    :put_change(_, change) = instruction else continue
-    :load(name) = @code[address - 2] else panic("a value is loaded, encoded and then put")
-    names[change.slot] = name
-  }
-
-  names
 }
 
 fn Instruction.text(self) -> Text {

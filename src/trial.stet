@@ -4,6 +4,7 @@ import unicode
 import ./changes { Slot }
 import ./compiler { Program }
 import ./machine { Record }
+import ./routine { Routine }
 import ./sender
 
 // Panics if a packet doesn't decode by itself to just what was packed, since that would be a bug in
@@ -42,7 +43,7 @@ pub fn run(program: Program, record: Record) -> Text {
     + "{packets.size.with_noun("packet")} (worst case {program.budgets[kind].most_packets.with_commas()}), "
     + "{bytes.with_noun("byte")}\n"
     + unicode.format_table(rows, [:right, :right])
-    + tally_lines(program, tallies)
+    + tally_lines(program.unpack, tallies)
     + "each packet decodes alone, to exactly what was packed\n"
 }
 
@@ -50,10 +51,10 @@ pub fn run(program: Program, record: Record) -> Text {
 data Tally { as_changes: Int = 0, total: Int = 0 }
 
 // Slots are numbered in the schema's order.
-fn tally_lines(program: Program, tallies: Map<Slot, Tally>) -> Text {
+fn tally_lines(unpack: Routine, tallies: Map<Slot, Tally>) -> Text {
   var lines = ""
   for entry in tallies.entry_list().sorted_by(each => each.key) {
-    name = program.slot_names.get(entry.key) else panic("both routines have the same slots")
+    name = unpack.slot_names.get(entry.key) else panic("the compiler names every slot")
     lines += "{name}: {entry.value.as_changes} of {entry.value.total} sent as changes\n"
   }
 
