@@ -83,7 +83,6 @@ fn Generator.transfer(edit self, scale: Scale, name: Str, change: Change? = none
   claim @extends(old self, start.skip(3)) and @code().has_transfer(scale, change, start.at)
   claim @pending == old @pending
 
-  if change is some(allowed) { @routine.slot_names[allowed.slot] = name }
   match @direction {
     :pack => {
       put: Instruction = if change is some(allowed) {
@@ -102,6 +101,7 @@ fn Generator.transfer(edit self, scale: Scale, name: Str, change: Change? = none
       }
 
       @routine.code.append([get, :decode(scale), :store(name)])
+      if change is some(allowed) { @routine.slot_names[allowed.slot] = name }
     }
   }
 }

@@ -5,6 +5,7 @@ pub const name_characters = ascii_set_where(c => c is 'a'..='z' | 'A'..='Z' | '0
 pub const digits = ascii_set("0123456789")
 pub const spaces = ascii_set(" \t")
 const blanks = ascii_set(" \t\r")
+const unit_or_comment = ascii_set("\"#")
 const unit_ends = ascii_set("\"\r\n")
 
 // Returns a scanner that skips comments.
@@ -23,7 +24,8 @@ pub data Survey {
   hiding_cr: Size? = none,
 }
 
-pub fn survey(text: Str) -> Survey {
+// Without `lists_words`, it leaves the words empty, and is much quicker.
+pub fn survey(text: Str, lists_words: Bool = true) -> Survey {
   var input = scan.new(unmarked(text)), found = Survey {}
   while input.skip_to_token() is some(first) {
     start = input.offset()
@@ -32,6 +34,7 @@ pub fn survey(text: Str) -> Survey {
         found.hiding_cr = start + at
       }
       '"' => _ = eat_unit(edit input)
+      _ if not lists_words => _ = input.eat_until_one_of(unit_or_comment)
       ',' => _ = input.next()
       else => {
         skip_word(edit input, first)
@@ -63,13 +66,17 @@ fn skip_word(edit input: Scanner, first: u8) {
 
 pub fn starts_number(first: u8) -> Bool { first is '-' | '0'..='9' }
 
-// Returns as much of a number as there is, which may lack its digits on either side of the point.
-pub fn eat_number(edit input: Scanner) -> Str {
-  start = input.offset()
+// A number as it's written, and where. `places` is how many digits follow its point.
+pub data Number { text: Str, places: Int, offset: Size }
+
+// Takes as much of a number as there is, which may lack its digits on either side of the point.
+pub fn eat_number(edit input: Scanner) -> Number {
+  offset = input.offset()
   _ = input.eat("-")
   input.skip_while(digits)
-  if not input.rest.starts_with("..") and input.eat(".") { input.skip_while(digits) }
-  input.text_since(start)
+  has_point = not input.rest.starts_with("..") and input.eat(".")
+  places = if has_point { input.eat_while(digits).size } else { 0 }
+  Number { text: input.text_since(offset), places, offset }
 }
 
 // Starts at the opening quote. Returns none if a CR, an LF or the end comes before the closing one.

@@ -17,6 +17,7 @@ test "a change is among the words" {
 }
 
 test "the first CR that hides something is found, even in text that doesn't parse" {
-  expect survey("é ! -. \"open\n# a\r \n# b\rc\n# d\re").hiding_cr == 23
-  expect survey("é ! -. \"# b\rc").hiding_cr is none
+  lists_words = each(false, true)
+  expect survey("é ! -. \"open\n# a\r \n# b\rc\n# d\re", lists_words).hiding_cr == 23
+  expect survey("é ! -. \"# b\rc", lists_words).hiding_cr is none
 }

@@ -3,7 +3,7 @@ import decimal
 import scan { Scanner }
 import ./changes { Change, Slot }
 import ./checksum
-import ./lexer { digits, name_characters, spaces }
+import ./lexer { Number, digits, name_characters, spaces }
 import ./scale { Scale, Scaled, max_digits, max_places, read_scaled }
 import ./schema { Case, Field, PacketBytes, Reading, Repeat, RepeatKind, Schema, Shape }
 
@@ -13,14 +13,11 @@ data Parser { input: Scanner, next_slot: Slot = 0 }
 // What surrounds the shape that's being read. A packet's body is all of it but the check.
 data Surroundings { body_bits: Int, is_in_sample: Bool = false, allows_change: Bool = false }
 
-// A number as it's written, and where.
-data Number { text: Text, places: Int, offset: Size }
-
 pub fn parse(text: Str) -> Schema {
   claim if succeeds { result.is_well_formed() }
 
   var input = lexer.scanner_for(text)
-  survey = lexer.survey(text)
+  survey = lexer.survey(text, lists_words: starts_as_checked(input))
 
   // This comes before any other mistake, even an earlier one, since what's hidden may be its cause.
   if survey.hiding_cr is some(offset) {
@@ -39,6 +36,13 @@ pub fn parse(text: Str) -> Schema {
 }
 
 data Heading { packet_bytes: PacketBytes, is_checked: Bool }
+
+// Looks ahead, since only a checked schema needs its words. A bad heading is reported later.
+fn starts_as_checked(input: Scanner) -> Bool {
+  var ahead = copy input
+  heading = parse_heading(edit ahead) catch _ { return false }
+  heading.is_checked
+}
 
 fn parse_heading(edit input: Scanner) -> Heading {
   expect_keyword(edit input, "packet")
@@ -302,13 +306,14 @@ fn to_scaled(input: Scanner, number: Number, places: decimal.Places) -> Scaled {
 }
 
 fn parse_number(edit input: Scanner) -> Number {
-  offset = next_offset(edit input)
-  text: Text = lexer.eat_number(edit input)
-  (whole, fraction) = text.cut('.')
-  if whole is "" | "-" { fail input.error_at(offset, "expected a number") }
-  if fraction == "" { fail input.error("expected a digit after the point") }
-  places = fraction?.size else 0
-  Number { text, places, offset }
+  start = next_offset(edit input)
+  number = lexer.eat_number(edit input)
+  if number.text.trim_prefix("-").get(0) is not some('0'..='9') {
+    fail input.error_at(start, "expected a number")
+  }
+
+  if number.text.ends_with(".") { fail input.error("expected a digit after the point") }
+  number
 }
 
 fn parse_unit(edit input: Scanner) -> Text {

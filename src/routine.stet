@@ -33,7 +33,8 @@ pub type Instruction =
   | window(first_width: Int, count_width: Int, series: List<Counter>)
   | end(PacketBytes)
 
-// `slot_names` has the path of each reading with `change`, for `trial`. The machine doesn't use it.
+// An unpack routine tells how each slot's reading was sent, and its `slot_names` has those
+// readings' paths, for `trial`.
 pub data Routine {
   code: List<Instruction> = [],
   counter_count: Size = 0,
