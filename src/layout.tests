@@ -1,6 +1,7 @@
 // Compares the printed layout with the widths that the model packs by, on random schemas.
 import decimal
 import random
+import ./harness { program_for }
 import ./model { Part, Range, Schema }
 
 // A row of a table, with a dot for each level that it's indented.
@@ -11,7 +12,7 @@ fn row(depth: Int, bits: Int?, words: Str) -> Text {
 
 // The printed lines, without the spaces that line up the columns.
 fn printed_lines(drawn: Schema) -> List<Text> {
-  describe(drawn.compile()).lines().filter(line => not line.is_empty()).map(line => {
+  describe(program_for(drawn)).lines().filter(line => not line.is_empty()).map(line => {
     if not line.starts_with(" ") { return "{line}" }
     indent = line[6..].size - line[6..].trim_start().size
     row(indent / 2, line[..6].trim().to_int(), line[6..].words().list().join(" "))

@@ -2,6 +2,7 @@
 import random
 import server/scenarios { CommandResult, run_command, start_command, write_file }
 import ./fill_value { FillValue }
+import ./harness { compact, program_for, reals_in }
 import ./model
 
 const tiny_schema: Str = embed "../examples/tiny.schema"
@@ -83,8 +84,6 @@ fn unpacked(packets: [Str]) -> CommandResult {
   run_command("unpack tiny", input: packets.join("\n"))
 }
 
-fn compact(text: Str) -> Text { text.words().list().join("") }
-
 test "unpack restores a report from packets in any order, and ignores repeats" with scenarios {
   with_tool(() => {
     result = unpacked([
@@ -153,7 +152,7 @@ test "after a cycle number wraps, --each recovers a packet that disagrees" with 
     result =
       run_command("unpack tiny --each", input: "{tiny_packets[0]}\n{BadPacket.conflicting.line}")
     expect result.exit_code == 0
-    expect model.reals_in(result.stdout).map(real => real.number).join(" ")
+    expect reals_in(result.stdout).map(real => real.number).join(" ")
       == "42 2000 2.15 1000 4.40 42 2000 2.15 1000 4.41"
   })
 }
@@ -785,7 +784,7 @@ test "a fill replaces null, unless a real reading would be written with its valu
     with scenarios {
   var rng = random.new(seed)
   drawn = model.random_schema(edit rng)
-  whole = drawn.compile().schema
+  whole = program_for(drawn).schema
   sent = model.random_reports(edit rng, drawn).flat_map(report => report.lines)
   kept = sent.filter(_ => rng.chance(0.5))
   arrived = (kept + kept.map(line => model.damaged(edit rng, line))).join("\n")
@@ -793,10 +792,10 @@ test "a fill replaces null, unless a real reading would be written with its valu
   with_tool(() => {
     write_file("drawn", drawn.source())
     unfilled = run_command(command, input: arrived)
-    written = model.reals_in(unfilled.stdout)
+    written = reals_in(unfilled.stdout)
 
     // The small fills are often a count or a tag. The others were sent, and may have been lost.
-    var reals = model.reals_in(run_command(command, input: sent.join("\n")).stdout)
+    var reals = reals_in(run_command(command, input: sent.join("\n")).stdout)
     rng.shuffle(edit reals)
     fills =
       reals.first_items(4).map(real => real.number + if real.number.has('.') { "0" } else { "" })

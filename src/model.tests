@@ -1,21 +1,9 @@
-// Compares the program with a plain model, on random schemas and reports. The model follows
+// A plain model of the packet format, and the drawing of cases for it. The model follows
 // README.md's description of a packet, with bits as text, and has no routines or machine.
 import codec
 import crc
 import decimal
-import json
 import random { Rng }
-import ./budget { DoesNotFit, NothingToSend }
-import ./compiler { Program }
-import ./fill_value { FillValue }
-import ./machine { Record }
-import ./parser
-import ./receiver
-import ./report_reader
-import ./report_writer { ArrivedAsFill }
-import ./schema as real_schema
-import ./sender
-import ./trial
 
 pub data Range {
   low: Int,
@@ -40,6 +28,12 @@ pub type Part =
   | repeat(low: Int, high: Int, item: Part)
   | once(Part)
 
+// A drawn repeat's low end is at most `most_low`, and its high end at most `most_spread` above
+// that.
+const most_low = 2
+const most_spread = 19
+pub const longest_repeat = most_low + most_spread
+
 fn random_part(edit rng: Rng, depth: Int, in_sample: Bool) -> Part {
   if rng.chance(0.05) { return random_hollow(edit rng) }
   match if depth == 0 { 0 } else { rng.below(7) } {
@@ -52,8 +46,8 @@ fn random_part(edit rng: Rng, depth: Int, in_sample: Bool) -> Part {
       }
     }))
     3 | 4 | 5 => {
-      low = rng.below(3)
-      high = max(low + rng.below(if in_sample { 3 } else { 20 }), 1)
+      low = rng.below(most_low + 1)
+      high = max(low + rng.below(if in_sample { 3 } else { most_spread + 1 }), 1)
       :repeat(low, high, random_item(edit rng, depth - 1))
     }
     6 if not in_sample => :once(random_item(edit rng, depth - 1))
@@ -326,7 +320,7 @@ fn after(bits: Int, ways: [Largest]) -> List<Largest> {
   ways.map(way => Largest { bits: bits + way.bits, samples: way.samples })
 }
 
-fn highest(numbers: [Int]) -> Int { numbers.max() else 0 }
+pub fn highest(numbers: [Int]) -> Int { numbers.max() else 0 }
 
 pub fn most_bits(part: Part, in_sample: Bool) -> Int {
   highest(largest_of(part, in_sample).map(way => way.bits))
@@ -360,9 +354,9 @@ fn items_of(part: Part) -> List<Part> {
 }
 
 // What one kind of report asks of a packet, in bits.
-data Needs { context: Int, sample_count: Int, smallest_sample: Int?, largest_sample: Int }
+pub data Needs { context: Int, sample_count: Int, smallest_sample: Int?, largest_sample: Int }
 
-fn needs_of(reports: [Part], kind: Int) -> Needs {
+pub fn needs_of(reports: [Part], kind: Int) -> Needs {
   ways = after(width_for(reports.size), largest_of(reports[kind], false))
   Needs {
     context: highest(ways.map(way => way.bits)),
@@ -387,7 +381,7 @@ fn Needs.frame(self, packet_bits: Int) -> Frame {
   frame
 }
 
-fn Needs.smallest_packet_bits(self) -> Int {
+pub fn Needs.smallest_packet_bits(self) -> Int {
   var bits = @context + @largest_sample
   while @frame(bits).room < @largest_sample { bits += 1 }
   bits
@@ -429,26 +423,10 @@ pub fn padded_hex(row: Str) -> Text {
     .join("")
 }
 
-fn received(program: Program, lines: [Text]) -> Text {
-  reception = receiver.receive(program, lines.join("\n"))
-  expect reception.refusals == []
-  plain_json(reception.json)
-}
-
-// What the program wrote, without spaces, and with a mark for each lost sample.
-fn plain_json(written: Str) -> Text {
-  var json: Text = written.words().list().join("")
-  for count in 2..=21 {
-    json = json.replace("\{\"$lost\":{count}}", List.filled(count, `{"$lost":1}`).join(","))
-  }
-
-  json
-}
-
 // The reports are named n0, n1 and so on. `body_bytes` is the packet size without any check.
 pub data Schema { body_bytes: Int, is_checked: Bool, reports: List<Part> }
 
-fn Schema.check_bytes(self) -> Int {
+pub fn Schema.check_bytes(self) -> Int {
   if @is_checked { 2 } else { 0 }
 }
 
@@ -469,7 +447,7 @@ fn Schema.spare_bits(self, kind: Int) -> Int {
 }
 
 // Adds a field of so many bits to a report's context.
-fn Schema.widen(edit self, kind: Int, bits: Int) {
+pub fn Schema.widen(edit self, kind: Int, bits: Int) {
   :group(fields) = @reports[kind] else panic("a report is a group")
   filler = Range { low: 0, step: 1, steps: (1 << bits) - 1, places: 0, or_missing: false }
   @reports[kind] = :group(fields + [:range(filler)])
@@ -480,8 +458,6 @@ pub fn Schema.source(self) -> Text {
   for at, report in @reports { source += "report n{at} {source_of(report)}\n" }
   source
 }
-
-pub fn Schema.compile(self) -> Program { compiler.compile(parser.parse(@source())) }
 
 pub const crc16 = crc.HighCrc.of(0x1021, 16)
 
@@ -498,8 +474,18 @@ fn Schema.with_any_check(self, line: Str) -> Text {
 
 pub fn bytes_of(line: Str) -> List<u8> { codec.from_hex(line) else panic("the model writes hex") }
 
+// Returns a schema whose only report takes no bits.
+pub fn random_constant_schema(edit rng: Rng) -> Schema {
+  loop {
+    reports: List<Part> = [random_group(edit rng, 3, false)]
+    if needs_of(reports, 0).smallest_packet_bits() == 0 {
+      return Schema { body_bytes: 1 + rng.below(5), is_checked: rng.chance(0.5), reports }
+    }
+  }
+}
+
 // Returns a schema, and a kind of report whose largest context and sample fill a packet to the bit.
-fn random_exact_fit(edit rng: Rng) -> (Schema, Int) {
+pub fn random_exact_fit(edit rng: Rng) -> (Schema, Int) {
   var reports = List.filled_by(1 + rng.below(3), _ => random_group(edit rng, 3, false))
   if rng.chance(0.5) {
     reports = reports.map(report => with_changes(edit rng, report, false))
@@ -507,15 +493,7 @@ fn random_exact_fit(edit rng: Rng) -> (Schema, Int) {
 
   needed = List.filled_by(reports.size, kind => needs_of(reports, kind).smallest_packet_bits())
   is_checked = rng.chance(0.5)
-  if needed == [0] {
-    expect Schema {
-      body_bytes: 1 + rng.below(5),
-      is_checked,
-      reports,
-    }.compile() fails NothingToSend { .. }
-
-    return random_exact_fit(edit rng)
-  }
+  if needed == [0] { return random_exact_fit(edit rng) }
 
   tightest = needed.find(highest(needed)) else panic("there's a report")
   var schema = Schema { body_bytes: needed[tightest].ceil_div(8), is_checked, reports }
@@ -556,7 +534,7 @@ pub fn random_report(edit rng: Rng, schema: Schema) -> Report {
 }
 
 // For each sample, the paths of its readings that have `change`, and whether each was sent as one.
-fn Report.flags(self) -> List<(Text, Bool)> {
+pub fn Report.flags(self) -> List<(Text, Bool)> {
   @shares.flat_map(share => share.flat_map(number => {
     @samples[number].is_change.map(
       (path, is_change) => ("{path}", is_change and number != share[0])
@@ -574,7 +552,7 @@ pub fn random_case(edit rng: Rng, sends_change: Bool) -> (Schema, Report) {
 }
 
 // The report's JSON, if just these of its packets arrive.
-fn Report.json_after(self, packets: [Int]) -> Text {
+pub fn Report.json_after(self, packets: [Int]) -> Text {
   arrived = packets.flat_map(at => @shares[at])
   var json = copy @context.json
   for number, sample in @samples {
@@ -584,61 +562,9 @@ fn Report.json_after(self, packets: [Int]) -> Text {
   json
 }
 
-fn Report.json(self) -> Text { @json_after(List.filled_by(@lines.size, at => at)) }
+pub fn Report.json(self) -> Text { @json_after(List.filled_by(@lines.size, at => at)) }
 
-pub fn read_records(
-  whole: real_schema.Schema,
-  source: Str,
-  fill: FillValue? = none,
-) -> List<Record> {
-  var records = List<Record>()
-  report_reader.each_record(whole, source, fill, record => records.push(record))
-  records
-}
-
-// The lines that the program packs some reports into.
-fn sent(program: Program, reports: [Report]) -> List<Text> {
-  records = read_records(program.schema, "[{reports.map(report => report.json()).join(",")}]")
-  records.flat_map(record => sender.pack(program, record)).map(packet => codec.hex(packet))
-}
-
-test "packets match the model, and decode whichever of them are lost" (seed: u64) {
-  var rng = random.new(seed)
-  (schema, report) = random_case(edit rng, sends_change: each(false, true))
-  program = schema.compile()
-
-  lines = sent(program, [report])
-  expect lines == report.lines
-  expect lines.all(line => 1 <= line.size / 2 <= schema.packet_bytes())
-  expect lines.size <= program.budgets[report.kind].most_packets
-
-  for at, line in lines {
-    expect received(program, [line]) == "[{report.json_after([at])}]"
-  }
-
-  var order = List.filled_by(lines.size, at => at)
-  rng.shuffle(edit order)
-  kept = order[..each(1 + rng.below(order.size), order.size)]
-  expect received(program, kept.map(at => lines[at])) == "[{report.json_after(kept)}]"
-}
-
-test "a trial counts the changes in the model's packets" (seed: u64) {
-  var rng = random.new(seed)
-  (schema, report) = random_case(edit rng, sends_change: each(false, true))
-  program = schema.compile()
-  records = read_records(program.schema, report.json())
-
-  // The names n0, n1 and so on sort in the schema's order.
-  expected = Set.of(report.flags().map(flag => flag.0)).keys().sorted().map(path => {
-    flags = report.flags().filter(flag => flag.0 == path)
-    "{path[1..]}: {flags.count(flag => flag.1)} of {flags.size} sent as changes"
-  })
-
-  lines = trial.run(program, records[0]).lines().map(line => "{line}")
-  expect lines[2 + report.lines.size..lines.size - 1] == expected
-}
-
-fn ranges_of(part: Part) -> List<Range> {
+pub fn ranges_of(part: Part) -> List<Range> {
   match part {
     :range(range) => [range]
     :optional(inner) | :repeat(_, _, inner) | :once(inner) => ranges_of(inner)
@@ -647,58 +573,10 @@ fn ranges_of(part: Part) -> List<Range> {
 }
 
 // Compares in ten-thousandths, since no range is drawn with more than four places.
-fn Range.has(self, units: Int, places: Int) -> Bool {
+pub fn Range.has(self, units: Int, places: Int) -> Bool {
   unit = i128(Int(10).pow(4 - @places))
   above_low = i128(units) * Int(10).pow(4 - places) - unit * @low
   above_low % (unit * @step) == 0 and 0 <= above_low / (unit * @step) <= @steps
-}
-
-// A number in some reports' JSON, and its reading's path in the schema.
-pub data Real { path: Text, number: Text }
-
-// Returns the real readings in some reports' JSON, in the order that they're written.
-pub fn reals_in(written: Str) -> List<Real> { reals_under(json.parse(written).root(), "") }
-
-fn reals_under(node: json.Node, path: Str) -> List<Real> {
-  match node.value() {
-    :number(number) if not path.ends_with("$lost") => [Real { path: path[1..], number }]
-    :list(items) => items.list().flat_map(item => reals_under(item, path))
-    :object(members) =>
-      members.list().flat_map(member => reals_under(member.value, "{path}.{member.name}"))
-    else => []
-  }
-}
-
-// Neither number has an exponent or is -0, so only the zeros that end a fraction can differ.
-pub fn Real.has_value_of(self, fill: Str) -> Bool {
-  @number.without_trailing_zeros() == fill.without_trailing_zeros()
-}
-
-test "a fill just stands in for null, unless it could be a real reading" (seed: u64) {
-  var rng = random.new(seed)
-  (schema, report) = random_case(edit rng, sends_change: each(false, true))
-  program = schema.compile()
-  ranges = schema.reports.flat_map(ranges_of)
-
-  // Fills gather around the ends of one range, on its steps and between them.
-  near = ranges[rng.below(ranges.size)]
-  for steps in [-1, 0, near.steps, near.steps + 1] {
-    units = near.low + steps * near.step + rng.below(2)
-    fill = FillValue.read(decimal.text(units, near.places)) else panic("it has at most 18 digits")
-    is_ruled_out = ranges.any(range => range.or_missing and range.has(units, near.places))
-    expect (fill.find_unsuited_reading(program.schema) is not none) == is_ruled_out
-    if is_ruled_out { continue }
-
-    filled = report.json().replace("null", fill.typed)
-    record = read_records(program.schema, filled, fill)[0]
-    expect sender.pack(program, record).map(packet => codec.hex(packet)) == report.lines
-    lines = report.lines.join("\n")
-    if reals_in(report.json()).any(real => real.has_value_of(fill.typed)) {
-      expect receiver.receive(program, lines, fill: fill) fails ArrivedAsFill { .. }
-    } else {
-      expect plain_json(receiver.receive(program, lines, fill: fill).json) == "[{filled}]"
-    }
-  }
 }
 
 // A receiver can only tell reports apart by their contexts.
@@ -712,124 +590,17 @@ pub fn random_reports(edit rng: Rng, schema: Schema) -> List<Report> {
   reports
 }
 
-data Arrival { report: Int, packet: Int }
-
-test "packets of several reports may be mixed, lost and repeated" (seed: u64) {
-  var rng = random.new(seed)
-  schema = random_schema(edit rng)
-  program = schema.compile()
-  reports = random_reports(edit rng, schema)
-  expect sent(program, reports) == reports.flat_map(report => report.lines)
-
-  var arrivals = List<Arrival>()
-  for index, report in reports {
-    for packet in 0..report.lines.size {
-      arrivals.grow_by(rng.below(3), Arrival { report: index, packet })
-    }
-  }
-
-  rng.shuffle(edit arrivals)
-  var heard = Map<Int, List<Int>>()
-  for arrival in arrivals { heard.get_or_insert(arrival.report, []).push(arrival.packet) }
-  expect received(program, arrivals.map(arrival => reports[arrival.report].lines[arrival.packet]))
-    == "[{heard.map((index, packets) => reports[index].json_after(packets)).join(",")}]"
-}
-
-pub fn damaged(edit rng: Rng, line: Str) -> Text {
+pub fn with_flipped_bit(edit rng: Rng, line: Str) -> Text {
   var packet = bytes_of(line)
-  if rng.chance(0.2) {
-    packet.push(u8(rng.below(256)))
-  } else if packet.size > 1 and rng.chance(0.2) {
-    packet.truncate(1 + rng.below(packet.size - 1))
-  } else {
-    at = rng.below(packet.size)
-    packet[at] ^= u8(1 << rng.below(8))
-  }
-
+  at = rng.below(packet.size)
+  packet[at] ^= u8(1 << rng.below(8))
   codec.hex(packet)
 }
 
-test "a damaged copy of a packet changes nothing in a report that has arrived" (seed: u64) {
-  var rng = random.new(seed)
-  (schema, report) = random_case(edit rng, sends_change: each(false, true))
-  program = schema.compile()
-  for line in report.lines.first_items(4) {
-    bad = damaged(edit rng, line)
-    reception = receiver.receive(program, (report.lines + [bad]).join("\n"))
-    if reception.refusals.is_empty() {
-      // Without `checked`, a flipped bit can make a packet of another report, or renumber
-      // samples to places that have the same readings.
-      expect not schema.is_checked
-      expect bad.size == line.size and plain_json(reception.json).starts_with("[{report.json()}")
-    } else {
-      expect reception.refusals.map(refusal => refusal.line) == [report.lines.size + 1]
-      expect plain_json(reception.json) == "[{report.json()}]"
-    }
-  }
-}
-
-test "checked packets with a flipped bit are skipped, wherever they arrive" (seed: u64) {
-  var rng = random.new(seed)
-  schema = Schema { ..random_schema(edit rng), is_checked: true }
-  program = schema.compile()
-  lines = random_reports(edit rng, schema).flat_map(report => report.lines)
-  sound = lines.filter(_ => rng.chance(0.5))
-
-  var mixed = copy sound
-  for line in lines {
-    var packet = bytes_of(line)
-    at = rng.below(packet.size)
-    packet[at] ^= u8(1 << rng.below(8))
-    mixed.insert(rng.below(mixed.size + 1), codec.hex(packet))
-  }
-
-  keeps_apart = each(false, true)
-  reception = receiver.receive(program, mixed.join("\n"), keeps_apart)
-  expect reception.json == receiver.receive(program, sound.join("\n"), keeps_apart).json
-  expect reception.refusals.map(refusal => mixed[refusal.line - 1])
-    == mixed.filter(line => not sound.has(line))
-}
-
-test "the frame is the model's, and the worst case is that of the worst choices" (seed: u64) {
-  var rng = random.new(seed)
-  schema = random_schema(edit rng)
-  for kind, found in schema.compile().budgets {
-    frame = found.frame
-    expect Frame {
-      first_width: frame.first_width,
-      count_width: frame.count_width,
-      room: frame.room,
-    } == schema.frame(kind)
-
-    expect found.most_packets == schema.most_packets(kind)
-  }
-}
-
-test "a schema that fits exactly is accepted, and refused with one more bit" (seed: u64) {
-  var rng = random.new(seed)
-  (exact, tightest) = random_exact_fit(edit rng)
-  expect exact.compile() succeeds
-  var wider = copy exact
-  wider.widen(tightest, 1)
-  expect wider.compile() fails DoesNotFit { .. }
-}
-
-test "a refusal gives the smallest packet that the report fits in" (seed: u64) {
-  var rng = random.new(seed)
-  drawn = random_schema(edit rng)
-  needs = List.filled_by(drawn.reports.size, kind => needs_of(drawn.reports, kind))
-  needed = needs.map(each => each.smallest_packet_bits())
-
-  // In a packet that's smaller than a sample by itself, the parser may refuse a list first.
-  fewest_bytes = max(highest(needs.map(each => each.largest_sample)).ceil_div(8), 1)
-  for body_bytes in fewest_bytes..=highest(needed).ceil_div(8) {
-    schema = Schema { ..drawn, body_bytes }
-    if needed.first_where(size => size > 8 * body_bytes) is some(smallest) {
-      expect schema.compile() fails DoesNotFit { bits, packet_bits, .. }
-        and bits == smallest + 8 * schema.check_bytes()
-        and packet_bits == 8 * schema.packet_bytes()
-    } else {
-      expect schema.compile() succeeds
-    }
-  }
+// Returns a packet that's a byte too long, is cut short or has a flipped bit.
+pub fn damaged(edit rng: Rng, line: Str) -> Text {
+  size = line.size / 2
+  if rng.chance(0.2) { return line + rng.below(256).hex(2) }
+  if size > 1 and rng.chance(0.2) { return line[..2 * (1 + rng.below(size - 1))] }
+  with_flipped_bit(edit rng, line)
 }

@@ -1,6 +1,7 @@
 import decimal
 import random { Rng }
-import ./model { Part, read_records }
+import ./harness { program_for, read_records }
+import ./model { Part }
 import ./parser
 import ./scale { Scaled, max_scaled }
 
@@ -168,7 +169,7 @@ fn report_with_null(seed: u64, report: Part, nulled: Str) -> (Text, List<Place>)
 test "a null anywhere is one missing reading, or is refused as a null" (seed: u64) {
   var rng = random.new(seed)
   drawn = model.random_schema(edit rng)
-  whole = drawn.compile().schema
+  whole = program_for(drawn).schema
   for place in report_with_null(seed, drawn.reports[0], "nowhere").1 {
     source = report_with_null(seed, drawn.reports[0], place.path).0
     if place.part is :range(range) and range.or_missing {
@@ -184,7 +185,7 @@ test "a null anywhere is one missing reading, or is refused as a null" (seed: u6
 test "a NaN anywhere is refused at its place, with advice that works" (seed: u64) {
   var rng = random.new(seed)
   drawn = model.random_schema(edit rng)
-  whole = drawn.compile().schema
+  whole = program_for(drawn).schema
   word = each("NaN", "Infinity", "-Infinity")
   for place in report_with_null(seed, drawn.reports[0], "nowhere").1 {
     advised = report_with_null(seed, drawn.reports[0], place.path).0
