@@ -3,6 +3,7 @@ import codec
 import decimal
 import random
 import ./budget { DoesNotFit, NothingToSend }
+import ./draw
 import ./fill_value { FillValue }
 import ./harness { in_model_form, program_for, read_records, reals_in, received, sent }
 import ./model { Frame, Schema }
@@ -13,7 +14,7 @@ import ./trial
 
 test "packets match the model, and decode whichever of them are lost" (seed: u64) {
   var rng = random.new(seed)
-  (schema, report) = model.random_case(edit rng, sends_change: each(false, true))
+  (schema, report) = draw.random_case(edit rng, sends_change: each(false, true))
   program = program_for(schema)
 
   lines = sent(program, [report])
@@ -33,7 +34,7 @@ test "packets match the model, and decode whichever of them are lost" (seed: u64
 
 test "a trial counts the changes in the model's packets" (seed: u64) {
   var rng = random.new(seed)
-  (schema, report) = model.random_case(edit rng, sends_change: each(false, true))
+  (schema, report) = draw.random_case(edit rng, sends_change: each(false, true))
   program = program_for(schema)
   records = read_records(program.schema, report.json())
 
@@ -49,7 +50,7 @@ test "a trial counts the changes in the model's packets" (seed: u64) {
 
 test "a fill just stands in for null, unless it could be a real reading" (seed: u64) {
   var rng = random.new(seed)
-  (schema, report) = model.random_case(edit rng, sends_change: each(false, true))
+  (schema, report) = draw.random_case(edit rng, sends_change: each(false, true))
   program = program_for(schema)
   ranges = schema.reports.flat_map(model.ranges_of)
 
@@ -78,9 +79,9 @@ data Arrival { report: Int, packet: Int }
 
 test "packets of several reports may be mixed, lost and repeated" (seed: u64) {
   var rng = random.new(seed)
-  schema = model.random_schema(edit rng)
+  schema = draw.random_schema(edit rng)
   program = program_for(schema)
-  reports = model.random_reports(edit rng, schema)
+  reports = draw.random_reports(edit rng, schema)
   expect sent(program, reports) == reports.flat_map(report => report.lines)
 
   var arrivals = List<Arrival>()
@@ -99,10 +100,10 @@ test "packets of several reports may be mixed, lost and repeated" (seed: u64) {
 
 test "a damaged copy of a packet changes nothing in a report that has arrived" (seed: u64) {
   var rng = random.new(seed)
-  (schema, report) = model.random_case(edit rng, sends_change: each(false, true))
+  (schema, report) = draw.random_case(edit rng, sends_change: each(false, true))
   program = program_for(schema)
   for line in report.lines.first_items(4) {
-    bad = model.damaged(edit rng, line)
+    bad = draw.damaged(edit rng, line)
     reception = receiver.receive(program, (report.lines + [bad]).join("\n"))
     if reception.refusals.is_empty() {
       // Without `checked`, a flipped bit can make a packet of another report, or renumber
@@ -118,14 +119,14 @@ test "a damaged copy of a packet changes nothing in a report that has arrived" (
 
 test "checked packets with a flipped bit are skipped, wherever they arrive" (seed: u64) {
   var rng = random.new(seed)
-  schema = Schema { ..model.random_schema(edit rng), is_checked: true }
+  schema = Schema { ..draw.random_schema(edit rng), is_checked: true }
   program = program_for(schema)
-  lines = model.random_reports(edit rng, schema).flat_map(report => report.lines)
+  lines = draw.random_reports(edit rng, schema).flat_map(report => report.lines)
   sound = lines.filter(_ => rng.chance(0.5))
 
   var mixed = copy sound
   for line in lines {
-    flipped = model.with_flipped_bit(edit rng, line)
+    flipped = draw.with_flipped_bit(edit rng, line)
     mixed.insert(rng.below(mixed.size + 1), flipped)
   }
 
@@ -138,7 +139,7 @@ test "checked packets with a flipped bit are skipped, wherever they arrive" (see
 
 test "the frame is the model's, and the worst case is that of the worst choices" (seed: u64) {
   var rng = random.new(seed)
-  schema = model.random_schema(edit rng)
+  schema = draw.random_schema(edit rng)
   for kind, found in program_for(schema).budgets {
     frame = found.frame
     expect Frame {
@@ -153,16 +154,16 @@ test "the frame is the model's, and the worst case is that of the worst choices"
 
 test "a schema that fits exactly is accepted, and refused with one more bit" (seed: u64) {
   var rng = random.new(seed)
-  (exact, tightest) = model.random_exact_fit(edit rng)
+  (exact, tightest) = draw.random_exact_fit(edit rng)
   expect program_for(exact) succeeds
   var wider = copy exact
-  wider.widen(tightest, 1)
+  draw.widen(edit wider, tightest, 1)
   expect program_for(wider) fails DoesNotFit { .. }
 }
 
 test "a refusal gives the smallest packet that the report fits in" (seed: u64) {
   var rng = random.new(seed)
-  drawn = model.random_schema(edit rng)
+  drawn = draw.random_schema(edit rng)
   needs = List.filled_by(drawn.reports.size, kind => model.needs_of(drawn.reports, kind))
   needed = needs.map(each => each.smallest_packet_bits())
 
@@ -182,5 +183,5 @@ test "a refusal gives the smallest packet that the report fits in" (seed: u64) {
 
 test "a schema whose only report takes no bits is refused" (seed: u64) {
   var rng = random.new(seed)
-  expect program_for(model.random_constant_schema(edit rng)) fails NothingToSend { .. }
+  expect program_for(draw.random_constant_schema(edit rng)) fails NothingToSend { .. }
 }

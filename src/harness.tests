@@ -2,6 +2,7 @@
 import codec
 import json
 import ./compiler { Program }
+import ./draw
 import ./fill_value { FillValue }
 import ./machine { Record }
 import ./model { Report }
@@ -41,7 +42,7 @@ pub fn in_model_form(written: Str) -> Text {
   var text = compact(written)
 
   // No run of lost samples is longer than its repeat.
-  for count in 2..=model.longest_repeat {
+  for count in 2..=draw.longest_repeat {
     text = text.replace("\{\"$lost\":{count}}", List.filled(count, `{"$lost":1}`).join(","))
   }
 

@@ -1,6 +1,7 @@
 // Compares the printed layout with the widths that the model packs by, on random schemas.
 import decimal
 import random
+import ./draw
 import ./harness { program_for }
 import ./model { Part, Range, Schema }
 
@@ -147,7 +148,7 @@ fn report_lines(drawn: Schema, kind: Int) -> List<Text> {
 
 test "the printed widths, their order and the worst case are the model's" (seed: u64) {
   var rng = random.new(seed)
-  drawn = model.random_schema(edit rng)
+  drawn = draw.random_schema(edit rng)
   var expected = List<Text>()
   for kind in 0..drawn.reports.size { expected.append(report_lines(drawn, kind)) }
   expect printed_lines(drawn) == expected

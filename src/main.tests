@@ -1,9 +1,9 @@
 // These tests run the real main on a simulated machine.
 import random
 import server/scenarios { CommandResult, run_command, start_command, write_file }
+import ./draw
 import ./fill_value { FillValue }
 import ./harness { compact, program_for, reals_in }
-import ./model
 
 const tiny_schema: Str = embed "../examples/tiny.schema"
 const tiny_report: Str = embed "../examples/tiny.json"
@@ -783,11 +783,11 @@ test "99999 is a fill beside a float's id, until that float reports" with scenar
 test "a fill replaces null, unless a real reading would be written with its value" (seed: u64)
     with scenarios {
   var rng = random.new(seed)
-  drawn = model.random_schema(edit rng)
+  drawn = draw.random_schema(edit rng)
   whole = program_for(drawn).schema
-  sent = model.random_reports(edit rng, drawn).flat_map(report => report.lines)
+  sent = draw.random_reports(edit rng, drawn).flat_map(report => report.lines)
   kept = sent.filter(_ => rng.chance(0.5))
-  arrived = (kept + kept.map(line => model.damaged(edit rng, line))).join("\n")
+  arrived = (kept + kept.map(line => draw.damaged(edit rng, line))).join("\n")
   command = each("unpack drawn", "unpack --each drawn")
   with_tool(() => {
     write_file("drawn", drawn.source())

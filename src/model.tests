@@ -1,9 +1,10 @@
-// A plain model of the packet format, and the drawing of cases for it. The model follows
-// README.md's description of a packet, with bits as text, and has no routines or machine.
+// A plain model of the packet format, which turns a schema and a report into text and packets. It
+// follows README.md's description, with bits as text, and has no routines or machine.
+//
+// It imports nothing of the program, so that one slip can't change both. Keep it so.
 import codec
 import crc
 import decimal
-import random { Rng }
 
 pub data Range {
   low: Int,
@@ -28,78 +29,14 @@ pub type Part =
   | repeat(low: Int, high: Int, item: Part)
   | once(Part)
 
-// A drawn repeat's low end is at most `most_low`, and its high end at most `most_spread` above
-// that.
-const most_low = 2
-const most_spread = 19
-pub const longest_repeat = most_low + most_spread
-
-fn random_part(edit rng: Rng, depth: Int, in_sample: Bool) -> Part {
-  if rng.chance(0.05) { return random_hollow(edit rng) }
-  match if depth == 0 { 0 } else { rng.below(7) } {
-    1 => random_group(edit rng, depth - 1, in_sample)
-    2 => :choice(List.filled_by(1 + rng.below(3), _ => {
-      if rng.chance(0.25) {
-        random_hollow(edit rng)
-      } else {
-        random_part(edit rng, depth - 1, in_sample)
-      }
-    }))
-    3 | 4 | 5 => {
-      low = rng.below(most_low + 1)
-      high = max(low + rng.below(if in_sample { 3 } else { most_spread + 1 }), 1)
-      :repeat(low, high, random_item(edit rng, depth - 1))
-    }
-    6 if not in_sample => :once(random_item(edit rng, depth - 1))
-    else => {
-      // Counts of steps gather around powers of two, where a width is easiest to get wrong.
-      steps = (1 << rng.below(if rng.chance(0.1) { 52 } else { 9 })) + rng.below(3) - 1
-      :range(Range {
-        low: rng.below(4000) - 2000,
-        step: 1 + rng.below(25),
-        steps,
-        places: rng.below(5),
-        or_missing: rng.chance(0.5),
-      })
-    }
-  }
-}
-
-// A part that has no values at all.
-fn random_hollow(edit rng: Rng) -> Part {
-  if rng.chance(0.7) { :group([]) } else { :group([:group([])]) }
-}
-
-// A schema may only repeat what takes some bits.
-fn random_item(edit rng: Rng, depth: Int) -> Part {
-  item = random_part(edit rng, depth, true)
-  if fewest_bits(item, true) > 0 { item } else { random_item(edit rng, depth) }
-}
-
-fn random_group(edit rng: Rng, depth: Int, in_sample: Bool) -> Part {
-  :group(List.filled_by(1 + rng.below(3), _ => {
-    part = random_part(edit rng, depth, in_sample)
-    if rng.chance(0.25) { Part.optional(part) } else { part }
-  }))
-}
-
-// Gives a `change` to most of the readings that can have one.
-fn with_changes(edit rng: Rng, part: Part, in_sample: Bool) -> Part {
-  match part {
-    :range(range) if in_sample and range.codes() > 1 and rng.chance(0.8) => {
-      most_codes = 1 << rng.below(width_for(range.codes()))
-      span = max(most_codes - 1 - rng.below(3), 0)
-      low = [-span / 2, -span, 0, rng.below(7) - 3][rng.below(4)]
-      :range(Range { ..range, change: Change { low, high: low + span } })
-    }
-    :optional(inner) => :optional(with_changes(edit rng, inner, in_sample))
-    :group(parts) => :group(parts.map(inner => with_changes(edit rng, inner, in_sample)))
-    :choice(parts) => :choice(parts.map(inner => with_changes(edit rng, inner, in_sample)))
-    :repeat(low, high, item) if not in_sample =>
-      :repeat(low, high, with_changes(edit rng, item, true))
-    else => part
-  }
-}
+// What a report says for a part. A reading's code is its steps above the low end, and the one after
+// the highest is missing. A `once`, or an optional field that's there, has its contents' value.
+pub type Value =
+  | code(Int)
+  | absent
+  | fields(List<Value>)
+  | case(at: Int, contents: Value)
+  | items(List<Value>)
 
 pub fn Range.difference(self, steps: Int) -> Text { decimal.text(steps * @step, @places) }
 
@@ -143,9 +80,9 @@ pub fn binary(code: Int, width: Int) -> Text {
   if width == 0 { "" } else { code.to_radix(2, width) }
 }
 
-// A random value. Its JSON has <n> in place of sample n, and `values` has none for a missing
+// A context or a sample. Its JSON has <n> in place of sample n, and `values` has none for a missing
 // reading. `bits` has every reading in full, and `following` has changes wherever it can.
-pub data Drawn {
+pub data Piece {
   json: Text = "",
   bits: Text = "",
   following: Text = "",
@@ -158,117 +95,105 @@ pub data Drawn {
   is_change: Map<Text, Bool> = Map(),
 }
 
-fn random_code(edit rng: Rng, codes: Int) -> Int {
-  [0, codes - 1, max(codes - 2, 0), rng.below(codes)][rng.below(4)]
-}
-
-fn Drawn.pick(edit self, edit rng: Rng, codes: Int) -> Int {
-  code = random_code(edit rng, codes)
+fn Piece.add_code(edit self, code: Int, codes: Int) {
   @bits += binary(code, width_for(codes))
   @following += binary(code, width_for(codes))
-  code
 }
 
-// Codes gather around both ends of the change, just inside and just outside.
-fn Drawn.pick_reading(edit self, edit rng: Rng, range: Range, path: Str) -> Int {
-  change = range.change else return @pick(edit rng, range.codes())
-  var code = random_code(edit rng, range.codes())
-  if @bases.get(path) is some(base) and rng.chance(0.8) {
-    inside = change.low + rng.below(change.high - change.low + 1)
-    near = base + [change.low - 1, change.low, inside, change.high, change.high + 1][rng.below(5)]
-    if 0 <= near < range.codes() { code = near }
-  }
+// Adds a tag, a flag or a count.
+fn Piece.add_number(edit self, number: Int, low: Int, high: Int) {
+  @add_code(number - low, high - low + 1)
+  @values.push(number)
+}
 
+fn Piece.add_reading(edit self, range: Range, code: Int, path: Str) {
+  is_real = code <= range.steps
+  @json += if is_real { range.number(code) } else { "null" }
+  @values.push(if is_real { range.low + code * range.step } else { none })
+
+  change = range.change else return @add_code(code, range.codes())
   full = "0" + binary(code, width_for(range.codes()))
   @bits += full
-  if code <= range.steps { @real[path] = code }
-  if code <= range.steps
-      and @bases.get(path) is some(base)
-      and change.low <= code - base <= change.high {
+  if is_real { @real[path] = code }
+  if is_real and @bases.get(path) is some(base) and change.low <= code - base <= change.high {
     @following += "1" + binary(code - base - change.low, change.width())
     @is_change[path] = true
   } else {
     @following += full
     @is_change[path] = false
   }
-
-  code
 }
 
-// Picks a tag, a flag or a count.
-fn Drawn.pick_number(edit self, edit rng: Rng, low: Int, high: Int) -> Int {
-  number = low + @pick(edit rng, high - low + 1)
-  @values.push(number)
-  number
-}
-
-fn Drawn.add(
+fn Piece.add(
   edit self,
-  edit rng: Rng,
   part: Part,
+  value: Value,
   path: Str,
   in_sample: Bool,
-  edit samples: List<Drawn>,
+  edit samples: List<Piece>,
 ) {
-  match part {
-    :range(range) => {
-      code = @pick_reading(edit rng, range, path)
-      @json += if code > range.steps { "null" } else { range.number(code) }
-      @values.push(if code > range.steps { none } else { range.low + code * range.step })
-    }
-    :optional(inner) => @add(edit rng, inner, path, in_sample, edit samples)
-    :group(parts) => {
+  match (part, value) {
+    (:range(range), :code(code)) => @add_reading(range, code, path)
+    (:optional(inner), _) => @add(inner, value, path, in_sample, edit samples)
+    (:group(parts), :fields(values)) => {
       @json += "\{"
       for at, field in parts {
-        if field is :optional(_) and @pick_number(edit rng, 0, 1) == 0 { continue }
+        is_absent = values[at] is :absent
+        if field is :optional(_) {
+          @add_number(if is_absent { 0 } else { 1 }, 0, 1)
+        }
+
+        if is_absent { continue }
         @json += if @json.ends_with("\{") { "\"n{at}\":" } else { ",\"n{at}\":" }
-        @add(edit rng, field, "{path}.n{at}", in_sample, edit samples)
+        @add(field, values[at], "{path}.n{at}", in_sample, edit samples)
       }
 
       @json += "}"
     }
-    :choice(parts) => {
-      at = @pick_number(edit rng, 0, parts.size - 1)
+    (:choice(parts), :case(at, contents)) => {
+      @add_number(at, 0, parts.size - 1)
       if parts[at] == :group([]) {
         @json += "\"n{at}\""
         return
       }
 
       @json += "\{\"n{at}\":"
-      @add(edit rng, parts[at], "{path}.n{at}", in_sample, edit samples)
+      @add(parts[at], contents, "{path}.n{at}", in_sample, edit samples)
       @json += "}"
     }
-    :repeat(low, high, item) => {
+    (:repeat(low, high, item), :items(values)) => {
+      @add_number(values.size, low, high)
       @json += "["
-      for at in 0..@pick_number(edit rng, low, high) {
+      for at, contents in values {
         if at > 0 { @json += "," }
         if in_sample {
-          @add(edit rng, item, path, true, edit samples)
+          @add(item, contents, path, true, edit samples)
         } else {
           bases = if at == 0 { Map<Text, Int>() } else { samples[samples.size - 1].real }
-          @add_sample(edit rng, item, path, bases, edit samples)
+          @add_sample(item, contents, path, bases, edit samples)
         }
       }
 
       @json += "]"
     }
-    :once(item) => {
+    (:once(item), _) => {
       @values.push(1)
-      @add_sample(edit rng, item, path, Map(), edit samples)
+      @add_sample(item, value, path, Map(), edit samples)
     }
+    else => panic("the value isn't one of this part")
   }
 }
 
-fn Drawn.add_sample(
+fn Piece.add_sample(
   edit self,
-  edit rng: Rng,
   item: Part,
+  value: Value,
   path: Str,
   bases: Map<Text, Int>,
-  edit samples: List<Drawn>,
+  edit samples: List<Piece>,
 ) {
-  var sample = Drawn { bases }
-  sample.add(edit rng, item, path, true, edit samples)
+  var sample = Piece { bases }
+  sample.add(item, value, path, true, edit samples)
   @json += "<{samples.size}>"
   samples.push(sample)
 }
@@ -399,7 +324,7 @@ fn share_out(sizes: [Int], following: [Int], room: Int) -> List<List<Int>> {
   shares
 }
 
-fn packet_hex(frame: Frame, context: Str, samples: [Drawn], share: [Int]) -> Text {
+fn packet_hex(frame: Frame, context: Str, samples: [Piece], share: [Int]) -> Text {
   row = context
     + binary(share.first() else 0, frame.first_width)
     + binary(share.size, frame.count_width)
@@ -442,17 +367,6 @@ pub fn Schema.most_packets(self, kind: Int) -> Int {
   )
 }
 
-fn Schema.spare_bits(self, kind: Int) -> Int {
-  8 * @body_bytes - needs_of(@reports, kind).smallest_packet_bits()
-}
-
-// Adds a field of so many bits to a report's context.
-pub fn Schema.widen(edit self, kind: Int, bits: Int) {
-  :group(fields) = @reports[kind] else panic("a report is a group")
-  filler = Range { low: 0, step: 1, steps: (1 << bits) - 1, places: 0, or_missing: false }
-  @reports[kind] = :group(fields + [:range(filler)])
-}
-
 pub fn Schema.source(self) -> Text {
   var source = "packet {@packet_bytes()} bytes" + if @is_checked { " checked\n" } else { "\n" }
   for at, report in @reports { source += "report n{at} {source_of(report)}\n" }
@@ -474,62 +388,25 @@ fn Schema.with_any_check(self, line: Str) -> Text {
 
 pub fn bytes_of(line: Str) -> List<u8> { codec.from_hex(line) else panic("the model writes hex") }
 
-// Returns a schema whose only report takes no bits.
-pub fn random_constant_schema(edit rng: Rng) -> Schema {
-  loop {
-    reports: List<Part> = [random_group(edit rng, 3, false)]
-    if needs_of(reports, 0).smallest_packet_bits() == 0 {
-      return Schema { body_bytes: 1 + rng.below(5), is_checked: rng.chance(0.5), reports }
-    }
-  }
-}
-
-// Returns a schema, and a kind of report whose largest context and sample fill a packet to the bit.
-pub fn random_exact_fit(edit rng: Rng) -> (Schema, Int) {
-  var reports = List.filled_by(1 + rng.below(3), _ => random_group(edit rng, 3, false))
-  if rng.chance(0.5) {
-    reports = reports.map(report => with_changes(edit rng, report, false))
-  }
-
-  needed = List.filled_by(reports.size, kind => needs_of(reports, kind).smallest_packet_bits())
-  is_checked = rng.chance(0.5)
-  if needed == [0] { return random_exact_fit(edit rng) }
-
-  tightest = needed.find(highest(needed)) else panic("there's a report")
-  var schema = Schema { body_bytes: needed[tightest].ceil_div(8), is_checked, reports }
-  schema.widen(tightest, schema.spare_bits(tightest))
-  (schema, tightest)
-}
-
-// Half of these fit exactly, and the rest have a few bytes to spare, so that most reports are
-// split.
-pub fn random_schema(edit rng: Rng) -> Schema {
-  var schema = random_exact_fit(edit rng).0
-  if rng.chance(0.5) { schema.body_bytes += 1 + rng.below(5) }
-  schema
-}
-
-// A random report, and the packets that it should become. `shares` has each one's sample numbers.
+// A report, and the packets that it should become. `shares` has each one's sample numbers.
 pub data Report {
   kind: Int,
-  context: Drawn,
-  samples: List<Drawn>,
+  context: Piece,
+  samples: List<Piece>,
   shares: List<List<Int>>,
   lines: List<Text>,
 }
 
-pub fn random_report(edit rng: Rng, schema: Schema) -> Report {
-  var context = Drawn {}, samples = List<Drawn>()
-  context.add(edit rng, :choice(schema.reports), "", false, edit samples)
-  kind = context.bits[..width_for(schema.reports.size)].parse_digits(2) else 0
-  frame = schema.frame(kind)
+pub fn Schema.report(self, kind: Int, contents: Value) -> Report {
+  var context = Piece {}, samples = List<Piece>()
+  context.add(:choice(@reports), :case(kind, contents), "", false, edit samples)
+  frame = @frame(kind)
   shares = share_out(
     samples.map(sample => Int(sample.bits.size)),
     samples.map(sample => Int(sample.following.size)),
     frame.room,
   )
-  lines =
-    shares.map(share => schema.with_any_check(packet_hex(frame, context.bits, samples, share)))
+  lines = shares.map(share => @with_any_check(packet_hex(frame, context.bits, samples, share)))
   Report { kind, context, samples, shares, lines }
 }
 
@@ -540,15 +417,6 @@ pub fn Report.flags(self) -> List<(Text, Bool)> {
       (path, is_change) => ("{path}", is_change and number != share[0])
     )
   }))
-}
-
-// With `sends_change`, this draws until some packet has a change, which few do by chance.
-pub fn random_case(edit rng: Rng, sends_change: Bool) -> (Schema, Report) {
-  loop {
-    schema = random_schema(edit rng)
-    report = random_report(edit rng, schema)
-    if not sends_change or report.flags().any(flag => flag.1) { return (schema, report) }
-  }
 }
 
 // The report's JSON, if just these of its packets arrive.
@@ -577,30 +445,4 @@ pub fn Range.has(self, units: Int, places: Int) -> Bool {
   unit = i128(Int(10).pow(4 - @places))
   above_low = i128(units) * Int(10).pow(4 - places) - unit * @low
   above_low % (unit * @step) == 0 and 0 <= above_low / (unit * @step) <= @steps
-}
-
-// A receiver can only tell reports apart by their contexts.
-pub fn random_reports(edit rng: Rng, schema: Schema) -> List<Report> {
-  var reports = List<Report>()
-  for _ in 0..6 {
-    report = random_report(edit rng, schema)
-    if reports.all(earlier => earlier.context.bits != report.context.bits) { reports.push(report) }
-  }
-
-  reports
-}
-
-pub fn with_flipped_bit(edit rng: Rng, line: Str) -> Text {
-  var packet = bytes_of(line)
-  at = rng.below(packet.size)
-  packet[at] ^= u8(1 << rng.below(8))
-  codec.hex(packet)
-}
-
-// Returns a packet that's a byte too long, is cut short or has a flipped bit.
-pub fn damaged(edit rng: Rng, line: Str) -> Text {
-  size = line.size / 2
-  if rng.chance(0.2) { return line + rng.below(256).hex(2) }
-  if size > 1 and rng.chance(0.2) { return line[..2 * (1 + rng.below(size - 1))] }
-  with_flipped_bit(edit rng, line)
 }

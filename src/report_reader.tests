@@ -1,5 +1,6 @@
 import decimal
 import random { Rng }
+import ./draw
 import ./harness { program_for, read_records }
 import ./model { Part }
 import ./parser
@@ -168,7 +169,7 @@ fn report_with_null(seed: u64, report: Part, nulled: Str) -> (Text, List<Place>)
 
 test "a null anywhere is one missing reading, or is refused as a null" (seed: u64) {
   var rng = random.new(seed)
-  drawn = model.random_schema(edit rng)
+  drawn = draw.random_schema(edit rng)
   whole = program_for(drawn).schema
   for place in report_with_null(seed, drawn.reports[0], "nowhere").1 {
     source = report_with_null(seed, drawn.reports[0], place.path).0
@@ -184,7 +185,7 @@ test "a null anywhere is one missing reading, or is refused as a null" (seed: u6
 
 test "a NaN anywhere is refused at its place, with advice that works" (seed: u64) {
   var rng = random.new(seed)
-  drawn = model.random_schema(edit rng)
+  drawn = draw.random_schema(edit rng)
   whole = program_for(drawn).schema
   word = each("NaN", "Infinity", "-Infinity")
   for place in report_with_null(seed, drawn.reports[0], "nowhere").1 {

@@ -1,6 +1,7 @@
 // Runs the printed routines as an engineer would, from their text and README.md's table of
 // instructions, and compares them with the model. It shares no code with the machine.
 import random
+import ./draw
 import ./harness { program_for }
 import ./model
 
@@ -229,7 +230,7 @@ fn Processor.keep_samples(edit self, line: Line, first: Int, count: Int) {
 
 test "the printed pack routine makes the model's packets" (seed: u64) {
   var rng = random.new(seed)
-  (drawn, report) = model.random_case(edit rng, sends_change: each(false, true))
+  (drawn, report) = draw.random_case(edit rng, sends_change: each(false, true))
   lines = lines_of(program_for(drawn).listing(), "pack")
   expect lines.all(line => line.name != "send" or line.number(3) == drawn.packet_bytes())
 
@@ -239,7 +240,7 @@ test "the printed pack routine makes the model's packets" (seed: u64) {
 
 test "the printed unpack routine decodes each of the model's packets alone" (seed: u64) {
   var rng = random.new(seed)
-  (drawn, report) = model.random_case(edit rng, sends_change: each(false, true))
+  (drawn, report) = draw.random_case(edit rng, sends_change: each(false, true))
   lines = lines_of(program_for(drawn).listing(), "unpack")
   expect lines.all(line => line.name != "end" or line.number(0) == drawn.packet_bytes())
 
