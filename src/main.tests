@@ -1,17 +1,43 @@
 // These tests run the real main on a simulated machine.
 import random
 import server/scenarios { CommandResult, run_command, start_command, write_file }
+import ./commands/fixtures {
+  argo_reports, argo_schema, changes_report, changes_schema, checked_schema, mixed_schema,
+  pressure_schema, tiny_packets, tiny_report, tiny_schema, without_second,
+}
 import ./draw
 import ./fill_value { FillValue }
 import ./harness { compact, program_for, reals_in }
 
-const tiny_schema: Str = embed "../examples/tiny.schema"
-const tiny_report: Str = embed "../examples/tiny.json"
-const checked_schema: Str = embed "../examples/checked.schema"
-const changes_schema: Str = embed "../examples/changes.schema"
-const changes_report: Str = embed "../examples/changes.json"
-const argo_schema: Str = embed "../examples/argo.schema"
-const argo_reports: Str = embed "../examples/argo.json"
+// Runs a scene on a machine that has the tool, and each of these schemas as a file.
+pub fn with_tool(scene: fn()) {
+  files = [
+    ("tiny", tiny_schema),
+    ("argo", argo_schema),
+    ("checked", checked_schema),
+    ("changes", changes_schema),
+    ("pressure", pressure_schema),
+    ("mixed", mixed_schema),
+  ]
+  scenarios.run(main, autostart: false, files: files.map(x => (x.0, x.1.bytes)), scene)
+}
+
+// How a command ends if its schema or a report is bad.
+pub fn refusal(message: Str) -> CommandResult {
+  CommandResult { exit_code: 1, stderr: "floatpack: {message}\n" }
+}
+
+// What unpack says of a line of standard input that it skips.
+pub fn skipped(line: Int, reason: Str) -> Text {
+  "floatpack: standard input:{line}: skipped this packet, since {reason}\n"
+}
+
+pub const disagrees = "it disagrees with an earlier packet that has the same context"
+
+pub fn unpack_tiny(packets: [Str]) -> CommandResult {
+  run_command("unpack tiny", input: packets.join("\n"))
+}
+
 const argo_trial: Str = embed "../test/expected/argo.trial"
 const argo_layout: Str = embed "../test/expected/argo.layout"
 const checked_layout: Str = embed "../test/expected/checked.layout"
@@ -20,20 +46,6 @@ const tiny_routines: Str = embed "../test/expected/tiny.routines"
 const mixed_layout: Str = embed "../test/expected/mixed.layout"
 const mixed_trial: Str = embed "../test/expected/mixed.trial"
 const checked_change_routines: Str = embed "../test/expected/checked_change.routines"
-
-fn with_tool(scene: fn()) {
-  files = [
-    ("tiny", tiny_schema),
-    ("argo", argo_schema),
-    ("checked", checked_schema),
-    ("changes", changes_schema),
-  ]
-  scenarios.run(main, autostart: false, files: files.map(x => (x.0, x.1.bytes)), scene)
-}
-
-fn refusal(message: Str) -> CommandResult {
-  CommandResult { exit_code: 1, stderr: "floatpack: {message}\n" }
-}
 
 test "layout prints the widths and the worst case" with scenarios {
   with_tool(() => {
@@ -46,9 +58,6 @@ test "routines prints both routines" with scenarios {
     expect run_command("routines tiny") == CommandResult { stdout: tiny_routines }
   })
 }
-
-// Worked out from the layout, and not by the program.
-const tiny_packets = ["2a50b2067d90a000", "2a528cb2042991c0", "2a544020b0"]
 
 test "pack prints a line for each packet" with scenarios {
   with_tool(() => {
@@ -80,13 +89,9 @@ test "pack and trial print nothing, however many sound reports come first" with 
   })
 }
 
-fn unpacked(packets: [Str]) -> CommandResult {
-  run_command("unpack tiny", input: packets.join("\n"))
-}
-
 test "unpack restores a report from packets in any order, and ignores repeats" with scenarios {
   with_tool(() => {
-    result = unpacked([
+    result = unpack_tiny([
       tiny_packets[2],
       "",
       tiny_packets[0].upper_ascii(),
@@ -95,45 +100,28 @@ test "unpack restores a report from packets in any order, and ignores repeats" w
     ])
     expect result.exit_code == 0 and compact(result.stdout) == compact("[{tiny_report}]")
     expect run_command("pack tiny", input: result.stdout).stdout.lines() == tiny_packets
-    expect unpacked([]) == CommandResult { stdout: "[]\n" }
+    expect unpack_tiny([]) == CommandResult { stdout: "[]\n" }
   })
 }
 
-const without_second = `
-  [
-    {"dive": {
-      "cycle": 42,
-      "levels": [
-        {"depth": 2000, "temperature": 2.15},
-        {"depth": 1000, "temperature": 4.40},
-        {"$lost": 2},
-        {"depth": 0, "temperature": 18.92}
-      ]
-    }}
-  ]
-
-  `
-
 test "a lost packet leaves a marked gap" with scenarios {
   with_tool(() => {
-    expect unpacked([tiny_packets[0], tiny_packets[2]]) == CommandResult { stdout: without_second }
+    expect unpack_tiny([tiny_packets[0], tiny_packets[2]])
+      == CommandResult { stdout: without_second }
   })
 }
 
 table BadPacket | line: Str          | reason: Str {
   not_hex       | "2a5"              | "it isn't hex"
   cut_short     | "2a528cb2"         | "it ends too soon"
-  conflicting   | "2a50b2067d90a040" | "it disagrees with an earlier packet that has the same context"
+  conflicting   | "2a50b2067d90a040" | disagrees
 }
 
 test "a bad packet is named and skipped, and the others are decoded" with scenarios {
   bad = each(BadPacket.all)
   with_tool(() => {
-    expect unpacked([tiny_packets[0], bad.line, tiny_packets[2]]) == CommandResult {
-      exit_code: 1,
-      stdout: without_second,
-      stderr: "floatpack: standard input:2: skipped this packet, since {bad.reason}\n",
-    }
+    expect unpack_tiny([tiny_packets[0], bad.line, tiny_packets[2]])
+      == CommandResult { exit_code: 1, stdout: without_second, stderr: skipped(2, bad.reason) }
   })
 }
 
@@ -242,10 +230,6 @@ const checked_packets = ["2a50b2067d90a000bf40", "2a528cb2042991c0e930", "2a5440
 
 const wrong_check = "its check is wrong, so it's damaged or was packed with another schema"
 
-fn skipped(line: Int, reason: Str) -> Text {
-  "floatpack: standard input:{line}: skipped this packet, since {reason}\n"
-}
-
 test "a checked packet is one of 2 bytes less, and then its check" with scenarios {
   with_tool(() => {
     expect run_command("pack checked", input: tiny_report)
@@ -293,7 +277,7 @@ test "a flipped bit in the first packet to arrive doesn't cost the sound ones" w
     lines = "2a50b2077d90a000bf40\n" + checked_packets.join("\n")
     expect run_command("unpack checked", input: lines) == CommandResult {
       exit_code: 1,
-      stdout: unpacked(tiny_packets).stdout,
+      stdout: unpack_tiny(tiny_packets).stdout,
       stderr: skipped(1, wrong_check),
     }
   })
@@ -309,7 +293,7 @@ test "a checked packet that's cut short or padded is skipped" with scenarios {
     )
     expect result == CommandResult {
       exit_code: 1,
-      stdout: unpacked([tiny_packets[1]]).stdout,
+      stdout: unpack_tiny([tiny_packets[1]]).stdout,
       stderr: skipped(1, "it's damaged, and too short to have a check")
         + skipped(2, wrong_check)
         + skipped(3, "there's data after its last sample"),
@@ -693,18 +677,6 @@ test "the help shows --fill" with scenarios {
   })
 }
 
-const pressure_schema = `
-  packet 9 bytes
-
-  report dive {
-    cycle: 0..255
-    levels: repeat 0..3 of {
-      pressure: 0..2100 step 0.1 "dbar"
-      salinity: 2..42 step 0.001 "PSU" or missing
-    }
-  }
-  `
-
 // The first has 1100.0 and a missing salinity, and the second has 999.9 and 34.621.
 const pressure_packets = ["2a8aaf89c410", "2a9a70f7f6d0"]
 
@@ -720,7 +692,6 @@ test "unpack refuses a fill if a real reading arrived with its value" with scena
   command = each("unpack", "unpack --each")
   fill = each("999.9", "999.90")
   with_tool(() => {
-    write_file("pressure", pressure_schema)
     expect run_command("{command} --fill {fill} pressure", input: pressure_packets.join("\n"))
       == arrived_as_fill(fill, "dive.levels.pressure")
   })
@@ -728,7 +699,6 @@ test "unpack refuses a fill if a real reading arrived with its value" with scena
 
 test "a real reading in a context rules out a fill, even if a packet was skipped" with scenarios {
   with_tool(() => {
-    write_file("pressure", pressure_schema)
     lines = "zz\n{pressure_packets.join("\n")}\n004aaf89c410\n"
     expect run_command("unpack --each --fill -0.0 pressure", input: lines)
       == arrived_as_fill("-0.0", "dive.cycle")
@@ -737,10 +707,9 @@ test "a real reading in a context rules out a fill, even if a packet was skipped
 
 test "a reading in a skipped packet doesn't rule out a fill" with scenarios {
   with_tool(() => {
-    write_file("pressure", pressure_schema)
     lines = "{pressure_packets[0]}\n2a9a70e7f6d0\n{pressure_packets[1]}\n"
     result = run_command("unpack --fill 999.9 pressure", input: lines)
-    expect result.exit_code == 1 and result.stderr == skipped(3, BadPacket.conflicting.reason)
+    expect result.exit_code == 1 and result.stderr == skipped(3, disagrees)
     expect compact(result.stdout)
       == `[{"dive":{"cycle":42,"levels":[{"pressure":1100.0,"salinity":999.9},`
         + `{"pressure":999.8,"salinity":34.621}]}}]`
@@ -749,7 +718,6 @@ test "a reading in a skipped packet doesn't rule out a fill" with scenarios {
 
 test "a count of lost samples doesn't rule out a fill" with scenarios {
   with_tool(() => {
-    write_file("pressure", pressure_schema)
     result = run_command("unpack --fill 1 pressure", input: pressure_packets[0])
     expect result.exit_code == 0
     expect compact(result.stdout)
@@ -759,7 +727,6 @@ test "a count of lost samples doesn't rule out a fill" with scenarios {
 
 test "pack takes one fill as missing where it can be, and as real elsewhere" with scenarios {
   with_tool(() => {
-    write_file("pressure", pressure_schema)
     input = `{"dive": {"cycle": 42, "levels": [{"pressure": 1100.0, "salinity": 999.9}, `
       + `{"pressure": 999.9, "salinity": 34.621}]}}`
     expect run_command("pack --fill 999.9 pressure", input: input)
@@ -838,7 +805,6 @@ test "the advice on NaN is to write null, and not a string" with scenarios {
   command = each("pack", "trial")
   word = each("NaN", "Infinity", "-Infinity")
   with_tool(() => {
-    write_file("pressure", pressure_schema)
     input = "\{\"dive\": \{\"cycle\": 42, \"levels\": [\n"
       + "  \{\"pressure\": 1100.0, \"salinity\": {word}}\n]}}\n"
     expect run_command("{command} pressure", input: input) == refusal(
@@ -849,26 +815,8 @@ test "the advice on NaN is to write null, and not a string" with scenarios {
   })
 }
 
-// Two kinds of report, with a check, changes, a list and a unit that has a #.
-const mixed_schema = `
-  packet 9 bytes checked
-  report dive {
-    cycle: 0..15
-    health: once { faults: repeat 0..2 of choice { pump, leak: 0..7 } }
-    levels: repeat 0..6 of {
-      depth: 0..630 step 10 "m #1" change -20..-10
-      oxygen: optional 0..254 or missing
-    }
-  }
-  report drift {
-    cycle: 0..15
-    t: repeat 0..4 of -2..10.7 step 0.1 change -0.1..0.2
-  }
-  `
-
 test "layout describes each kind of report, with its changes and its check" with scenarios {
   with_tool(() => {
-    write_file("mixed", mixed_schema)
     expect run_command("layout mixed") == CommandResult { stdout: mixed_layout }
   })
 }
@@ -893,7 +841,6 @@ const mixed_reports = `
 
 test "trial names the changes of each kind of report, in any order of kinds" with scenarios {
   with_tool(() => {
-    write_file("mixed", mixed_schema)
     expect run_command("trial mixed", input: mixed_reports) == CommandResult { stdout: mixed_trial }
   })
 }
@@ -924,7 +871,6 @@ const both_drifts = `
 
 test "--each keeps apart checked packets of changes that have the same context" with scenarios {
   with_tool(() => {
-    write_file("mixed", mixed_schema)
     expect run_command("unpack --each mixed", input: "9c21e74180e11f\n9c2374a0009f15\n")
       == CommandResult { stdout: both_drifts }
   })
@@ -949,7 +895,6 @@ test "the reading that's named is the first to be written, and not to be sent" w
 
 test "a fill is ruled out by a kind of report that the file doesn't have" with scenarios {
   with_tool(() => {
-    write_file("mixed", mixed_schema)
     input = `{"drift": {"cycle": 3, "t": [4.0, 4.2, 4.5, 4.4]}}`
     expect run_command("pack --fill -0 mixed", input: input) == CommandResult {
       exit_code: 2,
