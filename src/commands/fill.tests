@@ -56,7 +56,7 @@ fn input_for(command: Str) -> Str {
   if command == "unpack" { filled_packets[0] } else { tiny_report }
 }
 
-// Which fills every command refuses
+// Which fills a command accepts
 
 test "the help shows --fill" with scenarios {
   command = each("--help", "pack --help", "trial --help", "unpack --help")
