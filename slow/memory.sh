@@ -3,20 +3,12 @@
 set -eu
 
 project=$(cd "$(dirname "$0")/.." && pwd)
+. "$project/test/helpers.sh"
 program=${PROGRAM:-$project/tmp/main}
 folder=$(mktemp -d)
 trap 'rm -r "$folder"' EXIT
 cd "$folder"
 code=0
-
-# Writes COUNT reports. Each is OPENING with its number for %d, then ITEMS of ITEM in a list.
-write_reports() {
-  awk -v count="$1" -v opening="$2" -v items="$3" -v item="$4" 'BEGIN {
-    for (i = 0; i < items; i++) list = list (i ? "," : "") item
-    for (i = 0; i < count; i++) print (i ? "," : "[") sprintf(opening, i) "[" list "]}}"
-    print "]"
-  }' > reports
-}
 
 # Runs both commands on the files schema and reports, and notes any that reaches LIMIT megabytes.
 expect_under() {
@@ -30,17 +22,18 @@ expect_under() {
 }
 
 cp "$project/examples/argo.schema" schema
-write_reports 80000 '{"drift":{"float":%d,"cycle":1,"temperatures":' 240 4.25
+temperatures=$(list_of 240 4.25)
+write_reports 80000 '{"drift":{"float":NUMBER,"cycle":1,"temperatures":['"$temperatures"']}}' > reports
 expect_under 1000 '100 MB of drift reports'
 
 echo 'packet 100 bytes report r { id: 0..99999, t: repeat 0..1000 of 0..9 }' > schema
-write_reports 25000 '{"r":{"id":%d,"t":' 1000 7
+write_reports 25000 '{"r":{"id":NUMBER,"t":['"$(list_of 1000 7)"']}}' > reports
 expect_under 1000 '50 MB of one-digit samples'
 
 # Whatever its samples are, a file of many reports needs under 15 times its size, as README.md says.
 while IFS='|' read -r shape item; do
   echo "packet 100 bytes checked report r { id: 0..99999, t: repeat 0..1000 of $shape }" > schema
-  write_reports 5000 '{"r":{"id":%d,"t":' 1000 "$item"
+  write_reports 5000 '{"r":{"id":NUMBER,"t":['"$(list_of 1000 "$item")"']}}' > reports
   expect_under $((15 * $(wc -c < reports) / 1000000)) "$shape"
 done <<'END'
 0..9|7
