@@ -1,15 +1,65 @@
 # floatpack
 
-Ocean floats report through tiny satellite messages, and some never arrive. floatpack compiles a schema of ranges and precisions into bit-packing routines that split each report into packets, any of which can be decoded alone.
+Drifting ocean floats report through tiny satellite messages, and some of those never arrive. floatpack is a command for the engineers who design such reports. You write a *schema*, which gives the range and precision of each reading. floatpack works out the fewest bits for each, and generates routines that split a report into packets and decode them again. Any packet can be decoded alone, so losing one costs only the samples in it.
 
-Build it with `stet build`, which writes tmp/main. Then:
+[A first report](#a-first-report) shows the whole job, and [What is proved and what is only tested](#what-is-proved-and-what-is-only-tested) says how far you can rely on it. The sections between them are for reference.
 
-    tmp/main layout examples/argo.schema                       # bit widths and worst-case packet counts
-    tmp/main routines examples/tiny.schema                     # the generated routines
-    tmp/main trial examples/argo.schema examples/argo.json     # run both routines on sample reports
-    tmp/main pack examples/tiny.schema examples/tiny.json      # a line of hex for each packet
+## A first report
 
-Lose the second packet, and the rest still decode:
+Run `stet build` in this folder, which writes the program to tmp/main. The commands below then run as shown.
+
+This schema describes a dive, in packets of at most 8 bytes. A dive has a cycle number and up to ten levels, and each level is one *sample*. A temperature may be missing, if the sensor failed.
+
+    $ cat examples/tiny.schema
+    packet 8 bytes
+
+    report dive {
+      cycle: 0..255
+      levels: repeat 0..10 of {
+        depth: 0..2000 step 10 "m"
+        temperature: -2..30 step 0.01 "deg C" or missing
+      }
+    }
+
+A report is written in JSON. This one has five levels, and `null` for a missing temperature.
+
+    $ cat examples/tiny.json
+    {"dive": {
+      "cycle": 42,
+      "levels": [
+        {"depth": 2000, "temperature": 2.15},
+        {"depth": 1000, "temperature": 4.40},
+        {"depth": 500, "temperature": null},
+        {"depth": 100, "temperature": 14.07},
+        {"depth": 0, "temperature": 18.92}
+      ]
+    }}
+
+`layout` shows the bits that the schema needs, and the most packets that a dive can take.
+
+    $ tmp/main layout examples/tiny.schema
+    report dive
+    worst case: 5 packets of up to 8 bytes
+
+    every packet starts with 18 bits
+       0  (report)  0 = dive
+       8  cycle     0..255
+       4  levels    0..10 samples, over all packets
+       4  (first)   the number of this packet's first sample
+       2  (count)   how many samples follow, in up to 46 bits
+
+    a sample of dive.levels takes 20 bits, and a packet has room for 2 of the largest
+       8  depth        0..2000 step 10 m
+      12  temperature  -2.00..30.00 step 0.01 deg C, 3201 = missing
+
+`pack` turns the report into packets, and prints each as a line of hex. Two levels fit in a packet, so there are three. Each starts with 2a, which is the cycle number, 42.
+
+    $ tmp/main pack examples/tiny.schema examples/tiny.json
+    2a50b2067d90a000
+    2a528cb2042991c0
+    2a544020b0
+
+Now lose the second packet, and give the other two to `unpack`. Their levels come back exactly and in their right places, with a mark for the two that were lost.
 
     $ tmp/main pack examples/tiny.schema examples/tiny.json | sed 2d | tmp/main unpack examples/tiny.schema
     [
@@ -24,23 +74,27 @@ Lose the second packet, and the rest still decode:
       }}
     ]
 
-`unpack --each` prints each packet by itself. `pack`, `unpack` and `trial` read standard input if there's no second file. The exit code is 1 for a bad schema, report or packet, 2 for a wrong command line or an unreadable file, and 3 if output was lost. A closed pipe, as with `| head`, ends it quietly with 141.
+examples/argo.schema is a more realistic schema, and examples/argo.json has reports for it.
 
-A file of reports has to be under 1 GiB (1,073,741,824 bytes). `pack` and `trial` print nothing if any report is bad, so they hold the whole file and all of their output in memory. Allow 4 to 15 times the file's size, plus the output's. That's about 0.6 GB for 100 MB of examples/argo.schema's drift reports, or for 50 MB of one-digit samples, and 4 to 15 GB near the limit. One very long report needs about 200 bytes for each of its samples. `unpack` needs about 100 bytes for each sample that arrives, or more if a sample has several readings.
+## Commands
+
+| Command | What it does |
+|-|-|
+| `layout SCHEMA` | Prints each report's bit widths and its worst-case packet count |
+| `routines SCHEMA` | Prints the generated routines, in [the instruction language](#the-instruction-language) |
+| `pack SCHEMA [REPORTS]` | Prints a line of hex for each packet |
+| `unpack SCHEMA [PACKETS]` | Prints the reports that some packets hold, as JSON. With `--each`, it prints each packet as a report by itself |
+| `trial SCHEMA [REPORTS]` | Runs both routines on sample reports, shows how each was split, and checks that each packet decodes alone |
+
+`pack`, `unpack` and `trial` read standard input if there's no second file, and can be given a [fill value](#fill-values).
+
+`pack` and `trial` print nothing if any report is bad, or if two in the file have the same [context](#schemas-and-reports). `unpack` takes packets in any order, and a lost one isn't an error. It names and skips a packet that's damaged or that disagrees with an earlier one, decodes the rest, and exits with 1.
+
+The exit code is 1 for a bad schema, report or packet, 2 for a wrong command line or an unreadable file, and 3 if output was lost. A closed pipe, as with `| head`, ends it quietly with 141.
 
 ## Schemas and reports
 
-    packet 8 bytes
-
-    report dive {
-      cycle: 0..255
-      levels: repeat 0..10 of {
-        depth: 0..2000 step 10 "m"
-        temperature: -2..30 step 0.01 "deg C" or missing
-      }
-    }
-
-A schema has a packet size and one or more reports. `#` starts a comment, and a comma or a new line separates fields. A report is written in JSON as `{"dive": {…}}`, and a file holds one, or a list of them.
+A schema has a packet size and one or more reports. `#` starts a comment, and a comma or a new line separates fields. A report is written in JSON as `{"dive": {…}}`, and a file holds one, or a list of them. Only a reading can be `null`.
 
 A schema's lines end with LF or CR LF. It's refused if a comment has text after a carriage return, since an editor may show that text on a line of its own.
 
@@ -70,7 +124,7 @@ If your files mark a failed reading with a number, give it to `pack`, `trial` or
 
 `unpack` writes NUMBER as you typed it, in place of `null`. `pack` and `trial` take any number of exactly that value as missing, and `null` too, but only in a reading that has `or missing`. In any other reading, it's an ordinary number.
 
-NUMBER is a JSON number with no exponent and at most 18 digits. It can't be a real value of any of the schema's readings that have `or missing`, since real and missing would then look alike. So with the schema above, `--fill 0` is a wrong command line, and the message names dive.levels.temperature.
+NUMBER is a JSON number with no exponent and at most 18 digits. It can't be a real value of any of the schema's readings that have `or missing`, since real and missing would then look alike. So with examples/tiny.schema, `--fill 0` is a wrong command line, and the message names dive.levels.temperature.
 
 It may be a value of another reading, as 99999 is of `float: 0..9999999`, so long as no such reading arrives. If `unpack` would write any real reading with exactly the fill's value, it prints no JSON, names that reading and exits with 2. So `--fill 1000` is refused for the packets above, which have a depth of 1000. Unpack them with another fill, or with none.
 
@@ -141,48 +195,73 @@ The machine has the registers `value` and `code`, a counter for each repeat, whi
 | `window F N C…` | Reads that number and count, and lowers each counter to its samples in this packet |
 | `end BYTES` | Ends unpacking, and refuses a packet that has more than padding left, or is over BYTES with any check included |
 
-## How far it's checked
+## Limits
 
-**Proved,** for every schema and report that the tool accepts, with or without `checked` and `change`. The proofs go from a report that has been read to the bytes of its packets, and back to its values by the same schema.
+A reading is [scaled to an integer](#packets), which can have at most 18 digits, from at most 18 decimal places. A packet size or a repeat's count is at most 4,294,967,295, and shapes nest at most 64 deep.
 
-*Of the generated routines,* by the claims in src/sender.stet:
-- Packing never crashes, given enough memory. The context and every sample fit.
-- No packet is over the size limit, with any check included, and no report takes more packets than the worst case for its kind.
-- No sound packet is refused when it's decoded alone. It gives exactly the report's context and some whole samples, with their right numbers.
-- Each sample is in exactly one packet.
-- With `checked`, a packet is never decoded if one of its bits is flipped, or any one of its bytes is changed. That includes the check's bytes.
+A file of reports has to be under 1 GiB (1,073,741,824 bytes). `pack` and `trial` print nothing if any report is bad, so they hold the whole file and all of their output in memory. Allow 4 to 15 times the file's size, plus the output's. That's about 0.6 GB for 100 MB of examples/argo.schema's drift reports, or for 50 MB of one-digit samples, and 4 to 15 GB near the limit. One very long report needs about 200 bytes for each of its samples. `unpack` needs about 100 bytes for each sample that arrives, or more if a sample has several readings.
 
-*Of single steps along the way:*
-- A report is packed only if the values that were read from it fit the schema.
-- Every value that a reading allows has a code that decodes to exactly that value, and no other number has one. A reading takes the fewest bits that hold its codes.
-- The code for a missing reading is never the code of a real one. A `null` is never read as a number, and only a reading with `or missing` can be read as missing.
-- A reading is sent as a change just when it's real, has a base and differs from it by LOW to HIGH. A change never decodes to a reading that's missing or out of range.
-- The step that shares out samples starts a packet only for one that doesn't fit in the packet before, with its changes.
-- A schema rules out a fill just when it's a real value of a reading that has `or missing`. No report is read or written with such a fill.
-- The step that writes a reading never writes a real one with the fill's value, with or without `or missing`. It refuses such a reading, and no other.
-- The step that gathers a decoded packet puts each of its samples in its own place, in the report that has its context, and changes no other sample. It keeps a report that has no samples, and changes nothing if the packet disagrees with an earlier one.
-- A packet that fails its check is always skipped, and a line that's skipped changes no report.
+## What is proved and what is only tested
 
-**Where the proofs stop.** These are only tested:
-- The text at either end: that a schema and a report's JSON are read as their author meant, that lines of hex are written and then read and gathered, and that the decoded JSON and its `$lost` marks are right.
-- That a number in JSON is read as missing just when it equals the fill, in a reading that has `or missing`. So "a real reading never looks missing" is proved of the packets and of writing one reading, and only tested of a whole file of JSON.
-- That `unpack` prints no JSON and names the right reading when one is refused for having the fill's value, and that a skipped packet never causes that.
-- That `--fill` takes just the numbers described, and that the fill is written as it was typed.
-- That a schema's words are listed as described, and that the CRC is the standard one. So catching a wrong schema is only tested, and so is refusing a packet that's cut short or padded.
-- That a base is never taken from another reading or another repeat, and that `unpack` skips a packet with a bad change.
-- That the printed layout, worst case and routines say what the compiler worked out, and that `trial` counts changes correctly.
-- That a schema which fits, and a report that's valid, are accepted, and that some report really reaches the worst case.
-- That a file is refused if two of its reports have the same context, and that nothing is printed if any is bad.
-- That a schema is refused if a carriage return hides text in a comment, and what's said of `NaN`.
-- That packing and decoding come to an end, and that nothing else crashes. That includes decoding, of a sound packet or a damaged one.
+What's proved holds for every schema and report that the tool accepts, with or without `checked` and `change`. The main proofs are the claims in src/sender.stet. They follow the generated routines from a report that has been read, to the bytes of its packets, and back to its values by the same schema. Other proofs cover a single step, such as writing one reading, and not the whole command around it.
 
-**The tests** draw schemas and reports at random. Half of the schemas are checked, half get changes where they can have them, and half have a report that fits its packet to the bit. A plain model works out its own widths, room and checks, and the program has to match it:
+**The text at either end is only tested, and every rule below depends on it.** That covers reading a schema and a report's JSON as their author meant, writing lines of hex and then reading and gathering them, and writing the decoded JSON with its `$lost` marks.
+
+### Every valid reading comes back exactly
+
+*Proved:* A report is packed only if the values that were read from it fit the schema, and its packets decode to exactly those values. Every value that a reading allows has a code that decodes to exactly that value, and no other number has one. A reading takes the fewest bits that hold its codes.
+
+*Only tested:* A schema that fits is accepted, and so is a valid report. A file is refused if two of its reports have the same context, and nothing is printed if any is bad.
+
+### Missing and real readings never look alike
+
+*Proved:* The code for a missing reading is never the code of a real one. A `null` is never read as a number, and only a reading with `or missing` can be read as missing. A schema rules out a fill just when it's a real value of a reading that has `or missing`, and no report is read or written with such a fill. The step that writes a reading never writes a real one with the fill's value, with or without `or missing`. It refuses such a reading, and no other.
+
+*Only tested:* A number in JSON is read as missing just when it equals the fill, in a reading that has `or missing`. So the rule is proved of the packets and of writing one reading, but not of a whole file of JSON. `--fill` takes just the numbers described, and the fill is written as it was typed. When a reading is refused for having the fill's value, `unpack` prints no JSON and names the right reading, and a skipped packet never causes that.
+
+### No packet is too large, and no report takes too many
+
+*Proved:* No packet is over the size limit, with any check included. No report takes more packets than the worst case that the compiler worked out for its kind.
+
+*Only tested:* The printed layout and worst case say what the compiler worked out, and some report really reaches that worst case.
+
+### Each sample travels whole, in exactly one packet
+
+*Proved:* The context and every sample fit, a packet has only whole samples, and each sample is in exactly one packet. The step that shares out samples starts a packet only for one that doesn't fit in the packet before, with its changes.
+
+### Losing a packet costs only its own samples
+
+*Proved:* No sound packet is refused when it's decoded alone. It gives exactly the report's context and some whole samples, with their right numbers. The step that gathers a decoded packet puts each of its samples in its own place, in the report that has its context, and changes no other sample. It keeps a report that has no samples, and changes nothing if the packet disagrees with an earlier one.
+
+*Only tested:* The whole of `unpack` gives the right JSON from packets that were mixed, lost and repeated.
+
+*Checked at run time:* `trial` decodes each packet alone, and compares it with the report.
+
+### A damaged packet is skipped, if the schema is checked
+
+*Proved:* With `checked`, a packet is never decoded if one of its bits is flipped, or any one of its bytes is changed. That includes the check's bytes. A packet that fails its check is always skipped, and a line that's skipped changes no report.
+
+*Only tested:* A schema's words are listed as described, and the CRC is the standard one. So catching a wrong schema is only tested, and so is refusing a packet that's cut short or padded.
+
+### A reading is sent as a change whenever it can be
+
+*Proved:* The step that codes a reading sends a change just when the reading is real, has a base and differs from it by LOW to HIGH. A change never decodes to a reading that's missing or out of range.
+
+*Only tested:* A base is never taken from another reading or another repeat. `unpack` skips a packet with a bad change, and `trial` counts changes correctly.
+
+### The tool doesn't crash or mislead
+
+*Proved:* Packing never crashes, given enough memory.
+
+*Only tested:* Packing and decoding come to an end, and nothing else crashes. That includes decoding, of a sound packet or a damaged one. The printed routines are the ones that the compiler generated. A schema is refused if a carriage return hides text in a comment, and a report with `NaN` gets advice that works.
+
+### How the tests work
+
+The tests draw schemas and reports at random. Half of the schemas are checked, half get changes where they can have them, and half have a report that fits its packet to the bit. A plain model works out its own widths, room and checks, and the program has to match it:
 - in every bit of every packet, in refusing a schema that's one bit too large, and in the packet size that a refusal asks for;
 - in the JSON from each single packet, and from the packets of several reports that were mixed, lost and repeated;
 - in which fills it refuses, and in the packets and JSON with any other;
 - in every line of the printed layout, and in a trial's counts of changes;
 - when the printed routines are run from their text, by a second machine that follows the table above.
 
-test/wide.sh times the commands on a very wide schema. slow/memory.sh measures the memory of `pack` and `trial`, and is run by hand.
-
-**Checked at run time:** `trial` decodes each packet alone, and compares it with the report.
+Other tests run each command on fixed examples. test/large.sh sends a very long profile through the built program, test/wide.sh times the commands on a very wide schema, and test/readme.sh runs the examples on this page. slow/memory.sh measures the memory of `pack` and `trial`, and is run by hand.
